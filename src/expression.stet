@@ -1,0 +1,59 @@
+// License expressions, what they mean, and how they're written.
+
+// A license and its exception are one value, which the simplifier only ever moves or compares
+// whole. So `GPL-2.0-only` and `GPL-2.0-only WITH Classpath-exception-2.0` are unrelated.
+pub data License { id: Text, exception: Text? = none }
+
+// How a group joins its operands.
+pub table Joint | word: Str {
+  all           | "AND"
+  any           | "OR"
+}
+
+// No header has an empty group, but the simplifier makes them on its way: an empty AND is always
+// satisfied, and an empty OR never is.
+pub type Expression = license(License) | group(Joint, List<Expression>)
+
+// Whether someone who accepts just the chosen licenses satisfies the expression.
+pub spec fn holds(expression: Expression, chosen: Set<License>) -> Bool {
+  match expression {
+    :license(license) => chosen.has(license)
+    :group(:all, operands) => every operand in operands { holds(operand, chosen) }
+    :group(:any, operands) => any operand in operands { holds(operand, chosen) }
+  }
+}
+
+// Joins the operands, without nesting a group in one of its own kind or making a group of one.
+pub fn join(joint: Joint, operands: [Expression]) -> Expression {
+  flat = flatten(joint, operands)
+  if flat.size == 1 { flat[0] } else { :group(joint, flat) }
+}
+
+// Replaces each operand that's a group of this kind with its own operands.
+pub fn flatten(joint: Joint, operands: [Expression]) -> List<Expression> {
+  var flat = List<Expression>()
+  for operand in operands { flat.append(operand.split(joint)) }
+  flat
+}
+
+// Returns the operands of a group of this kind, and anything else as its own only operand.
+pub fn Expression.split(self, joint: Joint) -> List<Expression> {
+  if self is :group(kind, operands) and kind == joint { operands } else { [self] }
+}
+
+// Writes the expression in SPDX's syntax. Every inner group gets parentheses, so that a reader
+// needn't know which operator binds tighter.
+pub fn Expression.spdx(self) -> Text {
+  match self {
+    :license(license) => license.spdx()
+    :group(joint, operands) => operands.map(operand => operand.as_operand()).join(" {joint.word} ")
+  }
+}
+
+fn Expression.as_operand(self) -> Text {
+  if self is :group(_, _) { "({@spdx()})" } else { @spdx() }
+}
+
+fn License.spdx(self) -> Text {
+  if @exception is some(exception) { "{@id} WITH {exception}" } else { @id }
+}
