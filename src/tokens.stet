@@ -1,0 +1,76 @@
+// Splits the text of an expression into words and punctuation.
+
+// Where something is. `file` is a position in the caller's list of headers, and counts from 0.
+// Lines and columns count from 1, and a column counts bytes.
+pub data Place { file: Size, line: Size, column: Size }
+
+// A `stray` is a byte that no expression has. It's left for the parser to report, so that the first
+// mistake in a line is the one that's reported.
+pub type Symbol = word | and_ | or_ | with_ | open | close | comma | stray
+
+// A token's text is always printable ASCII.
+pub data Token { symbol: Symbol, text: Text, place: Place }
+
+pub const blank = ascii_set(" \t")
+const word_start = ascii_set_where(c => c.is_letter() or c.is_digit())
+const word_part = ascii_set_where(c => word_start.has(c) or c is '.' | '-' | '_' | ':')
+
+// `start` is the place of the text's first byte.
+pub fn split(text: [u8], start: Place) -> List<Token> {
+  var tokens = List<Token>(), at = text.skip(0, blank)
+  while at < text.size {
+    end = token_end(text, at)
+    spelling = printable(text[at..end])
+    place = Place { ..start, column: start.column + at }
+    tokens.push(Token { symbol: symbol_of(text[at..end]), text: spelling, place })
+    at = text.skip(end, blank)
+  }
+
+  tokens
+}
+
+// Whether a header could use this text as a one-word name.
+pub fn is_word(text: Str) -> Bool {
+  not text.is_empty() and token_end(text.bytes, 0) == text.size and symbol_of(text.bytes) is :word
+}
+
+pub fn Token.is_operator(self) -> Bool { @symbol is :and_ | :or_ | :with_ }
+
+// The place just after the token.
+pub fn Token.end(self) -> Place { Place { ..@place, column: @place.column + @text.size } }
+
+fn token_end(text: [u8], start: Size) -> Size {
+  require start < text.size
+  claim start < result <= text.size
+
+  if not word_start.has(text[start]) { return start + 1 }
+  end = text.skip(start + 1, word_part)
+
+  // A plus belongs to a word only as its last character.
+  is_plus = text.get(end) == '+' and text.skip(end + 1, word_part) == end + 1
+  if is_plus { end + 1 } else { end }
+}
+
+fn symbol_of(token: [u8]) -> Symbol {
+  if token.equals_no_case_ascii("and") { return :and_ }
+  if token.equals_no_case_ascii("or") { return :or_ }
+  if token.equals_no_case_ascii("with") { return :with_ }
+
+  match token[0] {
+    '(' => :open
+    ')' => :close
+    ',' => :comma
+    first if word_start.has(first) => :word
+    else => :stray
+  }
+}
+
+// Escapes the bytes that would be invisible in a message, or would act on a terminal.
+fn printable(bytes: [u8]) -> Text {
+  var text = ""
+  for byte in bytes {
+    if byte is '!'..='~' { text.push(byte) } else { text.add("\\x{Int(byte).hex(2)}") }
+  }
+
+  text
+}
