@@ -1,0 +1,28 @@
+// What can be wrong with a header.
+
+import ./tokens { Place }
+
+pub table MistakeKind  | explanation: Str {
+  bad_character        | "this character can't be in a license expression"
+  expected_license     | "expected a license"
+  expected_exception   | "expected an exception after WITH"
+  expected_operator    | "expected AND, OR or WITH"
+  unclosed_parenthesis | "this parenthesis is never closed"
+  unopened_parenthesis | "this parenthesis was never opened"
+  bad_comma            | "expected AND or OR after a comma"
+  mixed_commas         | "mixing \", and\" with \", or\" needs parentheses"
+  detached_exception   | "an exception has to follow its license and WITH"
+  not_an_exception     | "the table has this as a license, and not an exception"
+  exception_on_group   | "WITH has to follow one license, and not a parenthesis"
+  second_exception     | "this license already has an exception"
+  or_later             | "write \"or later\" as a plus, or use an -or-later identifier"
+  too_deep             | "parentheses are nested too deeply"
+}
+
+// `found` is the text at that place, in printable ASCII. It's empty if something is missing there.
+pub data Mistake { kind: MistakeKind, place: Place, found: Text = "" }
+
+// Says what's wrong, but not where, since only the caller knows the file's name.
+pub fn Mistake.message(self) -> Text {
+  if @found.is_empty() { @kind.explanation } else { "{@kind.explanation}, at \"{@found}\"" }
+}

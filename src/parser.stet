@@ -1,0 +1,162 @@
+// Parses SPDX's license expressions, and the commas that Debian's add. From loosest to tightest:
+//
+//   sentence = choice { "," ("and" | "or") choice }
+//   choice   = all_of { "or" all_of }
+//   all_of   = operand { "and" operand }
+//   operand  = "(" sentence ")" | name [ "with" name [ "exception" ] ]
+
+import ./expression { Expression, Joint, License, join }
+import ./identifiers { Index }
+import ./mistakes { Mistake, MistakeKind }
+import ./tokens { Place, Symbol, Token }
+
+// Everything that walks an expression recurses, on the stack of the caller's thread.
+pub const max_nesting = 100
+
+// A use of a name that the table doesn't have.
+pub data Unknown { name: Text, place: Place }
+
+pub data Parsed { expression: Expression, unknowns: List<Unknown> }
+
+type Parser {
+  index: read Index,
+  tokens: [Token],
+  end: Place,
+  at: Size = 0,
+  unknowns: List<Unknown> = [],
+}
+
+// `start` is where the expression should be, and is reported if there are no tokens.
+pub fn parse(tokens: [Token], start: Place, index: Index) -> Parsed fails Mistake {
+  var parser = Parser { index, tokens, end: tokens.last()?.end() else start }
+  expression = parser.sentence(0)
+  if parser.is_at(:close) { fail parser.mistake(:unopened_parenthesis) }
+  if parser.at < tokens.size { fail parser.mistake(:expected_operator) }
+
+  Parsed { expression, unknowns: parser.unknowns }
+}
+
+// "A, and B, or C" is refused, since its two readings offer different choices.
+fn Parser.sentence(edit self, depth: Size) -> Expression fails Mistake {
+  var operands: List<Expression> = [@choice(depth)], joint: Joint? = none
+  while @eat(:comma) {
+    if not (@is_at(:and_) or @is_at(:or_)) { fail @mistake(:bad_comma) }
+    next: Joint = if @is_at(:and_) { :all } else { :any }
+    if joint is some(earlier) and earlier != next { fail @mistake(:mixed_commas) }
+
+    joint = next
+    @at += 1
+    operands.push(@choice(depth))
+  }
+
+  if joint is some(kind) { join(kind, operands) } else { operands[0] }
+}
+
+fn Parser.choice(edit self, depth: Size) -> Expression fails Mistake {
+  var operands: List<Expression> = [@all_of(depth)]
+  while @eat(:or_) { operands.push(@all_of(depth)) }
+  join(:any, operands)
+}
+
+fn Parser.all_of(edit self, depth: Size) -> Expression fails Mistake {
+  var operands: List<Expression> = [@operand(depth)]
+  while @eat(:and_) { operands.push(@operand(depth)) }
+  join(:all, operands)
+}
+
+fn Parser.operand(edit self, depth: Size) -> Expression fails Mistake {
+  if not @is_at(:open) { return :license(@license_with_exception()) }
+  if depth >= max_nesting { fail @mistake(:too_deep) }
+
+  open = @tokens[@at]
+  @at += 1
+  inner = @sentence(depth + 1)
+  if @at == @tokens.size { fail mistake_at(open, :unclosed_parenthesis) }
+  if not @eat(:close) { fail @mistake(:expected_operator) }
+  if @is_at(:with_) { fail @mistake(:exception_on_group) }
+
+  inner
+}
+
+fn Parser.license_with_exception(edit self) -> License fails Mistake {
+  var license = @license()
+  while @is_at(:with_) {
+    if license.exception is not none { fail @mistake(:second_exception) }
+    @at += 1
+    license.exception = @exception()
+  }
+
+  license
+}
+
+fn Parser.license(edit self) -> License fails Mistake {
+  follows_or = @at > 0 and @tokens[@at - 1].symbol is :or_
+  words = @eat_words()
+  if words.is_empty() { fail @mistake(:expected_license) }
+
+  match @index.look_up(name_of(words)) {
+    some(:license(license)) => license
+    some(:exception(_)) => fail mistake_at(words[0], :detached_exception)
+    none => {
+      // "GPL-2.0 or later" would otherwise be a choice between GPL-2.0-only and a license "later".
+      if follows_or and words[0].text.equals_no_case_ascii("later") {
+        fail mistake_at(words[0], :or_later)
+      }
+
+      License { id: flag(words, edit @unknowns) }
+    }
+  }
+}
+
+fn Parser.exception(edit self) -> Text fails Mistake {
+  spelled = @eat_words()
+  if spelled.is_empty() { fail @mistake(:expected_exception) }
+
+  // In Debian's "with OpenSSL exception", the last word isn't part of the name.
+  has_noun = spelled.size > 1
+    and spelled[spelled.size - 1].text.equals_no_case_ascii("exception")
+    and @index.look_up(name_of(spelled)) is none
+  words = if has_noun { spelled[..spelled.size - 1] } else { spelled }
+
+  match @index.look_up(name_of(words)) {
+    some(:exception(exception)) => exception
+    some(:license(_)) => fail mistake_at(words[0], :not_an_exception)
+    none => flag(words, edit @unknowns)
+  }
+}
+
+// Records a name that the table doesn't have, and returns it as it's spelled. Only an alias can be
+// several words, so an unknown name that is has lost an operator.
+fn flag(words: [Token], edit unknowns: List<Unknown>) -> Text fails Mistake {
+  require not words.is_empty()
+
+  if words.size > 1 { fail mistake_at(words[1], :expected_operator) }
+  unknowns.push(Unknown { name: words[0].text, place: words[0].place })
+  words[0].text
+}
+
+fn name_of(words: [Token]) -> Text { words.map(word => word.text).join(" ") }
+
+fn Parser.eat_words(edit self) -> List<Token> {
+  start = @at
+  while @is_at(:word) { @at += 1 }
+  copy @tokens[start..@at]
+}
+
+fn Parser.is_at(self, symbol: Symbol) -> Bool { @tokens.get(@at)?.symbol == symbol }
+
+fn Parser.eat(edit self, symbol: Symbol) -> Bool {
+  if not @is_at(symbol) { return false }
+  @at += 1
+  true
+}
+
+// A mistake at the next token, or at the end if there's none.
+fn Parser.mistake(self, kind: MistakeKind) -> Mistake {
+  token = @tokens.get(@at) else return Mistake { kind, place: @end }
+  mistake_at(token, if token.symbol is :stray { :bad_character } else { kind })
+}
+
+fn mistake_at(token: Token, kind: MistakeKind) -> Mistake {
+  Mistake { kind, place: token.place, found: token.text }
+}
