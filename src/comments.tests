@@ -1,0 +1,47 @@
+fn stripped(header: Str) -> List<Text> {
+  passages(header, 0).map(passage => passage.text.utf8_lossy()).filter(text => not text.is_empty())
+}
+
+test "the marks of many languages are stripped" {
+  (opener, closer) = each(
+    ("", ""),
+    ("//", ""),
+    ("\u{feff}///", ""),
+    ("#", ""),
+    (";;", ""),
+    ("--", ""),
+    ("%", ""),
+    ("!", ""),
+    ("'", ""),
+    ("..", ""),
+    (`.\"`, ""),
+    ("@REM ", ""),
+    ("dnl ", ""),
+    ("/*", "*/"),
+    ("/**", " **/"),
+    (" *", "    *"),
+    ("##", " ##"),
+    ("(*", "*)"),
+    (`{-`, `-}`),
+    (`{#`, `#}`),
+    ("<!--", "-->"),
+    ("<%--", "--%>"),
+    ("--[[", "]]"),
+    (`"""`, `"""`),
+  )
+  space = each("", " ", "\t")
+  expect stripped("{opener}{space}(A OR B) AND C{space}{closer}") == ["(A OR B) AND C"]
+}
+
+test "marks that touch the last word are kept" { expect stripped("// GPL-2.* //") == ["GPL-2.*"] }
+
+test "a line is split where a comment closes" {
+  expect stripped("/* a */ /* b */ int c") == ["a", "b", "int c"]
+}
+
+test "places count every kind of line ending, and bytes" {
+  found = passages("\u{feff}# a\r\n\r\n * b\rc\n/* d */ e", 7)
+  expect found.map(passage => (passage.place.line, passage.place.column))
+    == [(1, 6), (2, 1), (3, 4), (4, 1), (5, 4), (5, 9)]
+  expect found.all(passage => passage.place.file == 7)
+}

@@ -1,0 +1,103 @@
+// Finds the license lines in a file's header, and parses them.
+
+import ./comments { Passage }
+import ./expression { Expression, join }
+import ./identifiers { Index }
+import ./mistakes { Mistake }
+import ./parser { Unknown }
+import ./tokens { Place, Token, blank }
+
+// What a header says. The expression joins all of its license lines with AND, and is only the
+// whole story if there are no mistakes.
+pub data Reading { expression: Expression, unknowns: List<Unknown>, mistakes: List<Mistake> }
+
+// These are in lower case. The British spellings are here so that such a line isn't passed over.
+const spdx_tags: List<Text> = ["spdx-license-identifier", "spdx-licence-identifier"]
+const plain_tags: List<Text> = ["license", "licence"]
+
+pub fn read(header: [u8], file: Size, index: Index) -> Reading {
+  var lines = List<Expression>(), unknowns = List<Unknown>(), mistakes = List<Mistake>()
+  passages = comments.passages(header, file)
+  for at, passage in passages {
+    if lacks_colon(passage.text) {
+      mistakes.push(Mistake { kind: :missing_colon, place: passage.place })
+      continue
+    }
+
+    offset = expression_start(passage.text) else continue
+    start = Place { ..passage.place, column: passage.place.column + offset }
+    first_tokens = tokens.split(passage.text[offset..], start)
+    parsed = parser.parse(with_wrapped_lines(first_tokens, passages[at..]), start, index) catch e {
+      mistakes.push(e)
+      continue
+    }
+
+    lines.push(parsed.expression)
+    unknowns.extend(parsed.unknowns)
+  }
+
+  if lines.is_empty() and mistakes.is_empty() {
+    mistakes.push(Mistake { kind: :no_license, place: Place { file, line: 1, column: 1 } })
+  }
+
+  Reading { expression: join(:all, lines), unknowns, mistakes }
+}
+
+// Returns where the expression begins, if this is a license line. SPDX's tag counts anywhere in a
+// line. "License:" has to begin one, since prose has that word too.
+fn expression_start(text: [u8]) -> Size? {
+  lower = text.lower_ascii()
+  spdx = spdx_tags.filter_map(tag => find_tag(lower, tag)).min()
+  plain = plain_tags.filter_map(tag => skip_tag(lower, 0, tag)).first() else return spdx
+
+  // Some headers have both, as in "License: SPDX-License-Identifier: MIT".
+  spdx_tags.filter_map(tag => skip_tag(lower, lower.skip(plain, blank), tag)).first() else plain
+}
+
+fn lacks_colon(text: [u8]) -> Bool {
+  spdx_tags.any(tag => text.first_items(tag.size).equals_no_case_ascii(tag))
+    and spdx_tags.all(tag => skip_tag(text.lower_ascii(), 0, tag) is none)
+}
+
+// Returns the position after the first use of the tag that has a colon.
+fn find_tag(text: [u8], tag: Str) -> Size? {
+  var from = 0
+  loop {
+    at = from + try text[from..].find_bytes(tag)
+    if skip_tag(text, at, tag) is some(end) { return end }
+    from = at + tag.size
+  }
+}
+
+// Returns the position after the tag and its colon, if they're at this position.
+fn skip_tag(text: [u8], at: Size, tag: Str) -> Size? {
+  if not text[at..].starts_with(tag) { return none }
+  colon = text.skip(at + tag.size, blank)
+  if text.get(colon) == ':' { colon + 1 } else { none }
+}
+
+// Adds the lines that an expression was wrapped onto. Stopping at the end of its first line could
+// leave behind an exception or a choice, and still parse. `passages` begins with that first line.
+fn with_wrapped_lines(take first_tokens: List<Token>, passages: [Passage]) -> List<Token> {
+  var all_tokens = first_tokens
+  for at in 1..passages.size {
+    passage = passages[at]
+    is_code = passage.is_bare and passages[at - 1].ends_comment
+    if is_code or expression_start(passage.text) is not none { break }
+
+    more = tokens.split(passage.text, passage.place)
+    if not continues(all_tokens, more) { break }
+    all_tokens.append(more)
+  }
+
+  all_tokens
+}
+
+fn continues(before: [Token], after: [Token]) -> Bool {
+  last = before.last() else return false
+  first = after.first() else return false
+  last.is_operator()
+    or last.symbol is :open | :comma
+    or first.is_operator()
+    or first.symbol is :close | :comma
+}

@@ -1,0 +1,76 @@
+import ./mistakes { MistakeKind }
+import ./samples { sample_table }
+
+fn reading(header: [u8]) -> Reading { read(header, 0, Index.new(sample_table())) }
+
+fn says(header: [u8]) -> Text? {
+  result = reading(header)
+  if result.mistakes.is_empty() { result.expression.spdx() } else { none }
+}
+
+fn mistakes_in(header: Str) -> List<(MistakeKind, Int, Int)> {
+  reading(header).mistakes.map(mistake => (mistake.kind, mistake.place.line, mistake.place.column))
+}
+
+test "a license line is found by either tag" {
+  line = each(
+    "// SPDX-License-Identifier: A OR B",
+    "/* Copyright Ann. spdx-licence-identifier:A OR B */ int x;",
+    "<?php // See SPDX-License-Identifier. SPDX-License-Identifier : A OR B",
+    "# License: A or B",
+    " * LICENCE: SPDX-License-Identifier: A OR B",
+  )
+  expect says("#!/bin/sh\n{line}\n// This is under the license: C\n") == "A OR B"
+}
+
+test "all of a header's license lines apply" {
+  expect says("// SPDX-License-Identifier: A OR B\n// License: C") == "(A OR B) AND C"
+  expect says("/* SPDX-License-Identifier: A */ /* SPDX-License-Identifier: B */") == "A AND B"
+  expect says("License: A SPDX-License-Identifier: B") is none
+}
+
+test "the rest of a header needn't be UTF-8" {
+  expect says(concat(["// Ren", [0xe9], "\n// License: A"])) == "A"
+}
+
+test "a wrapped line keeps its exception" {
+  header = each(
+    "// License: A\n//   WITH X",
+    "# License: A with\r\n# X exception\r\n# Copyright Ann",
+    "/* License: A\nWITH X */",
+    "/* License: A */\n/* WITH X */",
+    "/*\n * License: (\n *   A\n *   WITH X\n * )\n */",
+    "License: A\nwith X",
+  )
+  expect says(header) == "A WITH X"
+}
+
+test "a wrapped line keeps its choice" {
+  expect says("// License: A\n// or B,\n// and C") == "(A OR B) AND C"
+}
+
+test "code, and a later paragraph, aren't part of the expression" {
+  header = each(
+    "-- SPDX-License-Identifier: A\nwith Ada.Text_IO;",
+    "/* SPDX-License-Identifier: A */\nWITH totals AS (",
+    "# License: A\n#\n# With thanks to Ann",
+    "# License: A\n# Without any warranty",
+  )
+  expect says(header) == "A"
+}
+
+test "each line's mistake is located" {
+  expect mistakes_in("// Ann\n// License: A OR\n// License: A\n/* License: (B\n * AND C D) */")
+    == [(:expected_license, 2, 17), (:expected_operator, 5, 10)]
+  expect mistakes_in("// SPDX-License-Identifier:\n// A") == [(:expected_license, 1, 28)]
+  expect mistakes_in("// License: A\n// SPDX-License-Identifier B") == [(:missing_colon, 2, 4)]
+}
+
+test "a header with no license line is a mistake" {
+  expect mistakes_in(each("", "// Copyright Ann", "// Licensed: A")) == [(:no_license, 1, 1)]
+}
+
+test "any bytes are read to the end" (before: List<u8>, after: List<u8>) {
+  result = reading(concat([before, "\n// License: ", after]))
+  expect result.mistakes.all(mistake => mistake.kind != :no_license)
+}
