@@ -41,6 +41,14 @@ pub fn Expression.split(self, joint: Joint) -> List<Expression> {
   if self is :group(kind, operands) and kind == joint { operands } else { [self] }
 }
 
+// Counts a license each time that it appears.
+pub fn Expression.license_count(self) -> Int {
+  match self {
+    :license(_) => 1
+    :group(_, operands) => operands.sum(operand => operand.license_count())
+  }
+}
+
 // Writes the expression in SPDX's syntax. Every inner group gets parentheses, so that a reader
 // needn't know which operator binds tighter.
 pub fn Expression.spdx(self) -> Text {

@@ -1,0 +1,93 @@
+// Removes the repeated and absorbed parts of an expression.
+//
+// There's one rule. Within an AND, each operand may take the others to be true, and within an OR
+// it may take them to be false, so any part of it that this settles can go. Nothing is multiplied
+// out or factored, so an expression never grows, and its choices stay as their authors wrote them.
+
+import ./expression { Expression, Joint, flatten, join }
+
+pub fn simplify(original: Expression) -> Expression {
+  :group(joint, children) = original else return original
+  var operands = children.map(child => simplify(child))
+  loop {
+    operands = in_standard_order(flatten(joint, operands))
+    if not absorb(edit operands, joint) { return join(joint, operands) }
+  }
+}
+
+// Shorter expressions come first, and ties are alphabetical.
+pub fn in_standard_order(operands: [Expression]) -> List<Expression> {
+  operands.sorted_by(operand => {
+    text = operand.spdx()
+    (operand.license_count(), text.lower_ascii(), text)
+  })
+}
+
+// Shortens each operand by what the others settle, and returns whether any changed. Operands keep
+// their positions, and one that's wholly absorbed becomes an empty group.
+pub fn absorb(edit operands: List<Expression>, joint: Joint) -> Bool {
+  var has_changed = false
+
+  // If either of two operands could go, this order removes the later one, which is the longer.
+  for target in reverse 0..operands.size {
+    for other in 0..operands.size {
+      if other == target or not overlaps(operands[target], operands[other], joint) { continue }
+      operands[target] = simplify(without_overlap(operands[target], operands[other], joint))
+      has_changed = true
+    }
+  }
+
+  has_changed
+}
+
+// Whether the sibling settles any part of the operand.
+fn overlaps(operand: Expression, sibling: Expression, joint: Joint) -> Bool {
+  if operand is :group(kind, parts) {
+    // This is what a settled part is replaced by, so there's nothing left to do.
+    if kind == joint and parts.is_empty() { return false }
+    if parts.any(part => overlaps(part, sibling, joint)) { return true }
+  }
+
+  settles(sibling, operand, joint)
+}
+
+fn without_overlap(operand: Expression, sibling: Expression, joint: Joint) -> Expression {
+  if settles(sibling, operand, joint) { return :group(joint, []) }
+  :group(kind, parts) = operand else return operand
+  :group(kind, parts.map(part => without_overlap(part, sibling, joint)))
+}
+
+// Whether `sibling` joined with `part` means no more than `sibling` does.
+fn settles(sibling: Expression, part: Expression, joint: Joint) -> Bool {
+  match joint {
+    :all => implies(sibling, part)
+    :any => implies(part, sibling)
+  }
+}
+
+// Returns true only if whatever satisfies the premise satisfies the conclusion. It finds every such
+// case if the premise is an OR of ANDs, or the conclusion is an AND of ORs. Finding all the others
+// is coNP-hard, so that a short header could stall a release.
+pub fn implies(premise: Expression, conclusion: Expression) -> Bool {
+  if conclusion is :group(:all, needs) { return needs.all(need => implies(premise, need)) }
+
+  match premise {
+    :license(_) => follows_from(premise, conclusion)
+    :group(:any, options) => options.all(option => implies(option, conclusion))
+    :group(:all, facts) =>
+      follows_from(premise, conclusion) or facts.any(fact => implies(fact, conclusion))
+  }
+}
+
+// Whether the conclusion can be put together from the premise, or from the operands of its AND.
+// Calling `implies` from here would find a little more, but would take exponential time.
+fn follows_from(premise: Expression, conclusion: Expression) -> Bool {
+  if premise == conclusion { return true }
+  if premise is :group(:all, facts) and facts.has(conclusion) { return true }
+
+  match conclusion {
+    :license(_) => false
+    :group(:all, needs) => needs.all(need => follows_from(premise, need))
+    :group(:any, options) => options.any(option => follows_from(premise, option))
+  }
+}
