@@ -10,17 +10,15 @@ pub fn simplify(original: Expression) -> Expression {
   :group(joint, children) = original else return original
   var operands = children.map(child => simplify(child))
   loop {
-    operands = in_standard_order(flatten(joint, operands))
+    operands = flatten(joint, operands).sorted_by(sort_key)
     if not absorb(edit operands, joint) { return join(joint, operands) }
   }
 }
 
-// Shorter expressions come first, and ties are alphabetical.
-pub fn in_standard_order(operands: [Expression]) -> List<Expression> {
-  operands.sorted_by(operand => {
-    text = operand.spdx()
-    (operand.license_count(), text.lower_ascii(), text)
-  })
+// Sorting by this puts shorter expressions first, and the rest in alphabetical order.
+pub fn sort_key(operand: Expression) -> (Int, Text, Text) {
+  text = operand.spdx()
+  (operand.license_count(), text.lower_ascii(), text)
 }
 
 // Shortens each operand by what the others settle, and returns whether any changed. Operands keep

@@ -1,0 +1,60 @@
+import random
+import ./samples { expression_of, random_expression, truth_table }
+
+fn combined(headers: [Str]) -> List<Text> {
+  combine(headers.map(header => expression_of(header)))
+    .map(term => "{term.expression.spdx()} from {term.files}")
+}
+
+test "a term lists every file that needs it" {
+  expect combined(["B OR C", "A", "A AND (C OR B)"]) == ["A from [1, 2]", "B OR C from [0, 2]"]
+}
+
+test "a file that only offers a license isn't responsible for it" {
+  expect combined(["A OR B", "A"]) == ["A from [1]"]
+}
+
+test "a file that needs a license in each of its choices is responsible for it" {
+  expect combined(["(A AND B) OR (A AND C)", "A", "B"]) == ["A from [0, 1]", "B from [2]"]
+}
+
+test "what's left of a choice belongs to the file that offered it" {
+  expect combined(["A", "B OR (A AND C)"]) == ["A from [0]", "B OR C from [1]"]
+}
+
+fn random_headers(edit rng: random.Rng, depth: Int) -> List<Expression> {
+  List.filled_by(1 + rng.below(5), _ => random_expression(edit rng, depth))
+}
+
+test "the terms mean what the headers do, and name the right files" {
+  var rng = random.new(each(0..20))
+  for _ in 0..50 {
+    headers = random_headers(edit rng, 1 + rng.below(4))
+    terms = combine(headers)
+    expect truth_table(:group(:all, terms.map(term => term.expression)))
+      == truth_table(:group(:all, headers))
+
+    tables = headers.map(header => truth_table(header))
+    for term in terms {
+      refused = ~truth_table(term.expression)
+      needing =
+        List.filled_by(headers.size, file => file).filter(file => (tables[file] & refused) == 0)
+      expect not term.files.is_empty() and term.files.all(file => needing.has(file))
+      if is_plain(term.expression) { expect term.files.map(file => Int(file)) == needing }
+    }
+  }
+}
+
+// Whether it's a license, or a choice of single licenses.
+fn is_plain(term: Expression) -> Bool { term.split(:any).all(option => option is :license(_)) }
+
+test "the order of the files, and repeating one, don't change the terms" {
+  var rng = random.new(each(0..20))
+  for _ in 0..50 {
+    headers = random_headers(edit rng, 3)
+    var shuffled = headers + [headers[0]]
+    rng.shuffle(edit shuffled)
+    expect combine(shuffled).map(term => term.expression)
+      == combine(headers).map(term => term.expression)
+  }
+}
