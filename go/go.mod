@@ -1,0 +1,3 @@
+module licexpr
+
+go 1.22
