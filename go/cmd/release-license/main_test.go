@@ -1,0 +1,62 @@
+package main
+
+import (
+	"os"
+	"strings"
+	"testing"
+)
+
+func TestMain(m *testing.M) {
+	if err := os.Chdir("../../demo"); err != nil {
+		panic(err)
+	}
+	m.Run()
+}
+
+func expectRun(t *testing.T, args string, code int, stdout, stderr string) {
+	t.Helper()
+	var out, errs strings.Builder
+	got := run(strings.Fields(args), &out, &errs)
+	if got != code || out.String() != stdout || errs.String() != stderr {
+		t.Errorf("%s\nexit: %d\nstdout:\n%s\nstderr:\n%s", args, got, &out, &errs)
+	}
+}
+
+func TestGoodFiles(t *testing.T) {
+	expectRun(t, "-table table.json good/bridge.py good/core.rs good/index.html", 0,
+		`GPL-2.0-or-later WITH Classpath-exception-2.0 AND (Apache-2.0 OR MIT)
+
+GPL-2.0-or-later WITH Classpath-exception-2.0
+  good/bridge.py
+
+Apache-2.0 OR MIT
+  good/bridge.py
+  good/core.rs
+`, "")
+}
+
+func TestUnknownIdentifier(t *testing.T) {
+	expectRun(t, "-table table.json bad/typo.sql", 3,
+		"BSD-3-Clase\n\nBSD-3-Clase\n  bad/typo.sql\n",
+		"bad/typo.sql:1:29: unknown identifier \"BSD-3-Clase\"\n")
+}
+
+func TestMistake(t *testing.T) {
+	expectRun(t, "-table table.json good/core.rs bad/detached.c", 1, "",
+		"bad/detached.c:1:49: WITH has to follow one license, and not a parenthesis, at \"WITH\"\n")
+}
+
+func TestMissingFile(t *testing.T) {
+	expectRun(t, "-table table.json good/core.rs gone.c", 1, "", "open gone.c: no such file or directory\n")
+}
+
+func TestUsage(t *testing.T) {
+	expectRun(t, "good/core.rs", 2, "", "usage: release-license -table table.json [-lines N] FILE...\n")
+}
+
+func TestHeaderKeepsAWrappedLine(t *testing.T) {
+	header := "// Ann\n\n// License: A\n// WITH X\n"
+	if got := string(headerOf([]byte(header+"\n// License: B\n"), 3)); got != header {
+		t.Errorf("got %q", got)
+	}
+}

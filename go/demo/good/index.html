@@ -1,0 +1,1 @@
+<!-- SPDX-License-Identifier: ISC OR MIT OR Apache-2.0 -->
