@@ -89,6 +89,6 @@ func TestLongLines(t *testing.T) {
 }
 
 func TestManyRepeats(t *testing.T) {
-	release := mustNormalize(t, filesSaying(strings.Repeat("MIT OR ", 20_000)+"MIT"))
+	release := mustNormalize(t, filesSaying(strings.Repeat("MIT OR ", 200_000)+"MIT"))
 	expectEqual(t, release.Expression, "MIT")
 }

@@ -11,6 +11,9 @@ pub fn simplify(original: Expression) -> Expression {
   var operands = children.map(child => simplify(child))
   loop {
     operands = flatten(joint, operands).sorted_by(sort_key)
+
+    // `absorb` would remove these too, but it compares every pair.
+    operands.dedup()
     if not absorb(edit operands, joint) { return join(joint, operands) }
   }
 }
