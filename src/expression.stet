@@ -23,21 +23,53 @@ pub spec fn holds(expression: Expression, chosen: Set<License>) -> Bool {
   }
 }
 
+// What `holds` says of a group that has these operands.
+pub spec fn holds_joined(joint: Joint, operands: [Expression], chosen: Set<License>) -> Bool {
+  match joint {
+    :all => every operand in operands { holds(operand, chosen) }
+    :any => any operand in operands { holds(operand, chosen) }
+  }
+}
+
+// Whether every set of licenses that satisfies the premise satisfies the conclusion.
+pub spec fn entails(premise: Expression, conclusion: Expression) -> Bool {
+  every chosen: Set<License> {
+    if holds(premise, chosen) { holds(conclusion, chosen) }
+  }
+}
+
 // Joins the operands, without nesting a group in one of its own kind or making a group of one.
 pub fn join(joint: Joint, operands: [Expression]) -> Expression {
+  claim every chosen: Set<License> {
+    holds(result, chosen) == holds_joined(joint, operands, chosen)
+  }
+
   flat = flatten(joint, operands)
   if flat.size == 1 { flat[0] } else { :group(joint, flat) }
 }
 
 // Replaces each operand that's a group of this kind with its own operands.
 pub fn flatten(joint: Joint, operands: [Expression]) -> List<Expression> {
+  claim every chosen: Set<License> {
+    holds_joined(joint, result, chosen) == holds_joined(joint, operands, chosen)
+  }
+
   var flat = List<Expression>()
-  for operand in operands { flat.append(operand.split(joint)) }
+  for at, operand in operands {
+    invariant every chosen: Set<License> {
+      holds_joined(joint, flat, chosen) == holds_joined(joint, operands[..at], chosen)
+    }
+
+    flat.append(operand.split(joint))
+  }
+
   flat
 }
 
 // Returns the operands of a group of this kind, and anything else as its own only operand.
 pub fn Expression.split(self, joint: Joint) -> List<Expression> {
+  claim every chosen: Set<License> { holds_joined(joint, result, chosen) == holds(self, chosen) }
+
   if self is :group(kind, operands) and kind == joint { operands } else { [self] }
 }
 

@@ -4,12 +4,18 @@
 // it may take them to be false, so any part of it that this settles can go. Nothing is multiplied
 // out or factored, so an expression never grows, and its choices stay as their authors wrote them.
 
-import ./expression { Expression, Joint, flatten, join }
+import ./expression { Expression, Joint, License, entails, flatten, holds, holds_joined, join }
 
 pub fn simplify(original: Expression) -> Expression {
+  claim every chosen: Set<License> { holds(result, chosen) == holds(original, chosen) }
+
   :group(joint, children) = original else return original
   var operands = children.map(child => simplify(child))
   loop {
+    invariant every chosen: Set<License> {
+      holds_joined(joint, operands, chosen) == holds(original, chosen)
+    }
+
     operands = flatten(joint, operands).sorted_by(sort_key)
 
     // `absorb` would remove these too, but it compares every pair.
@@ -27,11 +33,26 @@ pub fn sort_key(operand: Expression) -> (Int, Text, Text) {
 // Shortens each operand by what the others settle, and returns whether any changed. Operands keep
 // their positions, and one that's wholly absorbed becomes an empty group.
 pub fn absorb(edit operands: List<Expression>, joint: Joint) -> Bool {
+  claim operands.size == (old operands).size
+  claim every chosen: Set<License> {
+    holds_joined(joint, operands, chosen) == holds_joined(joint, old operands, chosen)
+  }
+
   var has_changed = false
 
   // If either of two operands could go, this order removes the later one, which is the longer.
   for target in reverse 0..operands.size {
+    invariant operands.size == (old operands).size
+    invariant every chosen: Set<License> {
+      holds_joined(joint, operands, chosen) == holds_joined(joint, old operands, chosen)
+    }
+
     for other in 0..operands.size {
+      invariant operands.size == (old operands).size
+      invariant every chosen: Set<License> {
+        holds_joined(joint, operands, chosen) == holds_joined(joint, old operands, chosen)
+      }
+
       if other == target or not overlaps(operands[target], operands[other], joint) { continue }
       operands[target] = simplify(without_overlap(operands[target], operands[other], joint))
       has_changed = true
@@ -53,6 +74,10 @@ fn overlaps(operand: Expression, sibling: Expression, joint: Joint) -> Bool {
 }
 
 fn without_overlap(operand: Expression, sibling: Expression, joint: Joint) -> Expression {
+  claim every chosen: Set<License> {
+    if holds(sibling, chosen) == (joint is :all) { holds(result, chosen) == holds(operand, chosen) }
+  }
+
   if settles(sibling, operand, joint) { return :group(joint, []) }
   :group(kind, parts) = operand else return operand
   :group(kind, parts.map(part => without_overlap(part, sibling, joint)))
@@ -70,6 +95,8 @@ fn settles(sibling: Expression, part: Expression, joint: Joint) -> Bool {
 // case if the premise is an OR of ANDs, or the conclusion is an AND of ORs. Finding all the others
 // is coNP-hard, so that a short header could stall a release.
 pub fn implies(premise: Expression, conclusion: Expression) -> Bool {
+  claim if result { entails(premise, conclusion) }
+
   if conclusion is :group(:all, needs) { return needs.all(need => implies(premise, need)) }
 
   match premise {
@@ -83,6 +110,8 @@ pub fn implies(premise: Expression, conclusion: Expression) -> Bool {
 // Whether the conclusion can be put together from the premise, or from the operands of its AND.
 // Calling `implies` from here would find a little more, but would take exponential time.
 fn follows_from(premise: Expression, conclusion: Expression) -> Bool {
+  claim if result { entails(premise, conclusion) }
+
   if premise == conclusion { return true }
   if premise is :group(:all, facts) and facts.has(conclusion) { return true }
 
