@@ -34,6 +34,10 @@ pub fn sort_key(operand: Expression) -> (Int, Text, Text) {
 // their positions, and one that's wholly absorbed becomes an empty group.
 pub fn absorb(edit operands: List<Expression>, joint: Joint) -> Bool {
   claim operands.size == (old operands).size
+  claim if joint is :all {
+    every at in 0..operands.size { entails((old operands)[at], operands[at]) }
+  }
+
   claim every chosen: Set<License> {
     holds_joined(joint, operands, chosen) == holds_joined(joint, old operands, chosen)
   }
@@ -43,12 +47,20 @@ pub fn absorb(edit operands: List<Expression>, joint: Joint) -> Bool {
   // If either of two operands could go, this order removes the later one, which is the longer.
   for target in reverse 0..operands.size {
     invariant operands.size == (old operands).size
+    invariant if joint is :all {
+      every at in 0..operands.size { entails((old operands)[at], operands[at]) }
+    }
+
     invariant every chosen: Set<License> {
       holds_joined(joint, operands, chosen) == holds_joined(joint, old operands, chosen)
     }
 
     for other in 0..operands.size {
       invariant operands.size == (old operands).size
+      invariant if joint is :all {
+        every at in 0..operands.size { entails((old operands)[at], operands[at]) }
+      }
+
       invariant every chosen: Set<License> {
         holds_joined(joint, operands, chosen) == holds_joined(joint, old operands, chosen)
       }
@@ -74,6 +86,7 @@ fn overlaps(operand: Expression, sibling: Expression, joint: Joint) -> Bool {
 }
 
 fn without_overlap(operand: Expression, sibling: Expression, joint: Joint) -> Expression {
+  claim if joint is :all { entails(operand, result) }
   claim every chosen: Set<License> {
     if holds(sibling, chosen) == (joint is :all) { holds(result, chosen) == holds(operand, chosen) }
   }
