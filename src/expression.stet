@@ -38,8 +38,26 @@ pub spec fn entails(premise: Expression, conclusion: Expression) -> Bool {
   }
 }
 
+// Whether the expression has this license, with just this exception or with none.
+pub spec fn mentions(expression: Expression, license: License) -> Bool {
+  match expression {
+    :license(own) => own == license
+    :group(_, operands) => any operand in operands { mentions(operand, license) }
+  }
+}
+
+// Whether each license in `part` is one that's in `sources`, with the same exception.
+pub spec fn is_drawn_from(part: Expression, sources: [Expression]) -> Bool {
+  every license: License {
+    if mentions(part, license) {
+      any source in sources { mentions(source, license) }
+    }
+  }
+}
+
 // Joins the operands, without nesting a group in one of its own kind or making a group of one.
 pub fn join(joint: Joint, operands: [Expression]) -> Expression {
+  claim is_drawn_from(result, operands)
   claim every chosen: Set<License> {
     holds(result, chosen) == holds_joined(joint, operands, chosen)
   }
@@ -50,12 +68,14 @@ pub fn join(joint: Joint, operands: [Expression]) -> Expression {
 
 // Replaces each operand that's a group of this kind with its own operands.
 pub fn flatten(joint: Joint, operands: [Expression]) -> List<Expression> {
+  claim every part in result { is_drawn_from(part, operands) }
   claim every chosen: Set<License> {
     holds_joined(joint, result, chosen) == holds_joined(joint, operands, chosen)
   }
 
   var flat = List<Expression>()
   for at, operand in operands {
+    invariant every part in flat { is_drawn_from(part, operands) }
     invariant every chosen: Set<License> {
       holds_joined(joint, flat, chosen) == holds_joined(joint, operands[..at], chosen)
     }
@@ -68,6 +88,7 @@ pub fn flatten(joint: Joint, operands: [Expression]) -> List<Expression> {
 
 // Returns the operands of a group of this kind, and anything else as its own only operand.
 pub fn Expression.split(self, joint: Joint) -> List<Expression> {
+  claim every part in result { is_drawn_from(part, [self]) }
   claim every chosen: Set<License> { holds_joined(joint, result, chosen) == holds(self, chosen) }
 
   if self is :group(kind, operands) and kind == joint { operands } else { [self] }

@@ -4,14 +4,18 @@
 // it may take them to be false, so any part of it that this settles can go. Nothing is multiplied
 // out or factored, so an expression never grows, and its choices stay as their authors wrote them.
 
-import ./expression { Expression, Joint, License, entails, flatten, holds, holds_joined, join }
+import ./expression {
+  Expression, Joint, License, entails, flatten, holds, holds_joined, is_drawn_from, join,
+}
 
 pub fn simplify(original: Expression) -> Expression {
+  claim is_drawn_from(result, [original])
   claim every chosen: Set<License> { holds(result, chosen) == holds(original, chosen) }
 
   :group(joint, children) = original else return original
   var operands = children.map(child => simplify(child))
   loop {
+    invariant every operand in operands { is_drawn_from(operand, [original]) }
     invariant every chosen: Set<License> {
       holds_joined(joint, operands, chosen) == holds(original, chosen)
     }
@@ -34,6 +38,7 @@ pub fn sort_key(operand: Expression) -> (Int, Text, Text) {
 // their positions, and one that's wholly absorbed becomes an empty group.
 pub fn absorb(edit operands: List<Expression>, joint: Joint) -> Bool {
   claim operands.size == (old operands).size
+  claim every at in 0..operands.size { is_drawn_from(operands[at], [(old operands)[at]]) }
   claim if joint is :all {
     every at in 0..operands.size { entails((old operands)[at], operands[at]) }
   }
@@ -47,6 +52,7 @@ pub fn absorb(edit operands: List<Expression>, joint: Joint) -> Bool {
   // If either of two operands could go, this order removes the later one, which is the longer.
   for target in reverse 0..operands.size {
     invariant operands.size == (old operands).size
+    invariant every at in 0..operands.size { is_drawn_from(operands[at], [(old operands)[at]]) }
     invariant if joint is :all {
       every at in 0..operands.size { entails((old operands)[at], operands[at]) }
     }
@@ -57,6 +63,7 @@ pub fn absorb(edit operands: List<Expression>, joint: Joint) -> Bool {
 
     for other in 0..operands.size {
       invariant operands.size == (old operands).size
+      invariant every at in 0..operands.size { is_drawn_from(operands[at], [(old operands)[at]]) }
       invariant if joint is :all {
         every at in 0..operands.size { entails((old operands)[at], operands[at]) }
       }
@@ -86,6 +93,7 @@ fn overlaps(operand: Expression, sibling: Expression, joint: Joint) -> Bool {
 }
 
 fn without_overlap(operand: Expression, sibling: Expression, joint: Joint) -> Expression {
+  claim is_drawn_from(result, [operand])
   claim if joint is :all { entails(operand, result) }
   claim every chosen: Set<License> {
     if holds(sibling, chosen) == (joint is :all) { holds(result, chosen) == holds(operand, chosen) }

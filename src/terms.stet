@@ -1,6 +1,6 @@
 // Combines the files' expressions, and works out which files are responsible for each term.
 
-import ./expression { Expression, License, entails, holds, holds_joined }
+import ./expression { Expression, License, entails, holds, holds_joined, is_drawn_from }
 import ./simplify { absorb, implies, simplify, sort_key }
 
 // One of the parts that a release joins with AND. `files` has the positions, in rising order, of
@@ -15,6 +15,9 @@ pub fn combine(headers: [Expression]) -> List<Term> {
     all_hold(result, chosen) == holds_joined(:all, headers, chosen)
   }
 
+  // No license loses an exception, gains one or changes its name.
+  claim every term in result { is_drawn_from(term.expression, headers) }
+
   // Every term has a file, and no file is blamed for a term that it could do without.
   claim every term in result { are_responsible(term.files, term.expression, headers) }
 
@@ -25,6 +28,7 @@ pub fn combine(headers: [Expression]) -> List<Term> {
 
   var terms = List<Term>()
   for origin, remainder in remainders {
+    invariant every term in terms { is_drawn_from(term.expression, headers) }
     invariant every chosen: Set<License> {
       all_hold(terms, chosen) == holds_joined(:all, remainders[..origin], chosen)
     }
@@ -47,6 +51,7 @@ pub spec fn are_responsible(files: [Size], term: Expression, headers: [Expressio
 
 // A demand is one of the parts that a header joins with AND.
 fn group_by_demand(headers: [Expression]) -> FilesByDemand {
+  claim every demand, _ in result { is_drawn_from(demand, headers) }
   claim every chosen: Set<License> {
     (every demand, _ in result { holds(demand, chosen) }) == holds_joined(:all, headers, chosen)
   }
@@ -55,6 +60,7 @@ fn group_by_demand(headers: [Expression]) -> FilesByDemand {
 
   var files_by_demand: FilesByDemand = Map()
   for file, header in headers {
+    invariant every demand, _ in files_by_demand { is_drawn_from(demand, headers) }
     invariant every chosen: Set<License> {
       (every demand, _ in files_by_demand { holds(demand, chosen) })
         == holds_joined(:all, headers[..file], chosen)
@@ -64,6 +70,7 @@ fn group_by_demand(headers: [Expression]) -> FilesByDemand {
 
     demands = simplify(header).split(:all)
     for at, demand in demands {
+      invariant every seen, _ in files_by_demand { is_drawn_from(seen, headers) }
       invariant every chosen: Set<License> {
         (every seen, _ in files_by_demand { holds(seen, chosen) })
           == (holds_joined(:all, headers[..file], chosen)
@@ -82,6 +89,7 @@ fn group_by_demand(headers: [Expression]) -> FilesByDemand {
 // Returns what's left of each demand once the others have absorbed what they can.
 fn remainders_of(demands: [Expression]) -> List<Expression> {
   claim result.size == demands.size
+  claim every at, demand in demands { is_drawn_from(result[at], [demand]) }
   claim every chosen: Set<License> {
     holds_joined(:all, result, chosen) == holds_joined(:all, demands, chosen)
   }
@@ -91,6 +99,7 @@ fn remainders_of(demands: [Expression]) -> List<Expression> {
   var remainders = copy demands
   while absorb(edit remainders, :all) {
     invariant remainders.size == demands.size
+    invariant every at, demand in demands { is_drawn_from(remainders[at], [demand]) }
     invariant every chosen: Set<License> {
       holds_joined(:all, remainders, chosen) == holds_joined(:all, demands, chosen)
     }
