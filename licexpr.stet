@@ -1,7 +1,7 @@
 // Reads the license lines in source headers, and writes one simplified expression for a release.
 
-import ./src/expression { Expression, join }
-import ./src/header
+import ./src/expression { Expression, License, holds, is_drawn_from, join }
+import ./src/header { Reading }
 import ./src/identifiers { Index, Table, TableProblem }
 import ./src/mistakes { Mistake }
 import ./src/parser { Unknown }
@@ -37,23 +37,45 @@ Problem is Shown {
 // by its position in `headers`.
 export fn normalize(headers: [List<u8>], identifiers: Table) -> Release fails Problem {
   index = Index.new(identifiers) catch e { fail :bad_table(e) }
-  if headers.is_empty() { fail :no_headers }
+  summarize(List.filled_by(headers.size, file => header.read(headers[file], file, index)))
+}
 
-  var expressions = List<Expression>(), unknowns = List<Unknown>(), mistakes = List<Mistake>()
-  for file, text in headers {
-    reading = header.read(text, file, index)
-    expressions.push(reading.expression)
-    unknowns.extend(reading.unknowns)
-    mistakes.extend(reading.mistakes)
+fn summarize(readings: [Reading]) -> Release fails Problem {
+  // No file is left out, and no flag is lost.
+  claim fails == (readings.is_empty() or readings.any(reading => not reading.mistakes.is_empty()))
+  claim if succeeds {
+    result.unknowns == readings.flat_map(reading => reading.unknowns)
   }
 
-  if not mistakes.is_empty() { fail :bad_headers(mistakes) }
+  claim if succeeds {
+    any written: Expression {
+      result.expression == written.spdx()
+        and stands_for(written, readings.map(reading => reading.expression))
+    }
+  }
 
+  if readings.is_empty() { fail :no_headers }
+  if readings.any(reading => not reading.mistakes.is_empty()) {
+    fail :bad_headers(readings.flat_map(reading => reading.mistakes))
+  }
+
+  expressions = readings.map(reading => reading.expression)
   combined = terms.combine(expressions)
+  whole = join(:all, combined.map(term => term.expression))
+  prove stands_for(whole, expressions)
+
   Release {
-    expression: join(:all, combined.map(term => term.expression)).spdx(),
+    expression: whole.spdx(),
     terms: combined.map(term => Term { expression: term.expression.spdx(), files: term.files }),
-    unknowns,
+    unknowns: readings.flat_map(reading => reading.unknowns),
+  }
+}
+
+// Whether `whole` is satisfied by the same sets of licenses as all of the headers, and has only
+// their licenses.
+spec fn stands_for(whole: Expression, headers: [Expression]) -> Bool {
+  is_drawn_from(whole, headers) and every chosen: Set<License> {
+    holds(whole, chosen) == every each_header in headers { holds(each_header, chosen) }
   }
 }
 
