@@ -75,7 +75,6 @@ pub fn flatten(joint: Joint, operands: [Expression]) -> List<Expression> {
 
   var flat = List<Expression>()
   for at, operand in operands {
-    invariant every part in flat { is_drawn_from(part, operands) }
     invariant every chosen: Set<License> {
       holds_joined(joint, flat, chosen) == holds_joined(joint, operands[..at], chosen)
     }

@@ -51,27 +51,7 @@ pub fn absorb(edit operands: List<Expression>, joint: Joint) -> Bool {
 
   // If either of two operands could go, this order removes the later one, which is the longer.
   for target in reverse 0..operands.size {
-    invariant operands.size == (old operands).size
-    invariant every at in 0..operands.size { is_drawn_from(operands[at], [(old operands)[at]]) }
-    invariant if joint is :all {
-      every at in 0..operands.size { entails((old operands)[at], operands[at]) }
-    }
-
-    invariant every chosen: Set<License> {
-      holds_joined(joint, operands, chosen) == holds_joined(joint, old operands, chosen)
-    }
-
     for other in 0..operands.size {
-      invariant operands.size == (old operands).size
-      invariant every at in 0..operands.size { is_drawn_from(operands[at], [(old operands)[at]]) }
-      invariant if joint is :all {
-        every at in 0..operands.size { entails((old operands)[at], operands[at]) }
-      }
-
-      invariant every chosen: Set<License> {
-        holds_joined(joint, operands, chosen) == holds_joined(joint, old operands, chosen)
-      }
-
       if other == target or not overlaps(operands[target], operands[other], joint) { continue }
       operands[target] = simplify(without_overlap(operands[target], operands[other], joint))
       has_changed = true

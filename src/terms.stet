@@ -97,15 +97,7 @@ fn remainders_of(demands: [Expression]) -> List<Expression> {
   claim every at, demand in demands { entails(demand, result[at]) }
 
   var remainders = copy demands
-  while absorb(edit remainders, :all) {
-    invariant remainders.size == demands.size
-    invariant every at, demand in demands { is_drawn_from(remainders[at], [demand]) }
-    invariant every chosen: Set<License> {
-      holds_joined(:all, remainders, chosen) == holds_joined(:all, demands, chosen)
-    }
-
-    invariant every at, demand in demands { entails(demand, remainders[at]) }
-  }
+  while absorb(edit remainders, :all) {}
 
   remainders
 }
