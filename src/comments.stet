@@ -19,6 +19,8 @@ const marks = ascii_set_where(c => c.is_space() or `/*#;%!-<>{}[]'"=|.:@\~`.has(
 const word_marks: List<Text> = ["(*", "\u{feff}", "REM ", "rem ", "dnl "]
 const line_comments: List<Text> = ["//", "#", "--", ";", "%"]
 
+const block_lookalikes: List<Text> = ["--[", "#|", "#=", "#[", "###", `%{`]
+
 const closers: List<Text> = [
   "*/",
   "*)",
@@ -66,12 +68,17 @@ fn split_line(line: [u8], place: Place) -> List<Passage> {
       text: without_border(marked[text_start..]),
       place: Place { ..place, column: start + text_start + 1 },
       is_bare: text_start == 0,
-      ends_comment: next > end or line_comments.any(mark => marked.trim().starts_with(mark)),
+      ends_comment: next > end or is_line_comment(marked.trim()),
     })
 
     start = line.skip(next, blank)
     if start == line.size { return found }
   }
+}
+
+fn is_line_comment(marked: [u8]) -> Bool {
+  line_comments.any(mark => marked.starts_with(mark))
+    and not block_lookalikes.any(mark => marked.starts_with(mark))
 }
 
 // Returns where the next closer starts and ends.

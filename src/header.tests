@@ -41,6 +41,9 @@ test "a wrapped line keeps its exception" {
     "/* License: A */\n/* WITH X */",
     "/*\n * License: (\n *   A\n *   WITH X\n * )\n */",
     "License: A\nwith X",
+    "--[[ License: A\nWITH X ]]",
+    "#| License: A\nWITH X |#",
+    "#= License: A\nWITH X =#",
   )
   expect says(header) == "A WITH X"
 }
