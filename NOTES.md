@@ -21,3 +21,26 @@
 5. No file is silently left out. If a header can't be read there's no expression, and I'm told the
    file, line and column.
 6. The same files give the same expression, in whatever order I list them.
+
+## Other rules
+- An expression goes on to the next line of its comment if it ends with an operator, a comma or `(`,
+  or if that line begins with an operator, a comma or `)`. So prose that begins with "With" needs a
+  blank line above it. A blank line always ends an expression.
+- A `License:` line that holds prose is a mistake, even if the header has an SPDX line too.
+- A line that begins with SPDX's tag and has no colon is a mistake. "Licence" is read as "License".
+- Each license line gives at most one mistake. Unknown identifiers are only reported once there are
+  no mistakes.
+- Having no files is an error, and not an empty expression.
+- `(A OR B) WITH X`, a second exception, a listed exception in a license's place and a listed license
+  after WITH are all mistakes. Any exception may go with any license.
+- `A, and B, or C` and `GPL-2.0 or later` are mistakes, since each could be misread.
+- In `with Classpath exception`, the last word is dropped unless the table has it as part of the name.
+- Any listed license may take a `+`, which makes it a different term. An alias may not, so `GPL-2+`
+  is unknown unless the table has that very alias. Versions are never compared.
+- An alias may be several words, but an unknown name of several words is a mistake. An alias can't
+  stand for another alias.
+- Unknown identifiers are the same only if their case is too. `LicenseRef-…`, `NONE` and
+  `NOASSERTION` are unknown unless the table lists them.
+- Operands are written shortest first and then alphabetically, with each inner group in parentheses.
+- The command release-license takes a file's header to be its first 30 lines, and any more up to a
+  blank one. It exits with 3 if it printed an expression but met an unknown identifier.
