@@ -1,0 +1,214 @@
+// Compares `normalize` with a model that shares no code with it. The model writes headers as people
+// do, knows what it meant by each, and has its own reader for the answer.
+
+import random
+import ../licexpr { Release, normalize }
+import ../src/identifiers { Alias, Table }
+
+const entries = Table {
+  licenses: ["MIT", "MIT-0", "Apache-2.0", "GPL-2.0-only"],
+  exceptions: ["Classpath-exception-2.0"],
+  aliases: [
+    Alias { old: "Expat", current: "MIT" },
+    Alias { old: "MIT No Attribution", current: "MIT-0" },
+    Alias { old: "Apache License 2.0", current: "Apache-2.0" },
+    Alias { old: "GPL-2", current: "GPL-2.0-only" },
+    Alias { old: "Classpath", current: "Classpath-exception-2.0" },
+    Alias { old: "GNU Classpath", current: "Classpath-exception-2.0" },
+    Alias { old: "GPL-2 CE", current: "GPL-2.0-only WITH Classpath-exception-2.0" },
+  ],
+}
+
+// Each row has the ways to spell one license, and begins with the one that a release has to use.
+const spellings: List<List<Text>> = [
+  ["MIT", "mit", "Expat"],
+  ["MIT-0", "MIT No Attribution"],
+  ["Apache-2.0", "Apache License 2.0", "APACHE license 2.0"],
+  ["Apache-2.0+", "apache-2.0+"],
+  ["GPL-2.0-only", "GPL-2"],
+  [
+    "GPL-2.0-only WITH Classpath-exception-2.0",
+    "GPL-2 with Classpath exception",
+    "gpl-2 With GNU Classpath Exception",
+    "GPL-2 CE",
+  ],
+  ["GPL-2.0-only WITH Claspath", "GPL-2 with Claspath exception"],
+  ["Expat+"],
+]
+
+const unknown_names: List<Text> = ["Claspath", "Expat+"]
+
+// For each set of those licenses, whether it satisfies an expression.
+type Truth = List<Bool>
+
+fn truth_of_row(row: Int) -> Truth {
+  List.filled_by(1 << spellings.size, set => ((set >> row) & 1) == 1)
+}
+
+fn joined_truth(is_and: Bool, parts: [Truth]) -> Truth {
+  List.filled_by(parts[0].size, set => {
+    if is_and { parts.all(part => part[set]) } else { parts.any(part => part[set]) }
+  })
+}
+
+data Phrase { text: Text, truth: Truth }
+
+// From the loosest to the tightest.
+const operators: List<List<Text>> = [[", and", ", or", " , AND"], [" or", " OR"], [" and", " AND"]]
+
+fn one_of(edit rng: random.Rng, texts: [Text]) -> Text { texts[rng.below(texts.size)] }
+
+// `level` is a position in `operators`, and `depth` is how many more parentheses may be nested.
+fn random_phrase(edit rng: random.Rng, level: Int, depth: Int) -> Phrase {
+  if level == operators.size { return random_operand(edit rng, depth) }
+
+  count = if rng.below(3) == 0 { 2 + rng.below(2) } else { 1 }
+  parts = List.filled_by(count, _ => random_phrase(edit rng, level + 1, depth))
+  operator = one_of(edit rng, operators[level])
+  Phrase {
+    text: parts.map(part => part.text).join("{operator} "),
+    truth: joined_truth(operator.lower_ascii().ends_with("and"), parts.map(part => part.truth)),
+  }
+}
+
+fn random_operand(edit rng: random.Rng, depth: Int) -> Phrase {
+  if depth > 0 and rng.below(5) == 0 {
+    inner = random_phrase(edit rng, 0, depth - 1)
+    gap = one_of(edit rng, ["", " "])
+    return Phrase { text: "({gap}{inner.text}{gap})", truth: inner.truth }
+  }
+
+  row = rng.below(spellings.size)
+  Phrase { text: one_of(edit rng, spellings[row]), truth: truth_of_row(row) }
+}
+
+// How a comment opens, goes on to another line, and closes.
+const styles: List<(Text, Text, Text)> = [
+  ("// ", "\n// ", ""),
+  ("# ", "\r\n#\t", ""),
+  ("/* ", "\n * ", " */"),
+  ("/* ", " */\n/* ", " */"),
+  ("(* ", "  *\r * ", "\n *)"),
+  ("<!-- ", "\n", " -->"),
+  ("REM ", "\nREM ", ""),
+]
+
+fn as_header(phrase: Str, edit rng: random.Rng) -> Text {
+  (opener, line_break, closer) = styles[rng.below(styles.size)]
+  var text = "{opener}Copyright Ann{line_break}SPDX-License-Identifier:"
+  for at, word in phrase.words().list() {
+    may_wrap = at > 0 and word.lower_ascii() is "and" | "or" | "with"
+    text.add(if may_wrap and rng.below(3) == 0 { line_break } else { " " })
+    text.add(word)
+  }
+
+  "{text}{line_break}Redistribution and use are allowed.{closer}\nint main;\n"
+}
+
+// Reads only what a release may write: current identifiers, and parentheses around inner groups.
+fn truth_of(written: Str) -> Truth {
+  if spellings.find_where(row => row[0] == written) is some(row) { return truth_of_row(row) }
+
+  needs = outer_parts(written, " AND ")
+  options = outer_parts(written, " OR ")
+  if (needs.size > 1) == (options.size > 1) { panic("this isn't a license or one kind of group") }
+  parts = if needs.size > 1 { needs } else { options }
+  joined_truth(needs.size > 1, parts.map(part => truth_of(without_parentheses(part))))
+}
+
+fn without_parentheses(part: Str) -> Str {
+  if part.starts_with("(") and part.ends_with(")") { part[1..part.size - 1] } else { part }
+}
+
+// Splits the text at each separator that's outside all parentheses.
+fn outer_parts(text: Str, separator: Str) -> List<Text> {
+  var parts = List<Text>(), pending = ""
+  for piece in text.split_text(separator) {
+    pending.add(piece)
+    if pending.count("(") == pending.count(")") {
+      parts.push(replace(edit pending, ""))
+    } else {
+      pending.add(separator)
+    }
+  }
+
+  if not pending.is_empty() { panic("the parentheses don't match") }
+  parts
+}
+
+// Each use of an unknown name, with its file, line and column.
+fn unknowns_in(headers: [Text]) -> List<(Text, Int, Int, Int)> {
+  var found = List<(Text, Int, Int, Int)>()
+  for file, header in headers {
+    for row, line in header.replace("\r\n", "\n").replace("\r", "\n").lines() {
+      for at in 0..line.size {
+        name = unknown_names.first_where(name => line.bytes[at..].starts_with(name)) else continue
+        found.push((name, file, row + 1, at + 1))
+      }
+    }
+  }
+
+  found
+}
+
+fn release_of(headers: [Text]) -> Release {
+  normalize(headers.map(header => copy header.bytes), entries)
+}
+
+data Project { headers: List<Text>, truths: List<Truth> }
+
+fn random_projects(seed: Int) -> List<Project> {
+  var rng = random.new(seed)
+  List.filled_by(5, _ => {
+    phrases = List.filled_by(1 + rng.below(4), _ => random_phrase(edit rng, 0, 2))
+    Project {
+      headers: phrases.map(phrase => as_header(phrase.text, edit rng)),
+      truths: phrases.map(phrase => phrase.truth),
+    }
+  })
+}
+
+test "a release means what the headers' authors did" (seed: Int) {
+  for project in random_projects(seed) {
+    expect truth_of(release_of(project.headers).expression) == joined_truth(true, project.truths)
+
+    // Among other files, a part that was misread might be absorbed.
+    for file, header in project.headers {
+      expect truth_of(release_of([header]).expression) == project.truths[file]
+    }
+  }
+}
+
+test "the terms make up the expression, and their files need them" (seed: Int) {
+  for project in random_projects(seed) {
+    release = release_of(project.headers)
+    parts = outer_parts(release.expression, " AND ")
+    expect release.terms.map(term => term.expression)
+      == if parts.size == 1 { parts } else { parts.map(part => "{without_parentheses(part)}") }
+
+    for term in release.terms {
+      truth = truth_of(term.expression)
+      needing = List
+        .filled_by(project.truths.size, file => file)
+        .filter(file => joined_truth(true, [project.truths[file], truth]) == project.truths[file])
+      expect not term.files.is_empty() and term.files.all(file => needing.has(file))
+    }
+  }
+}
+
+test "just the unknown names are flagged, each at its place" (seed: Int) {
+  for project in random_projects(seed) {
+    flagged = release_of(project.headers).unknowns
+      .map(use => (use.name, Int(use.place.file), Int(use.place.line), Int(use.place.column)))
+    expect flagged == unknowns_in(project.headers)
+  }
+}
+
+test "the order of the files doesn't change the expression" (seed: Int) {
+  var rng = random.new(seed)
+  for project in random_projects(seed) {
+    var shuffled = copy project.headers
+    rng.shuffle(edit shuffled)
+    expect release_of(shuffled).expression == release_of(project.headers).expression
+  }
+}
