@@ -24,8 +24,9 @@
 
 ## Other rules
 - An expression goes on to the next line of its comment if it ends with an operator, a comma or `(`,
-  or if that line begins with an operator, a comma or `)`. So prose that begins with "With" needs a
-  blank line above it. A blank line always ends an expression.
+  or if that line begins with an operator, a comma, `)`, the next word of an alias, or the last word
+  of `with Classpath exception`. So prose that begins with "With" needs a blank line above it. A
+  blank line always ends an expression.
 - A `License:` line that holds prose is a mistake, even if the header has an SPDX line too.
 - A line that begins with SPDX's tag and has no colon is a mistake. "Licence" is read as "License".
 - Each license line gives at most one mistake. Unknown identifiers are only reported once there are

@@ -5,7 +5,7 @@ import ./expression { Expression, join }
 import ./identifiers { Index }
 import ./mistakes { Mistake }
 import ./parser { Unknown }
-import ./tokens { Place, Token, blank }
+import ./tokens { Place, Token, blank, name_of }
 
 // What a header says. The expression joins all of its license lines with AND, and is only the
 // whole story if there are no mistakes.
@@ -27,7 +27,8 @@ pub fn read(header: [u8], file: Size, index: Index) -> Reading {
     offset = expression_start(passage.text) else continue
     start = Place { ..passage.place, column: passage.place.column + offset }
     first_tokens = tokens.split(passage.text[offset..], start)
-    parsed = parser.parse(with_wrapped_lines(first_tokens, passages[at..]), start, index) catch e {
+    all_tokens = with_wrapped_lines(first_tokens, passages[at..], index)
+    parsed = parser.parse(all_tokens, start, index) catch e {
       mistakes.push(e)
       continue
     }
@@ -78,7 +79,11 @@ fn skip_tag(text: [u8], at: Size, tag: Str) -> Size? {
 
 // Adds the lines that an expression was wrapped onto. Stopping at the end of its first line could
 // leave behind an exception or a choice, and still parse. `passages` begins with that first line.
-fn with_wrapped_lines(take first_tokens: List<Token>, passages: [Passage]) -> List<Token> {
+fn with_wrapped_lines(
+  take first_tokens: List<Token>,
+  passages: [Passage],
+  index: Index,
+) -> List<Token> {
   var all_tokens = first_tokens
   for at in 1..passages.size {
     passage = passages[at]
@@ -86,18 +91,30 @@ fn with_wrapped_lines(take first_tokens: List<Token>, passages: [Passage]) -> Li
     if is_code or expression_start(passage.text) is not none { break }
 
     more = tokens.split(passage.text, passage.place)
-    if not continues(all_tokens, more) { break }
+    if not continues(all_tokens, more, index) { break }
     all_tokens.append(more)
   }
 
   all_tokens
 }
 
-fn continues(before: [Token], after: [Token]) -> Bool {
+fn continues(before: [Token], after: [Token], index: Index) -> Bool {
   last = before.last() else return false
   first = after.first() else return false
   last.is_operator()
     or last.symbol is :open | :comma
     or first.is_operator()
     or first.symbol is :close | :comma
+    or (last.symbol is :word and continues_name(before, after, index))
+}
+
+// Whether the line break is inside an alias, or before the noun in "with OpenSSL exception".
+fn continues_name(before: [Token], after: [Token], index: Index) -> Bool {
+  start = (before.find_last_where(token => token.symbol is not :word) else -1) + 1
+  name = name_of(before[start..])
+  if index.begins_alias("{name} {after[0].text}") { return true }
+
+  is_exception = before.get(start - 1)?.symbol == :with_
+    and (start == before.size - 1 or index.begins_alias(name))
+  is_exception and after[0].is_exception_noun() and after.get(1)?.symbol != :word
 }

@@ -52,6 +52,24 @@ test "a wrapped line keeps its choice" {
   expect says("// License: A\n// or B,\n// and C") == "(A OR B) AND C"
 }
 
+test "a line may be wrapped in the middle of a name" {
+  expect says("# License: GPL-2.0+ with Classpath\n# exception or MIT")
+    == "GPL-2.0-or-later WITH Classpath-exception-2.0 OR MIT"
+  expect says("# License: A with Unlisted\n# Exception\n# or B") == "A WITH Unlisted OR B"
+
+  name = each("Apache\n# License 2.0", "Apache License\n# 2.0", "apache\n# license\n# 2.0")
+  expect says("# License: MIT or {name}, and A") == "(MIT OR Apache-2.0) AND A"
+}
+
+test "a wrapped name that goes wrong is a mistake" {
+  expect mistakes_in("# License: Apache\n# License 3.0, and A") == [(:expected_operator, 2, 3)]
+}
+
+test "prose about exceptions isn't part of the expression" {
+  expect says("// License: A WITH X\n// Exception handling, and unwinding") == "A WITH X"
+  expect says("// License: A\n// Exception, and its subclasses") == "A"
+}
+
 test "code, and a later paragraph, aren't part of the expression" {
   header = each(
     "-- SPDX-License-Identifier: A\nwith Ada.Text_IO;",

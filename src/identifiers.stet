@@ -26,10 +26,17 @@ pub type Meaning = license(License) | exception(Text)
 
 // A table that has been checked. The keys are in lower case, since SPDX ignores an identifier's
 // case.
-pub type Index { listed: Map<Text, Meaning>, aliases: Map<Text, Meaning> }
+pub type Index {
+  listed: Map<Text, Meaning>,
+  aliases: Map<Text, Meaning>,
+
+  // Each alias's first word, its first two words, and so on up to all of it.
+  alias_beginnings: Set<Text>,
+}
 
 pub fn Index.new(entries: Table) -> Index fails TableProblem {
-  var index = Index { listed: Map(), aliases: Map() }
+  alias_beginnings = Set.of(entries.aliases.flat_map(alias => beginnings(alias.old.lower_ascii())))
+  var index = Index { listed: Map(), aliases: Map(), alias_beginnings }
   for id in entries.licenses { index.add_listed(id, :license(License { id })) }
   for id in entries.exceptions { index.add_listed(id, :exception(id)) }
   for alias in entries.aliases { index.add_alias(alias) }
@@ -39,6 +46,14 @@ pub fn Index.new(entries: Table) -> Index fails TableProblem {
 // Returns none for a name that the table doesn't have.
 pub fn Index.look_up(self, name: Str) -> Meaning? {
   @aliases.get(name.lower_ascii()) else @look_up_listed(name)
+}
+
+// Whether these are the first words of an alias, or all of one.
+pub fn Index.begins_alias(self, words: Str) -> Bool { @alias_beginnings.has(words.lower_ascii()) }
+
+fn beginnings(name: Str) -> List<Text> {
+  words = name.words().list()
+  List.filled_by(words.size, last => words[..last + 1].join(" "))
 }
 
 // Any listed license may take a plus, for "or later". An alias may not, since adding one to its

@@ -8,7 +8,7 @@
 import ./expression { Expression, Joint, License, join }
 import ./identifiers { Index }
 import ./mistakes { Mistake, MistakeKind }
-import ./tokens { Place, Symbol, Token }
+import ./tokens { Place, Symbol, Token, name_of }
 
 // Everything that walks an expression recurses, on the stack of the caller's thread.
 pub const max_nesting = 100
@@ -114,7 +114,7 @@ fn Parser.exception(edit self) -> Text fails Mistake {
 
   // In Debian's "with OpenSSL exception", the last word isn't part of the name.
   has_noun = spelled.size > 1
-    and spelled[spelled.size - 1].text.equals_no_case_ascii("exception")
+    and spelled[spelled.size - 1].is_exception_noun()
     and @index.look_up(name_of(spelled)) is none
   words = if has_noun { spelled[..spelled.size - 1] } else { spelled }
 
@@ -134,8 +134,6 @@ fn flag(words: [Token], edit unknowns: List<Unknown>) -> Text fails Mistake {
   unknowns.push(Unknown { name: words[0].text, place: words[0].place })
   words[0].text
 }
-
-fn name_of(words: [Token]) -> Text { words.map(word => word.text).join(" ") }
 
 fn Parser.eat_words(edit self) -> List<Token> {
   start = @at

@@ -36,6 +36,11 @@ pub fn is_word(text: Str) -> Bool {
 
 pub fn Token.is_operator(self) -> Bool { @symbol is :and_ | :or_ | :with_ }
 
+// Whether it's the last word of Debian's "with OpenSSL exception".
+pub fn Token.is_exception_noun(self) -> Bool { @text.equals_no_case_ascii("exception") }
+
+pub fn name_of(words: [Token]) -> Text { words.map(word => word.text).join(" ") }
+
 // The place just after the token.
 pub fn Token.end(self) -> Place { Place { ..@place, column: @place.column + @text.size } }
 

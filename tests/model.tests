@@ -93,12 +93,12 @@ const styles: List<(Text, Text, Text)> = [
   ("REM ", "\nREM ", ""),
 ]
 
+// Any gap between two words may become a line break.
 fn as_header(phrase: Str, edit rng: random.Rng) -> Text {
   (opener, line_break, closer) = styles[rng.below(styles.size)]
   var text = "{opener}Copyright Ann{line_break}SPDX-License-Identifier:"
   for at, word in phrase.words().list() {
-    may_wrap = at > 0 and word.lower_ascii() is "and" | "or" | "with"
-    text.add(if may_wrap and rng.below(3) == 0 { line_break } else { " " })
+    text.add(if at > 0 and rng.below(3) == 0 { line_break } else { " " })
     text.add(word)
   }
 
