@@ -27,6 +27,9 @@
   or if that line begins with an operator, a comma, `)`, the next word of an alias, or the last word
   of `with Classpath exception`. So prose that begins with "With" needs a blank line above it. A
   blank line always ends an expression.
+- If a line has other text before SPDX's tag, its first word or run of signs is taken to be a comment
+  mark, like Fortran's `C`, and is stripped from the header's other lines. Its case is ignored, and a
+  line number matches any other of the same length.
 - A `License:` line that holds prose is a mistake, even if the header has an SPDX line too.
 - A line that begins with SPDX's tag and has no colon is a mistake. "Licence" is read as "License".
 - Each license line gives at most one mistake. Unknown identifiers are only reported once there are

@@ -1,6 +1,6 @@
 // Strips comment marks. The file's language isn't known, so this knows the marks of most of them.
 
-import ./tokens { Place, blank }
+import ./tokens { Place, blank, word_part, word_start }
 
 // A line, or the part of one up to the end of a comment, without the marks around it.
 pub data Passage {
@@ -16,7 +16,8 @@ pub data Passage {
 
 // A parenthesis isn't one of these, since an expression may begin or end with one.
 const marks = ascii_set_where(c => c.is_space() or `/*#;%!-<>{}[]'"=|.:@\~`.has(c))
-const word_marks: List<Text> = ["(*", "\u{feff}", "REM ", "rem ", "dnl "]
+const long_marks: List<Text> = ["(*", "\u{feff}"]
+const word_marks: List<Text> = ["rem", "dnl"]
 const line_comments: List<Text> = ["//", "#", "--", ";", "%"]
 
 const block_lookalikes: List<Text> = ["--[", "#|", "#=", "#[", "###", `%{`]
@@ -41,8 +42,12 @@ const closers: List<Text> = [
   "'''",
 ]
 
+// At the start of a line, each of these may be a comment's margin, as `'''` is in Visual Basic.
+const margin_closers: List<Text> = ["%>", "#>", `"""`, "'''"]
+
 const closer_start = ascii_set_where(c => closers.any(closer => closer[0] == c))
 const line_break = ascii_set("\r\n")
+const sign_end = ascii_set_where(c => word_start.has(c) or " \t(),".has(c))
 
 // The header needn't be UTF-8, and its lines may end with LF, CR LF or CR.
 pub fn passages(header: [u8], file: Size) -> List<Passage> {
@@ -61,7 +66,8 @@ pub fn passages(header: [u8], file: Size) -> List<Passage> {
 fn split_line(line: [u8], place: Place) -> List<Passage> {
   var found = List<Passage>(), start = 0
   loop {
-    (end, next) = find_closer(line, start) else (line.size, line.size)
+    (end, next) = find_closer(line, if start == 0 { margin_end(line) } else { start })
+      else (line.size, line.size)
     marked = line[start..end]
     text_start = skip_marks(marked)
     found.push(Passage {
@@ -74,6 +80,40 @@ fn split_line(line: [u8], place: Place) -> List<Passage> {
     start = line.skip(next, blank)
     if start == line.size { return found }
   }
+}
+
+fn margin_end(line: [u8]) -> Size {
+  indent = line.skip(0, blank)
+  margin = margin_closers.first_where(mark => line[indent..].starts_with(mark)) else return 0
+  indent + margin.size
+}
+
+// The first word or run of signs, in a form that's the same on each line if it's really a comment
+// mark that isn't listed here, such as Fortran's "C" or COBOL's line number.
+pub fn Passage.lead(self) -> List<u8> {
+  lead = @text[..lead_size(@text)].trim_chars(marks)
+  if lead.all(byte => byte.is_digit()) {
+    List.filled(lead.size, u8('0'))
+  } else {
+    lead.lower_ascii()
+  }
+}
+
+// The passage as it would be if its lead were a comment mark.
+pub fn Passage.without_lead(self) -> Passage {
+  size = lead_size(@text)
+  start = size + skip_marks(@text[size..])
+  Passage {
+    text: @text[start..],
+    place: Place { ..@place, column: @place.column + start },
+    is_bare: false,
+    ends_comment: @ends_comment,
+  }
+}
+
+fn lead_size(text: [u8]) -> Size {
+  if text.first() is some(first) and word_start.has(first) { return text.skip(0, word_part) }
+  text.find_in(sign_end) else text.size
 }
 
 fn is_line_comment(marked: [u8]) -> Bool {
@@ -95,11 +135,15 @@ fn find_closer(line: [u8], from: Size) -> (Size, Size)? {
 
 fn skip_marks(text: [u8]) -> Size {
   var at = text.skip(0, marks)
-  while word_marks.first_where(mark => text[at..].starts_with(mark)) is some(found) {
-    at = text.skip(at + found.size, marks)
-  }
-
+  while long_mark_size(text[at..]) is some(size) { at = text.skip(at + size, marks) }
   at
+}
+
+fn long_mark_size(text: [u8]) -> Size? {
+  if long_marks.first_where(mark => text.starts_with(mark)) is some(found) { return found.size }
+
+  found = try word_marks.first_where(mark => text.first_items(mark.size).equals_no_case_ascii(mark))
+  if found.size == text.size or blank.has(text[found.size]) { found.size } else { none }
 }
 
 // Removes the right side of a box that's drawn around a comment. Marks that touch the last word

@@ -16,6 +16,7 @@ test "the marks of many languages are stripped" {
     ("..", ""),
     (`.\"`, ""),
     ("@REM ", ""),
+    ("Rem\t", ""),
     ("dnl ", ""),
     ("/*", "*/"),
     ("/**", " **/"),

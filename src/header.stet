@@ -17,7 +17,7 @@ const plain_tags: List<Text> = ["license", "licence"]
 
 pub fn read(header: [u8], file: Size, index: Index) -> Reading {
   var lines = List<Expression>(), unknowns = List<Unknown>(), mistakes = List<Mistake>()
-  passages = comments.passages(header, file)
+  passages = without_own_marks(comments.passages(header, file))
   for at, passage in passages {
     if lacks_colon(passage.text) {
       mistakes.push(Mistake { kind: :missing_colon, place: passage.place })
@@ -44,9 +44,31 @@ pub fn read(header: [u8], file: Size, index: Index) -> Reading {
   Reading { expression: join(:all, lines), unknowns, mistakes }
 }
 
+// Whatever leads a line that has SPDX's tag further on is taken to be this header's comment mark,
+// and is stripped from its other lines. No list of marks has every language's.
+fn without_own_marks(take passages: List<Passage>) -> List<Passage> {
+  own_marks = Set.of(passages.filter_map(passage => own_mark(passage)))
+  if own_marks.is_empty() { return passages }
+
+  passages.map(passage => {
+    is_marked = own_marks.has(passage.lead()) and expression_start(passage.text) is none
+    if is_marked { passage.without_lead() } else { passage }
+  })
+}
+
+fn own_mark(passage: Passage) -> List<u8>? {
+  if expression_start(passage.text) is none { return none }
+  lead = passage.lead()
+  is_tag =
+    spdx_tags.any(tag => lead.starts_with(tag)) or plain_tags.any(tag => lead.starts_with(tag))
+  if is_tag or lead.is_empty() { none } else { lead }
+}
+
 // Returns where the expression begins, if this is a license line. SPDX's tag counts anywhere in a
 // line. "License:" has to begin one, since prose has that word too.
 fn expression_start(text: [u8]) -> Size? {
+  if not text.has(':') { return none }
+
   lower = text.lower_ascii()
   spdx = spdx_tags.filter_map(tag => find_tag(lower, tag)).min()
   plain = plain_tags.filter_map(tag => skip_tag(lower, 0, tag)).first() else return spdx

@@ -70,6 +70,29 @@ test "prose about exceptions isn't part of the expression" {
   expect says("// License: A\n// Exception, and its subclasses") == "A"
 }
 
+test "a wrapped line is read in a language whose mark isn't listed" {
+  (mark, next) = each(("C     ", "C     "), ("Rem ", "Rem "), ("C Ann. ", "c... "), ("$!", "$! "))
+  expect says("{mark}SPDX-License-Identifier: A\n{next}WITH X") == "A WITH X"
+  expect says("{next}License: B\n{mark}SPDX-License-Identifier: A") == "B AND A"
+}
+
+test "a mark on a line of its own is a blank line, and not a license" {
+  mark = each("C", "REM", "NB.")
+  expect says("{mark} SPDX-License-Identifier: A OR\n{mark}\n") is none
+  expect says("{mark} SPDX-License-Identifier: A\n{mark}\n{mark} With thanks") == "A"
+}
+
+test "a mark that looks like a closer doesn't end an expression" {
+  mark = each("'''", "%>", "#>")
+  expect says("{mark} License: A\n{mark} WITH X") == "A WITH X"
+}
+
+test "a star that touches a parenthesis closes a comment, so the expression is refused" {
+  expect says("000100*SPDX-License-Identifier: (A\n000200*OR B)") == "A OR B"
+  expect mistakes_in("000100*SPDX-License-Identifier: (A\n000200*) OR B")
+    == [(:unclosed_parenthesis, 1, 33)]
+}
+
 test "code, and a later paragraph, aren't part of the expression" {
   header = each(
     "-- SPDX-License-Identifier: A\nwith Ada.Text_IO;",

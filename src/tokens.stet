@@ -12,8 +12,8 @@ pub type Symbol = word | and_ | or_ | with_ | open | close | comma | stray
 pub data Token { symbol: Symbol, text: Text, place: Place }
 
 pub const blank = ascii_set(" \t")
-const word_start = ascii_set_where(c => c.is_letter() or c.is_digit())
-const word_part = ascii_set_where(c => word_start.has(c) or c is '.' | '-' | '_' | ':')
+pub const word_start = ascii_set_where(c => c.is_letter() or c.is_digit())
+pub const word_part = ascii_set_where(c => word_start.has(c) or c is '.' | '-' | '_' | ':')
 
 // `start` is the place of the text's first byte.
 pub fn split(text: [u8], start: Place) -> List<Token> {

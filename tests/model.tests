@@ -91,6 +91,14 @@ const styles: List<(Text, Text, Text)> = [
   ("(* ", "  *\r * ", "\n *)"),
   ("<!-- ", "\n", " -->"),
   ("REM ", "\nREM ", ""),
+  ("Rem ", "\nrem\t", ""),
+  ("C     ", "\nc     ", ""),
+  ("000100* ", "\n000200* ", ""),
+  ("@c ", "\n@c ", ""),
+  ("NB. ", "\nNB. ", ""),
+  ("⍝", "\n⍝", ""),
+  ("''' ", "\n''' ", ""),
+  ("%> ", "\n%> ", ""),
 ]
 
 // Any gap between two words may become a line break.
