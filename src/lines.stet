@@ -1,0 +1,122 @@
+// Finds the license lines in a file's header, and where each one's expression ends.
+
+import ./comments { Passage }
+import ./identifiers { Index }
+import ./mistakes { Mistake }
+import ./tokens { Place, Token, blank, name_of }
+
+// An expression has its tokens, including any that were wrapped, and the place where it should
+// start.
+pub type Line = expression(List<Token>, Place) | unreadable(Mistake)
+
+// These are in lower case. The British spellings are here so that such a line isn't passed over.
+const spdx_tags: List<Text> = ["spdx-license-identifier", "spdx-licence-identifier"]
+const plain_tags: List<Text> = ["license", "licence"]
+
+pub fn license_lines(header: [u8], file: Size, index: Index) -> List<Line> {
+  var found = List<Line>()
+  passages = without_own_marks(comments.passages(header, file))
+  for at, passage in passages {
+    if lacks_colon(passage.text) {
+      found.push(:unreadable(Mistake { kind: :missing_colon, place: passage.place }))
+    } else if expression_start(passage.text) is some(offset) {
+      found.push(whole_line(passages[at..], offset, index))
+    }
+  }
+
+  found
+}
+
+// Whatever leads a line that has SPDX's tag further on is taken to be this header's comment mark,
+// and is stripped from its other lines. No list of marks has every language's.
+fn without_own_marks(take passages: List<Passage>) -> List<Passage> {
+  own_marks = Set.of(passages.filter_map(passage => own_mark(passage)))
+  if own_marks.is_empty() { return passages }
+
+  passages.map(passage => {
+    is_marked = own_marks.has(passage.lead()) and expression_start(passage.text) is none
+    if is_marked { passage.without_lead() } else { passage }
+  })
+}
+
+fn own_mark(passage: Passage) -> List<u8>? {
+  if expression_start(passage.text) is none { return none }
+  lead = passage.lead()
+  is_tag =
+    spdx_tags.any(tag => lead.starts_with(tag)) or plain_tags.any(tag => lead.starts_with(tag))
+  if is_tag or lead.is_empty() { none } else { lead }
+}
+
+// Returns where the expression begins, if this is a license line. SPDX's tag counts anywhere in a
+// line. "License:" has to begin one, since prose has that word too.
+fn expression_start(text: [u8]) -> Size? {
+  if not text.has(':') { return none }
+
+  lower = text.lower_ascii()
+  spdx = spdx_tags.filter_map(tag => find_tag(lower, tag)).min()
+  plain = plain_tags.filter_map(tag => skip_tag(lower, 0, tag)).first() else return spdx
+
+  // Some headers have both, as in "License: SPDX-License-Identifier: MIT".
+  spdx_tags.filter_map(tag => skip_tag(lower, lower.skip(plain, blank), tag)).first() else plain
+}
+
+fn lacks_colon(text: [u8]) -> Bool {
+  spdx_tags.any(tag => text.first_items(tag.size).equals_no_case_ascii(tag))
+    and spdx_tags.all(tag => skip_tag(text.lower_ascii(), 0, tag) is none)
+}
+
+// Returns the position after the first use of the tag that has a colon.
+fn find_tag(text: [u8], tag: Str) -> Size? {
+  var from = 0
+  loop {
+    at = from + try text[from..].find_bytes(tag)
+    if skip_tag(text, at, tag) is some(end) { return end }
+    from = at + tag.size
+  }
+}
+
+// Returns the position after the tag and its colon, if they're at this position.
+fn skip_tag(text: [u8], at: Size, tag: Str) -> Size? {
+  if not text[at..].starts_with(tag) { return none }
+  colon = text.skip(at + tag.size, blank)
+  if text.get(colon) == ':' { colon + 1 } else { none }
+}
+
+// Reads from `offset` in the first passage, and goes on to the lines that it was wrapped onto.
+// Stopping too soon could leave behind an exception or a choice, and still parse.
+fn whole_line(passages: [Passage], offset: Size, index: Index) -> Line {
+  start = Place { ..passages[0].place, column: passages[0].place.column + offset }
+  var all_tokens = tokens.split(passages[0].text[offset..], start)
+  for at in 1..passages.size {
+    passage = passages[at]
+    is_code = passage.is_bare and passages[at - 1].ends_comment
+    if is_code or expression_start(passage.text) is not none { break }
+
+    more = tokens.split(passage.text, passage.place)
+    if not continues(all_tokens, more, index) { break }
+    all_tokens.append(more)
+  }
+
+  :expression(all_tokens, start)
+}
+
+fn continues(before: [Token], after: [Token], index: Index) -> Bool {
+  last = before.last() else return false
+  first = after.first() else return false
+  last.is_operator()
+    or last.symbol is :open | :comma
+    or first.is_operator()
+    or first.symbol is :close | :comma
+    or (last.symbol is :word and continues_name(before, after, index))
+}
+
+// Whether the line break is inside an alias, or before the noun in "with OpenSSL exception".
+fn continues_name(before: [Token], after: [Token], index: Index) -> Bool {
+  start = (before.find_last_where(token => token.symbol is not :word) else -1) + 1
+  name = name_of(before[start..])
+  if index.begins_alias("{name} {after[0].text}") { return true }
+
+  is_exception = before.get(start - 1)?.symbol == :with_
+    and (start == before.size - 1 or index.begins_alias(name))
+  is_exception and after[0].is_exception_noun() and after.get(1)?.symbol != :word
+}
