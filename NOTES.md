@@ -30,6 +30,8 @@
 - If a line has other text before SPDX's tag, its first word or run of signs is taken to be a comment
   mark, like Fortran's `C`, and is stripped from the header's other lines. Its case is ignored, and a
   line number matches any other of the same length.
+- If the line after an expression reads like more of it and adds a name from the table, but has no
+  comment mark or has one strange word in front, that's a mistake. `with Ada.Text_IO;` is just code.
 - A `License:` line that holds prose is a mistake, even if the header has an SPDX line too.
 - A line that begins with SPDX's tag and has no colon is a mistake. "Licence" is read as "License".
 - Each license line gives at most one mistake. Unknown identifiers are only reported once there are

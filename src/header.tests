@@ -93,12 +93,27 @@ test "a star that touches a parenthesis closes a comment, so the expression is r
     == [(:unclosed_parenthesis, 1, 33)]
 }
 
+test "what may be the rest of an expression, behind another mark or none, is a mistake" {
+  (first, next) = each(("! ", "\nZ     "), ("# ", "\n"), ("# ", "\n#\u{a0}"), ("#* ", "\n"))
+  rest = each("WITH X", "with Classpath exception", "or (B and C)", ", and Apache")
+  expect mistakes_in("{first}License: A{next}{rest}") == [(:unclear_wrap, 2, next.size)]
+  expect mistakes_in("{first}License: A with X{next}exception or B")
+    == [(:unclear_wrap, 2, next.size)]
+}
+
+expect mistakes_in("/* License: A */ WITH X") == [(:unclear_wrap, 1, 18)]
+
 test "code, and a later paragraph, aren't part of the expression" {
   header = each(
     "-- SPDX-License-Identifier: A\nwith Ada.Text_IO;",
     "/* SPDX-License-Identifier: A */\nWITH totals AS (",
     "# License: A\n#\n# With thanks to Ann",
     "# License: A\n# Without any warranty",
+    "-- License: A\nwith MIT;",
+    "-- License: A\nWITH b AS (",
+    "# License: A\n# Redistribution and use in source and binary forms, with or without",
+    "# License: A\n# MIT or B, in older versions",
+    "# License: A\n# It was under MIT or B",
   )
   expect says(header) == "A"
 }

@@ -89,11 +89,15 @@ fn whole_line(passages: [Passage], offset: Size, index: Index) -> Line {
   var all_tokens = tokens.split(passages[0].text[offset..], start)
   for at in 1..passages.size {
     passage = passages[at]
-    is_code = passage.is_bare and passages[at - 1].ends_comment
-    if is_code or expression_start(passage.text) is not none { break }
+    if expression_start(passage.text) is not none { break }
 
     more = tokens.split(passage.text, passage.place)
-    if not continues(all_tokens, more, index) { break }
+    is_code = passage.is_bare and passages[at - 1].ends_comment
+    if is_code or not continues(all_tokens, more, index) {
+      rest = stranded_rest(all_tokens, passage, index) else break
+      return :unreadable(Mistake { kind: :unclear_wrap, place: rest.place, found: rest.text })
+    }
+
     all_tokens.append(more)
   }
 
@@ -102,12 +106,16 @@ fn whole_line(passages: [Passage], offset: Size, index: Index) -> Line {
 
 fn continues(before: [Token], after: [Token], index: Index) -> Bool {
   last = before.last() else return false
+  if after.is_empty() { return false }
+  last.is_operator() or last.symbol is :open | :comma or resumes(before, after, index)
+}
+
+// Whether `after` goes on from an expression that could have ended.
+fn resumes(before: [Token], after: [Token], index: Index) -> Bool {
   first = after.first() else return false
-  last.is_operator()
-    or last.symbol is :open | :comma
-    or first.is_operator()
+  first.is_operator()
     or first.symbol is :close | :comma
-    or (last.symbol is :word and continues_name(before, after, index))
+    or (before.last()?.symbol == :word and continues_name(before, after, index))
 }
 
 // Whether the line break is inside an alias, or before the noun in "with OpenSSL exception".
@@ -119,4 +127,33 @@ fn continues_name(before: [Token], after: [Token], index: Index) -> Bool {
   is_exception = before.get(start - 1)?.symbol == :with_
     and (start == before.size - 1 or index.begins_alias(name))
   is_exception and after[0].is_exception_noun() and after.get(1)?.symbol != :word
+}
+
+// A passage that seems to be code or prose may be the rest of the expression, with no comment mark
+// or a strange one. If it reads that way, this returns where that rest begins.
+fn stranded_rest(before: [Token], passage: Passage, index: Index) -> Token? {
+  for reading in [passage, passage.without_lead()] {
+    after = tokens.split(reading.text, reading.place)
+    if resumes(before, after, index) and adds_known_name(after, index) { return after[0] }
+
+    // In "MIT or ISC, at your option", the first word is no mark.
+    if is_known(after.first_items(1), index) { break }
+  }
+
+  none
+}
+
+// This tells "WITH LLVM-exception" from Ada's "with Zlib;" and BSD's "Redistribution and use".
+fn adds_known_name(after: [Token], index: Index) -> Bool {
+  operator = after.find_where(token => token.is_operator()) else return false
+  runs = after[operator..].split_where(token => token.symbol is not :word)
+  words = runs.first_where(run => not run.is_empty()) else return false
+  has_noun = words[words.size - 1].is_exception_noun()
+
+  after.all(token => token.symbol is not :stray)
+    and (is_known(words, index) or (has_noun and is_known(words[..words.size - 1], index)))
+}
+
+fn is_known(words: [Token], index: Index) -> Bool {
+  index.look_up(name_of(words)) is not none or index.begins_alias(name_of(words))
 }
