@@ -10,6 +10,10 @@
   it if that file's header can't be met without it. A file that only offers it as a choice isn't.
 - **Should one bad header stop the release?** Here it does, and so does a header with no license
   line, since an expression that leaves a file out would promise too little.
+- **What should happen when it would take too long to tell whether a file needs a term?** That can
+  take exponential time if the term is a choice with an AND inside it. Here the search stops after
+  a million steps, and the file gets the mistake `too_intricate`, at line 1, so that rule 4 is never
+  broken and a release never stalls. Only headers that were built as puzzles have met the limit.
 
 ## Rules that must always hold
 1. The release's expression is satisfied by exactly the same sets of licenses as all of the headers

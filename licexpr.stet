@@ -6,6 +6,7 @@ import ./src/identifiers { Index, Table, TableProblem }
 import ./src/mistakes { Mistake }
 import ./src/parser { Unknown }
 import ./src/terms
+import ./src/tokens { Place }
 
 pub data Release {
   // The terms joined with AND, in SPDX's syntax.
@@ -42,7 +43,10 @@ export fn normalize(headers: [List<u8>], identifiers: Table) -> Release fails Pr
 
 fn summarize(readings: [Reading]) -> Release fails Problem {
   // No file is left out, and no flag is lost.
-  claim fails == (readings.is_empty() or readings.any(reading => not reading.mistakes.is_empty()))
+  claim fails
+    == (readings.is_empty()
+      or readings.any(reading => not reading.mistakes.is_empty())
+      or (terms.combine(readings.map(reading => reading.expression)) fails))
   claim if succeeds {
     result.unknowns == readings.flat_map(reading => reading.unknowns)
   }
@@ -60,7 +64,11 @@ fn summarize(readings: [Reading]) -> Release fails Problem {
   }
 
   expressions = readings.map(reading => reading.expression)
-  combined = terms.combine(expressions)
+  combined = terms.combine(expressions) catch e {
+    place = Place { file: e.file, line: 1, column: 1 }
+    fail :bad_headers([Mistake { kind: :too_intricate, place }])
+  }
+
   whole = join(:all, combined.map(term => term.expression))
   prove stands_for(whole, expressions)
 

@@ -63,6 +63,39 @@ func TestChoicesThatWouldExplode(t *testing.T) {
 	expectEqual(t, len(release.Terms), 201)
 }
 
+// Neither of the first two files needs the other's terms, though they have all the same licenses.
+func TestLongSearchForResponsibleFiles(t *testing.T) {
+	release := mustNormalize(t, filesSaying(
+		"MIT OR "+strings.Join(repeated("(A%[1]d AND B%[1]d)", 200), " OR "),
+		strings.Join(repeated("(A%[1]d OR B%[1]d)", 200), " AND "),
+		"(MIT OR A199) AND (MIT OR B199)",
+	))
+	expectEqual(t, release.Terms[len(release.Terms)-1].Files, []string{"0", "2"})
+}
+
+// One file puts each of n+1 pigeons in one of n holes, and the other says that two share a hole.
+// The first needs the second, but showing that takes exponential time.
+func pigeonholes(holes int) []File {
+	var placed, shared []string
+	for pigeon := range holes + 1 {
+		placed = append(placed, strings.Join(repeated(fmt.Sprintf("P%d-%%d", pigeon), holes), " OR "))
+		for other := range pigeon {
+			shared = append(shared, repeated(fmt.Sprintf("P%d-%%[1]d AND P%d-%%[1]d", pigeon, other), holes)...)
+		}
+	}
+	return filesSaying(strings.Join(shared, " OR "), strings.Join(placed, ", and "))
+}
+
+func TestIntricateChoices(t *testing.T) {
+	release := mustNormalize(t, pigeonholes(4))
+	expectEqual(t, release.Terms[len(release.Terms)-1].Files, []string{"0", "1"})
+
+	_, err := Normalize(pigeonholes(12), table)
+	expectEqual(t, err, Mistakes{{
+		"too_intricate", "the choices are too intricate to work out which terms this file needs", Place{"1", 1, 1},
+	}})
+}
+
 // Each parenthesis holds three levels of operators, which is as deep as a tree can be.
 func nested(name string, depth int) string {
 	level := fmt.Sprintf("%[1]sA%%[1]d, and %[1]sB%%[1]d or %[1]sC%%[1]d and (", name)
@@ -72,6 +105,10 @@ func nested(name string, depth int) string {
 func TestDeepestNesting(t *testing.T) {
 	release := mustNormalize(t, filesSaying(nested("P", 100), nested("Q", 100)))
 	expectEqual(t, len(release.Terms), 4)
+
+	// The second file settles the first one's innermost part, so the term isn't as either wrote it.
+	release = mustNormalize(t, filesSaying(nested("P", 100), "MIT"))
+	expectEqual(t, release.Terms[2].Files, []string{"0"})
 
 	_, err := Normalize(filesSaying(nested("P", 101)), table)
 	var mistakes Mistakes
@@ -91,4 +128,9 @@ func TestLongLines(t *testing.T) {
 func TestManyRepeats(t *testing.T) {
 	release := mustNormalize(t, filesSaying(strings.Repeat("MIT OR ", 200_000)+"MIT"))
 	expectEqual(t, release.Expression, "MIT")
+}
+
+func TestManyWrappedLines(t *testing.T) {
+	header := "C SPDX-License-Identifier: MIT" + strings.Repeat("\nC or MIT with Own\nC exception", 50_000)
+	expectEqual(t, mustNormalize(t, []File{{"a", []byte(header)}}).Expression, "MIT OR MIT WITH Own")
 }

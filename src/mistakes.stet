@@ -20,6 +20,7 @@ pub table MistakeKind  | explanation: Str {
   second_exception     | "this license already has an exception"
   or_later             | "write \"or later\" as a plus, or use an -or-later identifier"
   too_deep             | "parentheses are nested too deeply"
+  too_intricate        | "the choices are too intricate to work out which terms this file needs"
 }
 
 // `found` is the text at that place, in printable ASCII. It's empty if something is missing there.

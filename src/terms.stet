@@ -1,28 +1,41 @@
 // Combines the files' expressions, and works out which files are responsible for each term.
 
 import ./expression { Expression, License, entails, holds, holds_joined, is_drawn_from }
-import ./simplify { absorb, implies, simplify, sort_key }
+import ./needs { is_plain, licenses_in, needs }
+import ./simplify { absorb, simplify, sort_key }
 
 // One of the parts that a release joins with AND. `files` has the positions, in rising order, of
 // the headers that can't be satisfied without it.
 pub data Term { expression: Expression, files: List<Size> }
 
-type FilesByDemand = Map<Expression, List<Size>>
+// It took too long to work out whether this file needs one of the terms.
+pub data Undecided { file: Size }
 
-pub fn combine(headers: [Expression]) -> List<Term> {
+// For each header, or each demand, the files that have it.
+type Sources = Map<Expression, List<Size>>
+
+pub fn combine(headers: [Expression]) -> List<Term> fails Undecided {
   // The same sets of licenses satisfy the terms as satisfy the headers.
-  claim every chosen: Set<License> {
-    all_hold(result, chosen) == holds_joined(:all, headers, chosen)
+  claim if succeeds {
+    every chosen: Set<License> {
+      all_hold(result, chosen) == holds_joined(:all, headers, chosen)
+    }
   }
 
   // No license loses an exception, gains one or changes its name.
-  claim every term in result { is_drawn_from(term.expression, headers) }
+  claim if succeeds {
+    every term in result { is_drawn_from(term.expression, headers) }
+  }
 
   // Every term has a file, and no file is blamed for a term that it could do without.
-  claim every term in result { are_responsible(term.files, term.expression, headers) }
+  claim if succeeds {
+    every term in result { are_responsible(term.files, term.expression, headers) }
+  }
 
   // Most files of a project say the same few things, so the slow steps see each demand only once.
-  files_by_demand = group_by_demand(headers)
+  simplified = headers.map(header => simplify(header))
+  files_by_demand = group_by_demand(simplified)
+  files_by_header = group_by_header(simplified)
   demands = files_by_demand.keys().sorted_by(sort_key)
   remainders = remainders_of(demands)
 
@@ -35,7 +48,7 @@ pub fn combine(headers: [Expression]) -> List<Term> {
 
     invariant every term in terms { are_responsible(term.files, term.expression, headers) }
 
-    terms.append(terms_of(remainder, demands[origin], files_by_demand))
+    terms.append(terms_of(remainder, files_by_demand, files_by_header))
   }
 
   terms.sorted_by(term => sort_key(term.expression))
@@ -49,8 +62,14 @@ pub spec fn are_responsible(files: [Size], term: Expression, headers: [Expressio
   files.size > 0 and every file in files { file < headers.size and entails(headers[file], term) }
 }
 
+fn group_by_header(headers: [Expression]) -> Sources {
+  var files_by_header: Sources = Map()
+  for file, header in headers { files_by_header.get_or_insert(header, []).push(file) }
+  files_by_header
+}
+
 // A demand is one of the parts that a header joins with AND.
-fn group_by_demand(headers: [Expression]) -> FilesByDemand {
+fn group_by_demand(headers: [Expression]) -> Sources {
   claim every demand, _ in result { is_drawn_from(demand, headers) }
   claim every chosen: Set<License> {
     (every demand, _ in result { holds(demand, chosen) }) == holds_joined(:all, headers, chosen)
@@ -58,7 +77,7 @@ fn group_by_demand(headers: [Expression]) -> FilesByDemand {
 
   claim every demand, files in result { are_responsible(files, demand, headers) }
 
-  var files_by_demand: FilesByDemand = Map()
+  var files_by_demand: Sources = Map()
   for file, header in headers {
     invariant every demand, _ in files_by_demand { is_drawn_from(demand, headers) }
     invariant every chosen: Set<License> {
@@ -68,7 +87,7 @@ fn group_by_demand(headers: [Expression]) -> FilesByDemand {
 
     invariant every demand, files in files_by_demand { are_responsible(files, demand, headers) }
 
-    demands = simplify(header).split(:all)
+    demands = header.split(:all)
     for at, demand in demands {
       invariant every seen, _ in files_by_demand { is_drawn_from(seen, headers) }
       invariant every chosen: Set<License> {
@@ -104,37 +123,26 @@ fn remainders_of(demands: [Expression]) -> List<Expression> {
 
 fn terms_of(
   remainder: Expression,
-  origin: Expression,
-  files_by_demand: FilesByDemand,
+  files_by_demand: Sources,
+  files_by_header: Sources,
 ) -> List<Term> {
-  remainder.split(:all)
-    .map(part => Term { expression: part, files: files_needing(part, origin, files_by_demand) })
-}
-
-// `origin` is the demand that the term is left over from. It's named because `implies` can miss a
-// deeply nested case, and a term must never be left with no file.
-fn files_needing(
-  term: Expression,
-  origin: Expression,
-  files_by_demand: FilesByDemand,
-) -> List<Size> {
-  claim every file in result {
-    any demand, demanders in files_by_demand {
-      demanders.has(file) and (demand == origin or entails(demand, term))
-    }
+  var terms = List<Term>()
+  for part in remainder.split(:all) {
+    // A header only needs a plain term if one of its demands does. For another it may take several,
+    // as `(A OR B) AND (A OR C)` needs `A OR (B AND C)`.
+    sources = if is_plain(part) { files_by_demand } else { files_by_header }
+    terms.push(Term { expression: part, files: files_needing(part, sources) })
   }
 
-  claim if files_by_demand.get(origin) is some(demanders) and demanders.size > 0 { result.size > 0 }
+  terms
+}
 
+fn files_needing(term: Expression, sources: Sources) -> List<Size> {
+  term_licenses = licenses_in(term)
   var files = List<Size>()
-  for demand, demanders in files_by_demand {
-    invariant if not _rest.has(origin)
-        and files_by_demand.get(origin) is some(own)
-        and own.size > 0 {
-      files.size > 0
-    }
-
-    if demand == origin or implies(demand, term) { files.extend(demanders) }
+  for source, owners in sources {
+    is_needed = needs(source, term, term_licenses) else fail Undecided { file: owners[0] }
+    if is_needed { files.extend(owners) }
   }
 
   files.sort()

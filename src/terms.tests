@@ -22,6 +22,11 @@ test "what's left of a choice belongs to the file that offered it" {
   expect combined(["A", "B OR (A AND C)"]) == ["A from [0]", "B OR C from [1]"]
 }
 
+test "a file is responsible for a term that only its demands together need" {
+  expect combined(["A OR (B AND C)", "(A OR B) AND (A OR C)", "A OR B"])
+    == ["A OR (B AND C) from [0, 1]"]
+}
+
 fn random_headers(edit rng: random.Rng, depth: Int) -> List<Expression> {
   List.filled_by(1 + rng.below(5), _ => random_expression(edit rng, depth))
 }
@@ -39,14 +44,11 @@ test "the terms mean what the headers do, and name the right files" {
       refused = ~truth_table(term.expression)
       needing =
         List.filled_by(headers.size, file => file).filter(file => (tables[file] & refused) == 0)
-      expect not term.files.is_empty() and term.files.all(file => needing.has(file))
-      if is_plain(term.expression) { expect term.files.map(file => Int(file)) == needing }
+      expect not term.files.is_empty()
+      expect term.files.map(file => Int(file)) == needing
     }
   }
 }
-
-// Whether it's a license, or a choice of single licenses.
-fn is_plain(term: Expression) -> Bool { term.split(:any).all(option => option is :license(_)) }
 
 test "the order of the files, and repeating one, don't change the terms" {
   var rng = random.new(each(0..20))

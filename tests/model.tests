@@ -187,7 +187,7 @@ test "a release means what the headers' authors did" (seed: Int) {
   }
 }
 
-test "the terms make up the expression, and their files need them" (seed: Int) {
+test "the terms make up the expression, and name just the files that need them" (seed: Int) {
   for project in random_projects(seed) {
     release = release_of(project.headers)
     parts = outer_parts(release.expression, " AND ")
@@ -199,7 +199,8 @@ test "the terms make up the expression, and their files need them" (seed: Int) {
       needing = List
         .filled_by(project.truths.size, file => file)
         .filter(file => joined_truth(true, [project.truths[file], truth]) == project.truths[file])
-      expect not term.files.is_empty() and term.files.all(file => needing.has(file))
+      expect not term.files.is_empty()
+      expect term.files.map(file => Int(file)) == needing
     }
   }
 }
