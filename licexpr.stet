@@ -82,7 +82,7 @@ fn summarize(readings: [Reading]) -> Release fails Problem {
 // Whether `whole` is satisfied by the same sets of licenses as all of the headers, and has only
 // their licenses.
 spec fn stands_for(whole: Expression, headers: [Expression]) -> Bool {
-  is_drawn_from(whole, headers) and every chosen: Set<License> {
+  is_drawn_from(whole, headers) and every chosen: SpecSet<License> {
     holds(whole, chosen) == every each_header in headers { holds(each_header, chosen) }
   }
 }

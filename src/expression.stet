@@ -15,7 +15,7 @@ pub table Joint | word: Str {
 pub type Expression = license(License) | group(Joint, List<Expression>)
 
 // Whether someone who accepts just the chosen licenses satisfies the expression.
-pub spec fn holds(expression: Expression, chosen: Set<License>) -> Bool {
+pub spec fn holds(expression: Expression, chosen: SpecSet<License>) -> Bool {
   match expression {
     :license(license) => chosen.has(license)
     :group(:all, operands) => every operand in operands { holds(operand, chosen) }
@@ -24,7 +24,7 @@ pub spec fn holds(expression: Expression, chosen: Set<License>) -> Bool {
 }
 
 // What `holds` says of a group that has these operands.
-pub spec fn holds_joined(joint: Joint, operands: [Expression], chosen: Set<License>) -> Bool {
+pub spec fn holds_joined(joint: Joint, operands: [Expression], chosen: SpecSet<License>) -> Bool {
   match joint {
     :all => every operand in operands { holds(operand, chosen) }
     :any => any operand in operands { holds(operand, chosen) }
@@ -33,7 +33,7 @@ pub spec fn holds_joined(joint: Joint, operands: [Expression], chosen: Set<Licen
 
 // Whether every set of licenses that satisfies the premise satisfies the conclusion.
 pub spec fn entails(premise: Expression, conclusion: Expression) -> Bool {
-  every chosen: Set<License> {
+  every chosen: SpecSet<License> {
     if holds(premise, chosen) { holds(conclusion, chosen) }
   }
 }
@@ -43,6 +43,36 @@ pub spec fn mentions(expression: Expression, license: License) -> Bool {
   match expression {
     :license(own) => own == license
     :group(_, operands) => any operand in operands { mentions(operand, license) }
+  }
+}
+
+pub spec fn license_list(expression: Expression) -> [License] {
+  claim every license: License { result.has(license) == mentions(expression, license) }
+
+  match expression {
+    :license(license) => [license]
+    :group(_, operands) => operands.flat_map(operand => license_list(operand))
+  }
+}
+
+// Accepting more of an expression's licenses never stops it from being satisfied.
+pub proof fn more_never_hurts(
+  expression: Expression,
+  fewer: SpecSet<License>,
+  more: SpecSet<License>,
+) {
+  require every license: License {
+    if mentions(expression, license) and fewer.has(license) { more.has(license) }
+  }
+
+  claim if holds(expression, fewer) { holds(expression, more) }
+
+  if expression is :group(_, operands) {
+    prove every operand in operands {
+      if holds(operand, fewer) { holds(operand, more) }
+    } by {
+      more_never_hurts(operand, fewer, more)
+    }
   }
 }
 
@@ -58,7 +88,7 @@ pub spec fn is_drawn_from(part: Expression, sources: [Expression]) -> Bool {
 // Joins the operands, without nesting a group in one of its own kind or making a group of one.
 pub fn join(joint: Joint, operands: [Expression]) -> Expression {
   claim is_drawn_from(result, operands)
-  claim every chosen: Set<License> {
+  claim every chosen: SpecSet<License> {
     holds(result, chosen) == holds_joined(joint, operands, chosen)
   }
 
@@ -69,13 +99,19 @@ pub fn join(joint: Joint, operands: [Expression]) -> Expression {
 // Replaces each operand that's a group of this kind with its own operands.
 pub fn flatten(joint: Joint, operands: [Expression]) -> List<Expression> {
   claim every part in result { is_drawn_from(part, operands) }
-  claim every chosen: Set<License> {
+  claim if joint is :all {
+    every part in result {
+      any operand in operands { entails(operand, part) }
+    }
+  }
+
+  claim every chosen: SpecSet<License> {
     holds_joined(joint, result, chosen) == holds_joined(joint, operands, chosen)
   }
 
   var flat = List<Expression>()
   for at, operand in operands {
-    invariant every chosen: Set<License> {
+    invariant every chosen: SpecSet<License> {
       holds_joined(joint, flat, chosen) == holds_joined(joint, operands[..at], chosen)
     }
 
@@ -88,7 +124,9 @@ pub fn flatten(joint: Joint, operands: [Expression]) -> List<Expression> {
 // Returns the operands of a group of this kind, and anything else as its own only operand.
 pub fn Expression.split(self, joint: Joint) -> List<Expression> {
   claim every part in result { is_drawn_from(part, [self]) }
-  claim every chosen: Set<License> { holds_joined(joint, result, chosen) == holds(self, chosen) }
+  claim every chosen: SpecSet<License> {
+    holds_joined(joint, result, chosen) == holds(self, chosen)
+  }
 
   if self is :group(kind, operands) and kind == joint { operands } else { [self] }
 }

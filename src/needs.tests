@@ -18,3 +18,8 @@ test "a search that reaches its limit gives no answer" {
   expect needs(premise, term, licenses_in(term), limit: 100) == true
   expect needs(premise, term, licenses_in(term), limit: 10) is none
 }
+
+test "a plain term takes no search" {
+  term = expression_of(each("A", "B OR C"))
+  expect needs(expression_of("(A AND B) OR (A AND C)"), term, licenses_in(term), limit: 0) == true
+}

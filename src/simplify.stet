@@ -10,13 +10,13 @@ import ./expression {
 
 pub fn simplify(original: Expression) -> Expression {
   claim is_drawn_from(result, [original])
-  claim every chosen: Set<License> { holds(result, chosen) == holds(original, chosen) }
+  claim every chosen: SpecSet<License> { holds(result, chosen) == holds(original, chosen) }
 
   :group(joint, children) = original else return original
   var operands = children.map(child => simplify(child))
   loop {
     invariant every operand in operands { is_drawn_from(operand, [original]) }
-    invariant every chosen: Set<License> {
+    invariant every chosen: SpecSet<License> {
       holds_joined(joint, operands, chosen) == holds(original, chosen)
     }
 
@@ -43,7 +43,7 @@ pub fn absorb(edit operands: List<Expression>, joint: Joint) -> Bool {
     every at in 0..operands.size { entails((old operands)[at], operands[at]) }
   }
 
-  claim every chosen: Set<License> {
+  claim every chosen: SpecSet<License> {
     holds_joined(joint, operands, chosen) == holds_joined(joint, old operands, chosen)
   }
 
@@ -75,7 +75,7 @@ fn overlaps(operand: Expression, sibling: Expression, joint: Joint) -> Bool {
 fn without_overlap(operand: Expression, sibling: Expression, joint: Joint) -> Expression {
   claim is_drawn_from(result, [operand])
   claim if joint is :all { entails(operand, result) }
-  claim every chosen: Set<License> {
+  claim every chosen: SpecSet<License> {
     if holds(sibling, chosen) == (joint is :all) { holds(result, chosen) == holds(operand, chosen) }
   }
 

@@ -1,6 +1,9 @@
 // Combines the files' expressions, and works out which files are responsible for each term.
 
-import ./expression { Expression, License, entails, holds, holds_joined, is_drawn_from }
+import ./expression {
+  Expression, License, entails, holds, holds_joined, is_drawn_from, flatten, license_list, mentions,
+  more_never_hurts,
+}
 import ./needs { is_plain, licenses_in, needs }
 import ./simplify { absorb, simplify, sort_key }
 
@@ -17,7 +20,7 @@ type Sources = Map<Expression, List<Size>>
 pub fn combine(headers: [Expression]) -> List<Term> fails Undecided {
   // The same sets of licenses satisfy the terms as satisfy the headers.
   claim if succeeds {
-    every chosen: Set<License> {
+    every chosen: SpecSet<License> {
       all_hold(result, chosen) == holds_joined(:all, headers, chosen)
     }
   }
@@ -27,89 +30,179 @@ pub fn combine(headers: [Expression]) -> List<Term> fails Undecided {
     every term in result { is_drawn_from(term.expression, headers) }
   }
 
-  // Every term has a file, and no file is blamed for a term that it could do without.
+  // Every term has a file, and names just the files that can't be satisfied without it.
   claim if succeeds {
     every term in result { are_responsible(term.files, term.expression, headers) }
   }
 
-  // Most files of a project say the same few things, so the slow steps see each demand only once.
+  // Most files of a project say the same few things, so the slow steps see each of them only once.
   simplified = headers.map(header => simplify(header))
   files_by_demand = group_by_demand(simplified)
   files_by_header = group_by_header(simplified)
-  demands = files_by_demand.keys().sorted_by(sort_key)
-  remainders = remainders_of(demands)
-
-  var terms = List<Term>()
-  for origin, remainder in remainders {
-    invariant every term in terms { is_drawn_from(term.expression, headers) }
-    invariant every chosen: Set<License> {
-      all_hold(terms, chosen) == holds_joined(:all, remainders[..origin], chosen)
-    }
-
-    invariant every term in terms { are_responsible(term.files, term.expression, headers) }
-
-    terms.append(terms_of(remainder, files_by_demand, files_by_header))
+  parts = unabsorbed_parts(files_by_demand.keys())
+  prove every file, header in headers {
+    entails(header, simplified[file]) and entails(simplified[file], header)
   }
 
-  terms.sorted_by(term => sort_key(term.expression))
+  prove every header in simplified { is_drawn_from(header, headers) }
+  prove every part in parts { is_drawn_from(part, simplified) }
+  prove every part in parts { is_drawn_from(part, headers) }
+  prove every part in parts {
+    any header in simplified { entails(header, part) }
+  }
+
+  prove every chosen: SpecSet<License> {
+    holds_joined(:all, parts, chosen) == holds_joined(:all, headers, chosen)
+  }
+
+  var terms = List<Term>()
+  for at, part in parts {
+    invariant terms.size == at
+    invariant every done, term in terms { term.expression == parts[done] }
+    invariant every term in terms { are_responsible(term.files, term.expression, headers) }
+
+    files = responsible_files(part, files_by_demand, files_by_header, proof_only(simplified))
+    prove every file, header in headers { entails(header, part) == entails(simplified[file], part) }
+    prove are_responsible(files, part, headers)
+    terms.push(Term { expression: part, files })
+  }
+
+  terms
 }
 
-pub spec fn all_hold(terms: [Term], chosen: Set<License>) -> Bool {
+pub spec fn all_hold(terms: [Term], chosen: SpecSet<License>) -> Bool {
   every term in terms { holds(term.expression, chosen) }
 }
 
 pub spec fn are_responsible(files: [Size], term: Expression, headers: [Expression]) -> Bool {
+  all_need(files, term, headers) and is_rising(files) and every file, header in headers {
+    if entails(header, term) { files.has(file) }
+  }
+}
+
+spec fn all_need(files: [Size], term: Expression, headers: [Expression]) -> Bool {
   files.size > 0 and every file in files { file < headers.size and entails(headers[file], term) }
 }
 
+spec fn is_rising(files: [Size]) -> Bool {
+  every at in 1..files.size { files[at - 1] < files[at] }
+}
+
+// Whether each file is listed under its header.
+spec fn has_headers(sources: Sources, headers: [Expression]) -> Bool {
+  every file, header in headers { is_listed(sources, header, file) }
+}
+
+// Whether each file is listed under all of its demands.
+spec fn has_demands(sources: Sources, headers: [Expression]) -> Bool {
+  every file, header in headers {
+    every demand in demands_of(header) { is_listed(sources, demand, file) }
+  }
+}
+
+spec fn demands_of(header: Expression) -> [Expression] {
+  claim every chosen: SpecSet<License> {
+    holds_joined(:all, result, chosen) == holds(header, chosen)
+  }
+
+  if header is :group(:all, parts) { parts } else { [header] }
+}
+
+spec fn is_listed(sources: Sources, source: Expression, file: Size) -> Bool {
+  sources.get(source) is some(files) and files.has(file)
+}
+
 fn group_by_header(headers: [Expression]) -> Sources {
+  claim has_headers(result, headers)
+  claim every header, files in result { all_need(files, header, headers) }
+
   var files_by_header: Sources = Map()
-  for file, header in headers { files_by_header.get_or_insert(header, []).push(file) }
+  for file, header in headers {
+    invariant has_headers(files_by_header, headers[..file])
+    invariant every seen, files in files_by_header { all_need(files, seen, headers) }
+
+    list_under(edit files_by_header, header, file)
+  }
+
   files_by_header
+}
+
+fn list_under(edit sources: Sources, source: Expression, file: Size) {
+  claim is_listed(sources, source, file)
+  claim every other: Expression {
+    every owner: Size {
+      if is_listed(old sources, other, owner) { is_listed(sources, other, owner) }
+    }
+  }
+
+  sources.get_or_insert(source, []).push(file)
 }
 
 // A demand is one of the parts that a header joins with AND.
 fn group_by_demand(headers: [Expression]) -> Sources {
+  claim has_demands(result, headers)
   claim every demand, _ in result { is_drawn_from(demand, headers) }
-  claim every chosen: Set<License> {
+  claim every chosen: SpecSet<License> {
     (every demand, _ in result { holds(demand, chosen) }) == holds_joined(:all, headers, chosen)
   }
 
-  claim every demand, files in result { are_responsible(files, demand, headers) }
+  claim every demand, files in result { all_need(files, demand, headers) }
 
   var files_by_demand: Sources = Map()
   for file, header in headers {
+    invariant has_demands(files_by_demand, headers[..file])
     invariant every demand, _ in files_by_demand { is_drawn_from(demand, headers) }
-    invariant every chosen: Set<License> {
+    invariant every chosen: SpecSet<License> {
       (every demand, _ in files_by_demand { holds(demand, chosen) })
         == holds_joined(:all, headers[..file], chosen)
     }
 
-    invariant every demand, files in files_by_demand { are_responsible(files, demand, headers) }
+    invariant every demand, files in files_by_demand { all_need(files, demand, headers) }
 
     demands = header.split(:all)
     for at, demand in demands {
+      invariant has_demands(files_by_demand, headers[..file])
+      invariant every done in demands[..at] { is_listed(files_by_demand, done, file) }
       invariant every seen, _ in files_by_demand { is_drawn_from(seen, headers) }
-      invariant every chosen: Set<License> {
+      invariant every chosen: SpecSet<License> {
         (every seen, _ in files_by_demand { holds(seen, chosen) })
           == (holds_joined(:all, headers[..file], chosen)
             and holds_joined(:all, demands[..at], chosen))
       }
 
-      invariant every seen, files in files_by_demand { are_responsible(files, seen, headers) }
+      invariant every seen, files in files_by_demand { all_need(files, seen, headers) }
 
-      files_by_demand.get_or_insert(demand, []).push(file)
+      list_under(edit files_by_demand, demand, file)
     }
   }
 
   files_by_demand
 }
 
+fn unabsorbed_parts(demands: [Expression]) -> List<Expression> {
+  claim every part in result { is_drawn_from(part, demands) }
+  claim every part in result {
+    any demand in demands { entails(demand, part) }
+  }
+
+  claim every chosen: SpecSet<License> {
+    holds_joined(:all, result, chosen) == holds_joined(:all, demands, chosen)
+  }
+
+  remainders = remainders_of(demands.sorted_by(sort_key))
+  prove every remainder in remainders { is_drawn_from(remainder, demands) }
+  prove every remainder in remainders {
+    any demand in demands { entails(demand, remainder) }
+  }
+
+  flatten(:all, remainders).sorted_by(sort_key)
+}
+
 // Returns what's left of each demand once the others have absorbed what they can.
 fn remainders_of(demands: [Expression]) -> List<Expression> {
   claim result.size == demands.size
   claim every at, demand in demands { is_drawn_from(result[at], [demand]) }
-  claim every chosen: Set<License> {
+  claim every chosen: SpecSet<License> {
     holds_joined(:all, result, chosen) == holds_joined(:all, demands, chosen)
   }
 
@@ -121,26 +214,76 @@ fn remainders_of(demands: [Expression]) -> List<Expression> {
   remainders
 }
 
-fn terms_of(
-  remainder: Expression,
+fn responsible_files(
+  term: Expression,
   files_by_demand: Sources,
   files_by_header: Sources,
-) -> List<Term> {
-  var terms = List<Term>()
-  for part in remainder.split(:all) {
-    // A header only needs a plain term if one of its demands does. For another it may take several,
-    // as `(A OR B) AND (A OR C)` needs `A OR (B AND C)`.
-    sources = if is_plain(part) { files_by_demand } else { files_by_header }
-    terms.push(Term { expression: part, files: files_needing(part, sources) })
+  headers: ProofOnly<List<Expression>>,
+) -> List<Size> {
+  proved require any header in headers { entails(header, term) }
+  proved require has_demands(files_by_demand, headers) and has_headers(files_by_header, headers)
+  proved require every demand, files in files_by_demand { all_need(files, demand, headers) }
+  proved require every header, files in files_by_header { all_need(files, header, headers) }
+  claim if succeeds { are_responsible(result, term, headers) }
+  claim if is_plain(term) { succeeds }
+
+  // It may take several demands to need a term, as `(A OR B) AND (A OR C)` needs `A OR (B AND C)`.
+  if not is_plain(term) { return files_needing(term, files_by_header) }
+
+  prove every header in headers {
+    if entails(header, term) {
+      any demand in demands_of(header) { entails(demand, term) }
+    }
+  } by {
+    one_demand_is_enough(header, term)
   }
 
-  terms
+  files_needing(term, files_by_demand)
+}
+
+// A header only needs a plain term if one of its demands does.
+proof fn one_demand_is_enough(header: Expression, term: Expression) {
+  require is_plain(term), entails(header, term)
+  claim any demand in demands_of(header) { entails(demand, term) }
+
+  others = SpecSet.of(license_list(header)).difference(SpecSet.of(license_list(term)))
+  prove not holds(term, others)
+  prove not holds_joined(:all, demands_of(header), others)
+  if demands_of(header).first_where(demand => not holds(demand, others)) is some(unmet) {
+    prove every chosen: SpecSet<License> {
+      if not holds(term, chosen) { not holds(unmet, chosen) }
+    } by {
+      more_never_hurts(unmet, chosen, others)
+    }
+  }
 }
 
 fn files_needing(term: Expression, sources: Sources) -> List<Size> {
+  claim if is_plain(term) { succeeds }
+  claim if succeeds { is_rising(result) }
+  claim if succeeds {
+    every file in result {
+      any source, owners in sources { owners.has(file) and entails(source, term) }
+    }
+  }
+
+  claim if succeeds {
+    every source, owners in sources {
+      if entails(source, term) {
+        every file in owners { result.has(file) }
+      }
+    }
+  }
+
   term_licenses = licenses_in(term)
   var files = List<Size>()
   for source, owners in sources {
+    invariant every seen, seen_owners in sources {
+      if not _rest.has(seen) and entails(seen, term) {
+        every file in seen_owners { files.has(file) }
+      }
+    }
+
     is_needed = needs(source, term, term_licenses) else fail Undecided { file: owners[0] }
     if is_needed { files.extend(owners) }
   }
