@@ -24,28 +24,38 @@ TableProblem is Shown {
 
 pub type Meaning = license(License) | exception(Text)
 
-// A table that has been checked. The keys are in lower case, since SPDX ignores an identifier's
-// case.
+// A table that has been checked.
 pub type Index {
-  listed: Map<Text, Meaning>,
-  aliases: Map<Text, Meaning>,
+  names: Names,
 
   // Each alias's first word, its first two words, and so on up to all of it.
   alias_beginnings: Set<Text>,
+  pub readonly entries: ProofOnly<Table>,
 }
+  claim @names.is_of(@entries)
+
+// The keys are in lower case, since SPDX ignores an identifier's case.
+type Names { listed: Map<Text, Meaning>, aliases: Map<Text, Meaning> }
 
 pub fn Index.new(entries: Table) -> Index fails TableProblem {
-  alias_beginnings = Set.of(entries.aliases.flat_map(alias => beginnings(alias.old.lower_ascii())))
-  var index = Index { listed: Map(), aliases: Map(), alias_beginnings }
-  for id in entries.licenses { index.add_listed(id, :license(License { id })) }
-  for id in entries.exceptions { index.add_listed(id, :exception(id)) }
-  for alias in entries.aliases { index.add_alias(alias) }
-  index
+  claim if succeeds { result.entries == entries }
+
+  Index {
+    names: Names.new(entries),
+    alias_beginnings: Set.of(
+      entries.aliases.flat_map(alias => beginnings(alias.old.lower_ascii()))
+    ),
+    entries: proof_only(entries),
+  }
 }
 
 // Returns none for a name that the table doesn't have.
 pub fn Index.look_up(self, name: Str) -> Meaning? {
-  @aliases.get(name.lower_ascii()) else @look_up_listed(name)
+  // Every entry is found, and a name only gets the meaning of an entry with that very name.
+  claim (result is not none) == @entries.knows(name)
+  claim if result is some(meaning) { @entries.gives(name, meaning) }
+
+  @names.aliases.get(name.lower_ascii()) else @names.look_up_listed(name)
 }
 
 // Whether these are the first words of an alias, or all of one.
@@ -56,9 +66,49 @@ fn beginnings(name: Str) -> List<Text> {
   List.filled_by(words.size, last => words[..last + 1].join(" "))
 }
 
+fn Names.new(entries: Table) -> Names fails TableProblem {
+  claim if succeeds { result.is_of(entries) }
+
+  var names = Names { listed: Map(), aliases: Map() }
+  for at, id in entries.licenses {
+    invariant every key, meaning in names.listed { entries.lists(key, meaning) }
+    invariant every done in entries.licenses[..at] {
+      names.listed.get(done.lower_ascii()) is some(:license(_))
+    }
+
+    names.add_listed(id, :license(License { id }))
+  }
+
+  for at, id in entries.exceptions {
+    invariant every key, meaning in names.listed { entries.lists(key, meaning) }
+    invariant every done in entries.licenses {
+      names.listed.get(done.lower_ascii()) is some(:license(_))
+    }
+
+    invariant every done in entries.exceptions[..at] { names.listed.has(done.lower_ascii()) }
+
+    names.add_listed(id, :exception(id))
+  }
+
+  spec listed = names.listed
+  for at, alias in entries.aliases {
+    invariant identical(names.listed, listed)
+    invariant every key, meaning in names.aliases { entries.has_alias(key, meaning) }
+    invariant every done in entries.aliases[..at] { names.aliases.has(done.old.lower_ascii()) }
+
+    names.add_alias(alias)
+  }
+
+  names
+}
+
 // Any listed license may take a plus, for "or later". An alias may not, since adding one to its
 // target would turn GPL-2.0+ into GPL-2.0-only+.
-fn Index.look_up_listed(self, name: Str) -> Meaning? {
+fn Names.look_up_listed(self, name: Str) -> Meaning? {
+  claim every entries: Table {
+    if @lists_only(entries) and result is some(meaning) { entries.spells(name, meaning) }
+  }
+
   key = name.lower_ascii()
   if @listed.get(key) is some(meaning) { return meaning }
 
@@ -66,12 +116,12 @@ fn Index.look_up_listed(self, name: Str) -> Meaning? {
   :license(License { id: "{license.id}+" })
 }
 
-fn Index.add_listed(edit self, id: Str, meaning: Meaning) fails TableProblem {
+fn Names.add_listed(edit self, id: Str, meaning: Meaning) fails TableProblem {
   if not tokens.is_word(id) { fail :not_a_name(id) }
   if @listed.get_or_insert(id.lower_ascii(), meaning) != meaning { fail :two_meanings(id) }
 }
 
-fn Index.add_alias(edit self, alias: Alias) fails TableProblem {
+fn Names.add_alias(edit self, alias: Alias) fails TableProblem {
   if not alias.old.split(' ').all(word => tokens.is_word(word)) { fail :not_a_name(alias.old) }
   meaning = @look_up_target(alias.current) else fail :bad_target(alias.old)
 
@@ -80,7 +130,11 @@ fn Index.add_alias(edit self, alias: Alias) fails TableProblem {
   if @aliases.get_or_insert(key, meaning) != meaning { fail :two_meanings(alias.old) }
 }
 
-fn Index.look_up_target(self, target: Str) -> Meaning? {
+fn Names.look_up_target(self, target: Str) -> Meaning? {
+  claim every entries: Table {
+    if @lists_only(entries) and result is some(meaning) { entries.is_target(target, meaning) }
+  }
+
   match target.words().list() {
     [name] => @look_up_listed(name)
     [name, operator, exception_name] if operator.equals_no_case_ascii("with") => {
@@ -90,4 +144,69 @@ fn Index.look_up_target(self, target: Str) -> Meaning? {
     }
     else => none
   }
+}
+
+// What a table says, for the claims above. A key is a name in lower case.
+
+pub spec fn Table.knows(self, name: [u8]) -> Bool {
+  key = name.lower_ascii()
+  (any id in @licenses { key == id.lower_ascii() or key == id.lower_ascii() + "+" })
+    or (any id in @exceptions { key == id.lower_ascii() })
+    or any alias in @aliases { key == alias.old.lower_ascii() }
+}
+
+pub spec fn Table.gives(self, name: [u8], meaning: Meaning) -> Bool {
+  @has_alias(name.lower_ascii(), meaning) or @spells(name, meaning)
+}
+
+spec fn Table.lists(self, key: [u8], meaning: Meaning) -> Bool {
+  match meaning {
+    :license(license) =>
+      @licenses.has(license.id) and license.id.lower_ascii() == key and license.exception is none
+    :exception(id) => @exceptions.has(id) and id.lower_ascii() == key
+  }
+}
+
+// Whether the name is that of a listed identifier, or of a listed license and a plus.
+spec fn Table.spells(self, name: [u8], meaning: Meaning) -> Bool {
+  match meaning {
+    :license(license) => license.exception is none and @spells_license(name, license.id)
+    :exception(id) => @exceptions.has(id) and id.lower_ascii() == name.lower_ascii()
+  }
+}
+
+spec fn Table.spells_license(self, name: [u8], id: [u8]) -> Bool {
+  any listed in @licenses {
+    (id == listed and name.lower_ascii() == listed.lower_ascii())
+      or (id == listed + "+" and name.lower_ascii() == listed.lower_ascii() + "+")
+  }
+}
+
+spec fn Table.has_alias(self, key: [u8], meaning: Meaning) -> Bool {
+  any alias in @aliases {
+    alias.old.lower_ascii() == key and @is_target(alias.current, meaning)
+  }
+}
+
+spec fn Table.is_target(self, target: [u8], meaning: Meaning) -> Bool {
+  words = target.word_list()
+  if words.size == 1 { return @spells(words[0], meaning) }
+
+  words.size == 3
+    and meaning is :license(license)
+    and @spells_license(words[0], license.id)
+    and license.exception is some(exception)
+    and @spells(words[2], :exception(exception))
+}
+
+spec fn Names.is_of(self, entries: Table) -> Bool {
+  @lists_only(entries)
+    and (every key, meaning in @aliases { entries.has_alias(key, meaning) })
+    and (every id in entries.licenses { @listed.get(id.lower_ascii()) is some(:license(_)) })
+    and (every id in entries.exceptions { @listed.has(id.lower_ascii()) })
+    and every alias in entries.aliases { @aliases.has(alias.old.lower_ascii()) }
+}
+
+spec fn Names.lists_only(self, entries: Table) -> Bool {
+  every key, meaning in @listed { entries.lists(key, meaning) }
 }
