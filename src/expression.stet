@@ -88,6 +88,7 @@ pub spec fn is_drawn_from(part: Expression, sources: [Expression]) -> Bool {
 // Joins the operands, without nesting a group in one of its own kind or making a group of one.
 pub fn join(joint: Joint, operands: [Expression]) -> Expression {
   claim is_drawn_from(result, operands)
+  claim every operand in operands { is_drawn_from(operand, [result]) }
   claim every chosen: SpecSet<License> {
     holds(result, chosen) == holds_joined(joint, operands, chosen)
   }
@@ -99,6 +100,7 @@ pub fn join(joint: Joint, operands: [Expression]) -> Expression {
 // Replaces each operand that's a group of this kind with its own operands.
 pub fn flatten(joint: Joint, operands: [Expression]) -> List<Expression> {
   claim every part in result { is_drawn_from(part, operands) }
+  claim every operand in operands { is_drawn_from(operand, result) }
   claim if joint is :all {
     every part in result {
       any operand in operands { entails(operand, part) }
@@ -111,6 +113,7 @@ pub fn flatten(joint: Joint, operands: [Expression]) -> List<Expression> {
 
   var flat = List<Expression>()
   for at, operand in operands {
+    invariant every done in operands[..at] { is_drawn_from(done, flat) }
     invariant every chosen: SpecSet<License> {
       holds_joined(joint, flat, chosen) == holds_joined(joint, operands[..at], chosen)
     }
@@ -124,6 +127,7 @@ pub fn flatten(joint: Joint, operands: [Expression]) -> List<Expression> {
 // Returns the operands of a group of this kind, and anything else as its own only operand.
 pub fn Expression.split(self, joint: Joint) -> List<Expression> {
   claim every part in result { is_drawn_from(part, [self]) }
+  claim is_drawn_from(self, result)
   claim every chosen: SpecSet<License> {
     holds_joined(joint, result, chosen) == holds(self, chosen)
   }

@@ -5,9 +5,13 @@
 //   all_of   = operand { "and" operand }
 //   operand  = "(" sentence ")" | name [ "with" name [ "exception" ] ]
 
-import ./expression { Expression, Joint, License, join }
+import ./expression { Expression, Joint, License, join, mentions }
 import ./identifiers { Index }
 import ./mistakes { Mistake, MistakeKind }
+import ./spelling {
+  adds_no_license, are_flags_of, has_licenses_of, has_symbol, is_spelled_at, keeps_licenses,
+  name_at, name_end, names_exception, names_license, spaced, starts_license, has_license_at,
+}
 import ./tokens { Place, Symbol, Token, name_of }
 
 // Everything that walks an expression recurses, on the stack of the caller's thread.
@@ -28,6 +32,12 @@ type Parser {
 
 // `start` is where the expression should be, and is reported if there are no tokens.
 pub fn parse(tokens: [Token], start: Place, index: Index) -> Parsed fails Mistake {
+  // Each license keeps its name and its exception, and none is lost or made up.
+  claim if succeeds { has_licenses_of(result.expression, tokens, index.entries) }
+  claim if succeeds {
+    are_flags_of(result.unknowns, tokens, tokens.size, index.entries)
+  }
+
   var parser = Parser { index, tokens, end: tokens.last()?.end() else start }
   expression = parser.sentence(0)
   if parser.is_at(:close) { fail parser.mistake(:unopened_parenthesis) }
@@ -38,8 +48,14 @@ pub fn parse(tokens: [Token], start: Place, index: Index) -> Parsed fails Mistak
 
 // "A, and B, or C" is refused, since its two readings offer different choices.
 fn Parser.sentence(edit self, depth: Size) -> Expression fails Mistake {
+  proved require @is_between_licenses()
+  claim if succeeds { @has_read([result], old self) }
+
   var operands: List<Expression> = [@choice(depth)], joint: Joint? = none
   while @eat(:comma) {
+    invariant joint is not none or operands.size == 1
+    invariant @has_read(operands, old self)
+
     if not (@is_at(:and_) or @is_at(:or_)) { fail @mistake(:bad_comma) }
     next: Joint = if @is_at(:and_) { :all } else { :any }
     if joint is some(earlier) and earlier != next { fail @mistake(:mixed_commas) }
@@ -53,18 +69,37 @@ fn Parser.sentence(edit self, depth: Size) -> Expression fails Mistake {
 }
 
 fn Parser.choice(edit self, depth: Size) -> Expression fails Mistake {
+  proved require @is_between_licenses()
+  claim if succeeds { @has_read([result], old self) }
+
   var operands: List<Expression> = [@all_of(depth)]
-  while @eat(:or_) { operands.push(@all_of(depth)) }
+  while @eat(:or_) {
+    invariant @has_read(operands, old self)
+
+    operands.push(@all_of(depth))
+  }
+
   join(:any, operands)
 }
 
 fn Parser.all_of(edit self, depth: Size) -> Expression fails Mistake {
+  proved require @is_between_licenses()
+  claim if succeeds { @has_read([result], old self) }
+
   var operands: List<Expression> = [@operand(depth)]
-  while @eat(:and_) { operands.push(@operand(depth)) }
+  while @eat(:and_) {
+    invariant @has_read(operands, old self)
+
+    operands.push(@operand(depth))
+  }
+
   join(:all, operands)
 }
 
 fn Parser.operand(edit self, depth: Size) -> Expression fails Mistake {
+  proved require @is_between_licenses()
+  claim if succeeds { @has_read([result], old self) }
+
   if not @is_at(:open) { return :license(@license_with_exception()) }
   if depth >= max_nesting { fail @mistake(:too_deep) }
 
@@ -79,21 +114,32 @@ fn Parser.operand(edit self, depth: Size) -> Expression fails Mistake {
 }
 
 fn Parser.license_with_exception(edit self) -> License fails Mistake {
+  proved require @is_between_licenses()
+  claim if succeeds { @has_read([:license(result)], old self) }
+
   var license = @license()
-  while @is_at(:with_) {
-    if license.exception is not none { fail @mistake(:second_exception) }
+  if @is_at(:with_) and license.exception is none {
     @at += 1
     license.exception = @exception()
   }
 
+  if @is_at(:with_) { fail @mistake(:second_exception) }
+  prove is_spelled_at(license, @tokens, old @at, @index.entries)
+  prove has_license_at(:license(license), @tokens, old @at, @index.entries)
+  prove every at in old @at..@at { starts_license(@tokens, at) == (at == old @at) }
   license
 }
 
 fn Parser.license(edit self) -> License fails Mistake {
+  proved require @is_between_licenses()
+  claim if succeeds { @has_passed_name(old self) }
+  claim if succeeds { names_license(@tokens, old @at, result, @index.entries) }
+
   follows_or = @at > 0 and @tokens[@at - 1].symbol is :or_
   words = @eat_words()
   if words.is_empty() { fail @mistake(:expected_license) }
 
+  prove spaced(words) == name_at(@tokens, old @at, @index.entries)
   match @index.look_up(name_of(words)) {
     some(:license(license)) => license
     some(:exception(_)) => fail mistake_at(words[0], :detached_exception)
@@ -109,6 +155,10 @@ fn Parser.license(edit self) -> License fails Mistake {
 }
 
 fn Parser.exception(edit self) -> Text fails Mistake {
+  proved require has_symbol(@tokens, @at - 1, :with_)
+  claim if succeeds { @has_passed_name(old self) }
+  claim if succeeds { names_exception(@tokens, old @at, result, @index.entries) }
+
   spelled = @eat_words()
   if spelled.is_empty() { fail @mistake(:expected_exception) }
 
@@ -118,6 +168,7 @@ fn Parser.exception(edit self) -> Text fails Mistake {
     and @index.look_up(name_of(spelled)) is none
   words = if has_noun { spelled[..spelled.size - 1] } else { spelled }
 
+  prove spaced(words) == name_at(@tokens, old @at, @index.entries)
   match @index.look_up(name_of(words)) {
     some(:exception(exception)) => exception
     some(:license(_)) => fail mistake_at(words[0], :not_an_exception)
@@ -136,6 +187,9 @@ fn flag(words: [Token], edit unknowns: List<Unknown>) -> Text fails Mistake {
 }
 
 fn Parser.eat_words(edit self) -> List<Token> {
+  claim @at == name_end(@tokens, old @at)
+  claim old @at <= @at <= @tokens.size and result == @tokens[old @at..@at]
+
   start = @at
   while @is_at(:word) { @at += 1 }
   copy @tokens[start..@at]
@@ -158,3 +212,27 @@ fn Parser.mistake(self, kind: MistakeKind) -> Mistake {
 fn mistake_at(token: Token, kind: MistakeKind) -> Mistake {
   Mistake { kind, place: token.place, found: token.text }
 }
+
+spec fn Parser.is_between_licenses(self) -> Bool {
+  not has_symbol(@tokens, @at - 1, :word) and not has_symbol(@tokens, @at - 1, :with_)
+}
+
+// Whether the parts have the licenses in the tokens that were passed since `before`.
+spec fn Parser.has_read(self, parts: [Expression], before: Parser) -> Bool {
+  @follows(before)
+    and keeps_licenses(parts, @tokens, before.at, @at, @index.entries)
+    and adds_no_license(parts, @tokens, @index.entries)
+}
+
+spec fn Parser.has_passed_name(self, before: Parser) -> Bool {
+  @follows(before) and before.at < @at and @at == name_end(@tokens, before.at)
+}
+
+spec fn Parser.follows(self, before: Parser) -> Bool {
+  @tokens == before.tokens
+    and identical(@index, before.index)
+    and before.at <= @at <= @tokens.size
+    and (@has_flagged() or not before.has_flagged())
+}
+
+spec fn Parser.has_flagged(self) -> Bool { are_flags_of(@unknowns, @tokens, @at, @index.entries) }
