@@ -1,11 +1,12 @@
 // Reads the license lines in source headers, and writes one simplified expression for a release.
 
-import ./src/expression { Expression, License, holds, is_drawn_from, join }
-import ./src/header { Reading }
+import ./src/expression { Expression, License, holds, is_drawn_from, join, mentions }
+import ./src/header { Reading, flags_all_in, is_flag_in, is_spelled_in }
 import ./src/identifiers { Index, Table, TableProblem }
+import ./src/lines { license_lines }
 import ./src/mistakes { Mistake }
 import ./src/parser { Unknown }
-import ./src/terms
+import ./src/terms { are_responsible }
 import ./src/tokens { Place }
 
 pub data Release {
@@ -37,16 +38,66 @@ Problem is Shown {
 // Each header is the text at the top of one file, with its comment marks. Results refer to a file
 // by its position in `headers`.
 export fn normalize(headers: [List<u8>], identifiers: Table) -> Release fails Problem {
+  // The claims of `summarize` apply, to a reading of every header by the caller's own table.
+  claim if Index.new(identifiers) returns index {
+    if summarize(read_all(headers, index)) returns release {
+      succeeds and result == release
+    } else {
+      fails
+    }
+  } else {
+    fails
+  }
+
+  // No license is written unless a header spells it, with that same exception or with none.
+  claim if succeeds and Index.new(identifiers) returns index {
+    any written: Expression {
+      result.expression == written.spdx() and every license: License {
+        if mentions(written, license) {
+          any file, text in headers {
+            is_spelled_in(license, license_lines(text, file, index), identifiers)
+          }
+        }
+      }
+    }
+  }
+
+  // Just the names that the table doesn't have are flagged.
+  claim if succeeds and Index.new(identifiers) returns index {
+    every file, text in headers {
+      flags_all_in(result.unknowns, license_lines(text, file, index), identifiers)
+    }
+  }
+
+  claim if succeeds and Index.new(identifiers) returns index {
+    every flag in result.unknowns {
+      any file, text in headers {
+        is_flag_in(flag, license_lines(text, file, index), identifiers)
+      }
+    }
+  }
+
   index = Index.new(identifiers) catch e { fail :bad_table(e) }
-  summarize(List.filled_by(headers.size, file => header.read(headers[file], file, index)))
+  summarize(read_all(headers, index))
+}
+
+fn read_all(headers: [List<u8>], index: Index) -> List<Reading> {
+  claim result.size == headers.size
+  claim every file, text in headers { result[file] == header.read(text, file, index) }
+
+  List.filled_by(headers.size, file => header.read(headers[file], file, index))
 }
 
 fn summarize(readings: [Reading]) -> Release fails Problem {
-  // No file is left out, and no flag is lost.
+  // No file is left out, and no mistake or flag is lost.
   claim fails
     == (readings.is_empty()
       or readings.any(reading => not reading.mistakes.is_empty())
       or (terms.combine(readings.map(reading => reading.expression)) fails))
+  claim if readings.any(reading => not reading.mistakes.is_empty()) {
+    fails :bad_headers(reported) and reported == readings.flat_map(reading => reading.mistakes)
+  }
+
   claim if succeeds {
     result.unknowns == readings.flat_map(reading => reading.unknowns)
   }
@@ -55,6 +106,19 @@ fn summarize(readings: [Reading]) -> Release fails Problem {
     any written: Expression {
       result.expression == written.spdx()
         and stands_for(written, readings.map(reading => reading.expression))
+    }
+  }
+
+  // The terms make up that expression, and each names just the files that need it.
+  claim if succeeds {
+    any parts: List<Expression> {
+      parts.size == result.terms.size
+        and result.expression == join(:all, parts).spdx()
+        and stands_for(join(:all, parts), readings.map(reading => reading.expression))
+        and every at, term in result.terms {
+          term.expression == parts[at].spdx()
+            and are_responsible(term.files, parts[at], readings.map(reading => reading.expression))
+        }
     }
   }
 

@@ -1,10 +1,11 @@
 // Parses the license lines in a file's header.
 
-import ./expression { Expression, join }
-import ./identifiers { Index }
+import ./expression { Expression, License, holds, join, mentions }
+import ./identifiers { Index, Table }
 import ./lines { Line, license_lines }
 import ./mistakes { Mistake }
 import ./parser { Parsed, Unknown }
+import ./spelling { flags_all, is_flag_of, is_spelled, keeps_licenses }
 import ./tokens { Place }
 
 // What a header says. The expression joins all of its license lines with AND, and is only the
@@ -12,9 +13,44 @@ import ./tokens { Place }
 pub data Reading { expression: Expression, unknowns: List<Unknown>, mistakes: List<Mistake> }
 
 pub fn read(header: [u8], file: Size, index: Index) -> Reading {
+  spec all_lines = license_lines(header, file, index)
+
+  // No license line is passed over, and a header has to have one.
+  claim result.mistakes.is_empty()
+    == (all_lines.size > 0 and every line in all_lines { parse_line(line, index) succeeds })
+  claim if result.mistakes.is_empty() {
+    every chosen: SpecSet<License> {
+      holds(result.expression, chosen)
+        == every line in all_lines { holds(parse_line(line, index).expression, chosen) }
+    }
+  }
+
+  claim every license: License {
+    if mentions(result.expression, license) { is_spelled_in(license, all_lines, index.entries) }
+  }
+
+  claim every flag in result.unknowns { is_flag_in(flag, all_lines, index.entries) }
+  claim if result.mistakes.is_empty() { flags_all_in(result.unknowns, all_lines, index.entries) }
+
   var expressions = List<Expression>(), unknowns = List<Unknown>(), mistakes = List<Mistake>()
   found = license_lines(header, file, index)
-  for line in found {
+  for at, line in found {
+    invariant mistakes.is_empty() == every done in found[..at] { parse_line(done, index) succeeds }
+    invariant if mistakes.is_empty() {
+      expressions.size == at and every done in 0..at {
+        expressions[done] == parse_line(found[done], index).expression
+      }
+    }
+
+    invariant every part in expressions {
+      every license: License {
+        if mentions(part, license) { is_spelled_in(license, found, index.entries) }
+      }
+    }
+
+    invariant every flag in unknowns { is_flag_in(flag, found, index.entries) }
+    invariant if mistakes.is_empty() { flags_all_in(unknowns, found[..at], index.entries) }
+
     parsed = parse_line(line, index) catch e {
       mistakes.push(e)
       continue
@@ -35,5 +71,26 @@ fn parse_line(line: Line, index: Index) -> Parsed fails Mistake {
   match line {
     :expression(all_tokens, start) => parser.parse(all_tokens, start, index)
     :unreadable(mistake) => fail mistake
+  }
+}
+
+// Whether one of the lines spells this license, with just this exception or with none.
+pub spec fn is_spelled_in(license: License, found: [Line], entries: Table) -> Bool {
+  any line in found {
+    line is :expression(spelled, _) and is_spelled(license, spelled, entries)
+  }
+}
+
+// Whether the flag has the spelling and the place of an unknown name in one of the lines.
+pub spec fn is_flag_in(flag: Unknown, found: [Line], entries: Table) -> Bool {
+  any line in found {
+    line is :expression(spelled, _) and is_flag_of(flag, spelled, entries)
+  }
+}
+
+// Whether every unknown name in the lines has a flag.
+pub spec fn flags_all_in(flags: [Unknown], found: [Line], entries: Table) -> Bool {
+  every line in found {
+    if line is :expression(spelled, _) { flags_all(flags, spelled, spelled.size, entries) }
   }
 }

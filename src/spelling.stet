@@ -71,13 +71,18 @@ pub spec fn names_exception(tokens: [Token], at: Int, exception: Text, entries: 
   if entries.knows(name) { entries.gives(name, :exception(exception)) } else { exception == name }
 }
 
-// Whether the flags are for just the unknown names that start before `to`.
+// Whether each unknown name that starts before `to` has a flag, and only unknown names do.
 pub spec fn are_flags_of(flags: [Unknown], tokens: [Token], to: Int, entries: Table) -> Bool {
-  (every at in 0..to {
+  flags_all(flags, tokens, to, entries)
+    and every flag in flags { is_flag_of(flag, tokens, entries) }
+}
+
+pub spec fn flags_all(flags: [Unknown], tokens: [Token], to: Int, entries: Table) -> Bool {
+  every at in 0..to {
     if starts_unknown(tokens, at, entries) {
       any flag in flags { is_flag_at(flag, tokens, at, entries) }
     }
-  }) and every flag in flags { is_flag_of(flag, tokens, entries) }
+  }
 }
 
 pub spec fn is_flag_of(flag: Unknown, tokens: [Token], entries: Table) -> Bool {
