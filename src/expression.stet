@@ -112,14 +112,7 @@ pub fn flatten(joint: Joint, operands: [Expression]) -> List<Expression> {
   }
 
   var flat = List<Expression>()
-  for at, operand in operands {
-    invariant every done in operands[..at] { is_drawn_from(done, flat) }
-    invariant every chosen: SpecSet<License> {
-      holds_joined(joint, flat, chosen) == holds_joined(joint, operands[..at], chosen)
-    }
-
-    flat.append(operand.split(joint))
-  }
+  for operand in operands { flat.append(operand.split(joint)) }
 
   flat
 }

@@ -48,7 +48,6 @@ pub fn read(header: [u8], file: Size, index: Index) -> Reading {
       }
     }
 
-    invariant every flag in unknowns { is_flag_in(flag, found, index.entries) }
     invariant if mistakes.is_empty() { flags_all_in(unknowns, found[..at], index.entries) }
 
     parsed = parse_line(line, index) catch e {

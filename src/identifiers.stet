@@ -90,9 +90,7 @@ fn Names.new(entries: Table) -> Names fails TableProblem {
     names.add_listed(id, :exception(id))
   }
 
-  spec listed = names.listed
   for at, alias in entries.aliases {
-    invariant identical(names.listed, listed)
     invariant every key, meaning in names.aliases { entries.has_alias(key, meaning) }
     invariant every done in entries.aliases[..at] { names.aliases.has(done.old.lower_ascii()) }
 

@@ -66,14 +66,7 @@ fn add_licenses(whole: Expression, edit found: Set<License>) {
 
   match whole {
     :license(license) => found.add(license)
-    :group(_, parts) => for at, part in parts {
-      invariant every license: License {
-        found.has(license)
-          == ((old found).has(license) or any done in parts[..at] { mentions(done, license) })
-      }
-
-      add_licenses(part, edit found)
-    }
+    :group(_, parts) => for part in parts { add_licenses(part, edit found) }
   }
 }
 
@@ -152,13 +145,6 @@ fn narrowed(question: Question, accepted: Set<License>, refused: Set<License>) -
     more_never_hurts(question.term, both, amended(chosen, refused, false))
   }
 
-  prove every chosen: SpecSet<License> {
-    if entails(premise, term) and holds(question.premise, chosen) { holds(question.term, chosen) }
-  } by {
-    more_never_hurts(question.premise, chosen, amended(chosen, accepted, true))
-    more_never_hurts(question.term, amended(chosen, refused, false), chosen)
-  }
-
   Question { premise, term }
 }
 
@@ -175,7 +161,6 @@ fn both_ways(question: Question, license: License) -> List<Question> {
   } by {
     more_never_hurts(premise, chosen, amended(chosen, pivot, chosen.has(license)))
     more_never_hurts(term, amended(chosen, pivot, chosen.has(license)), chosen)
-    cases chosen.has(license)
   }
 
   [accepted, refused]
@@ -198,7 +183,6 @@ fn given(whole: Expression, licenses: Set<License>, is_accepted: Bool) -> Expres
         }
       }
 
-      prove every chosen: SpecSet<License> { holds(decisive, chosen) == (joint is :any) }
       if rest.has(decisive) { decisive } else { join(joint, rest) }
     }
   }

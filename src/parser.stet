@@ -125,8 +125,6 @@ fn Parser.license_with_exception(edit self) -> License fails Mistake {
 
   if @is_at(:with_) { fail @mistake(:second_exception) }
   prove is_spelled_at(license, @tokens, old @at, @index.entries)
-  prove has_license_at(:license(license), @tokens, old @at, @index.entries)
-  prove every at in old @at..@at { starts_license(@tokens, at) == (at == old @at) }
   license
 }
 

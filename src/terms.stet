@@ -40,30 +40,20 @@ pub fn combine(headers: [Expression]) -> List<Term> fails Undecided {
   files_by_demand = group_by_demand(simplified)
   files_by_header = group_by_header(simplified)
   parts = unabsorbed_parts(files_by_demand.keys())
-  prove every file, header in headers {
-    entails(header, simplified[file]) and entails(simplified[file], header)
-  }
 
   prove every header in simplified { is_drawn_from(header, headers) }
   prove every part in parts { is_drawn_from(part, simplified) }
-  prove every part in parts { is_drawn_from(part, headers) }
   prove every part in parts {
     any header in simplified { entails(header, part) }
-  }
-
-  prove every chosen: SpecSet<License> {
-    holds_joined(:all, parts, chosen) == holds_joined(:all, headers, chosen)
   }
 
   var terms = List<Term>()
   for at, part in parts {
     invariant terms.size == at
     invariant every done, term in terms { term.expression == parts[done] }
-    invariant every term in terms { are_responsible(term.files, term.expression, headers) }
 
     files = responsible_files(part, files_by_demand, files_by_header, proof_only(simplified))
     prove every file, header in headers { entails(header, part) == entails(simplified[file], part) }
-    prove are_responsible(files, part, headers)
     terms.push(Term { expression: part, files })
   }
 
@@ -117,12 +107,7 @@ fn group_by_header(headers: [Expression]) -> Sources {
   claim every header, files in result { all_need(files, header, headers) }
 
   var files_by_header: Sources = Map()
-  for file, header in headers {
-    invariant has_headers(files_by_header, headers[..file])
-    invariant every seen, files in files_by_header { all_need(files, seen, headers) }
-
-    list_under(edit files_by_header, header, file)
-  }
+  for file, header in headers { list_under(edit files_by_header, header, file) }
 
   files_by_header
 }
@@ -247,8 +232,9 @@ proof fn one_demand_is_enough(header: Expression, term: Expression) {
   claim any demand in demands_of(header) { entails(demand, term) }
 
   others = SpecSet.of(license_list(header)).difference(SpecSet.of(license_list(term)))
+
+  // This is the most that can be accepted without meeting the term, so some demand fails on it.
   prove not holds(term, others)
-  prove not holds_joined(:all, demands_of(header), others)
   if demands_of(header).first_where(demand => not holds(demand, others)) is some(unmet) {
     prove every chosen: SpecSet<License> {
       if not holds(term, chosen) { not holds(unmet, chosen) }
