@@ -76,6 +76,10 @@ test "a wrapped line is read in a language whose mark isn't listed" {
   expect says("{next}License: B\n{mark}SPDX-License-Identifier: A") == "B AND A"
 }
 
+test "a mark that touches the tag doesn't hide its line" {
+  expect says("NB.SPDX-License-Identifier: A\n// License: B") == "A AND B"
+}
+
 test "a mark on a line of its own is a blank line, and not a license" {
   mark = each("C", "REM", "NB.")
   expect says("{mark} SPDX-License-Identifier: A OR\n{mark}\n") is none
@@ -121,6 +125,7 @@ test "code, and a later paragraph, aren't part of the expression" {
 test "each line's mistake is located" {
   expect mistakes_in("// Ann\n// License: A OR\n// License: A\n/* License: (B\n * AND C D) */")
     == [(:expected_license, 2, 17), (:expected_operator, 5, 10)]
+  expect mistakes_in("// License: A,\n// B") == [(:bad_comma, 2, 4)]
   expect mistakes_in("// SPDX-License-Identifier:\n// A") == [(:expected_license, 1, 28)]
   expect mistakes_in("// License: A\n// SPDX-License-Identifier B") == [(:missing_colon, 2, 4)]
 }
