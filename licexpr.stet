@@ -39,14 +39,13 @@ Problem is Shown {
 // by its position in `headers`.
 export fn normalize(headers: [List<u8>], identifiers: Table) -> Release fails Problem {
   // The claims of `summarize` apply, to a reading of every header by the caller's own table.
+  claim if Index.new(identifiers) fails { fails :bad_table(_) }
   claim if Index.new(identifiers) returns index {
-    if summarize(read_all(headers, index)) returns release {
-      succeeds and result == release
-    } else {
-      fails
-    }
-  } else {
-    fails
+    if summarize(read_all(headers, index)) returns release { succeeds and result == release }
+  }
+
+  claim if Index.new(identifiers) returns index {
+    if summarize(read_all(headers, index)) fails problem { fails reported and reported == problem }
   }
 
   // No license is written unless a header spells it, with that same exception or with none.

@@ -5,7 +5,7 @@ import ./identifiers { Index, Table }
 import ./lines { Line, license_lines }
 import ./mistakes { Mistake }
 import ./parser { Parsed, Unknown }
-import ./spelling { flags_all, is_flag_of, is_spelled, keeps_licenses }
+import ./spelling { flags_all, has_licenses_of, is_flag_of, is_spelled }
 import ./tokens { Place }
 
 // What a header says. The expression joins all of its license lines with AND, and is only the
@@ -67,6 +67,12 @@ pub fn read(header: [u8], file: Size, index: Index) -> Reading {
 }
 
 fn parse_line(line: Line, index: Index) -> Parsed fails Mistake {
+  claim if succeeds {
+    line is :expression(spelled, start)
+      and result == parser.parse(spelled, start, index)
+      and has_licenses_of(result.expression, spelled, index.entries)
+  }
+
   match line {
     :expression(all_tokens, start) => parser.parse(all_tokens, start, index)
     :unreadable(mistake) => fail mistake

@@ -1,7 +1,7 @@
 // Combines the files' expressions, and works out which files are responsible for each term.
 
 import ./expression {
-  Expression, License, entails, holds, holds_joined, is_drawn_from, flatten, license_list, mentions,
+  Expression, License, entails, flatten, holds, holds_joined, is_drawn_from, license_list, mentions,
   more_never_hurts,
 }
 import ./needs { is_plain, licenses_in, needs }
