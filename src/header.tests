@@ -122,6 +122,12 @@ test "code, and a later paragraph, aren't part of the expression" {
   expect says(header) == "A"
 }
 
+test "a closer at the start of a line doesn't make it a blank line" {
+  expect mistakes_in("%%> License: A\n%%> WITH X") == [(:unclear_wrap, 2, 5)]
+  expect says("/* License: A\n*/ /* WITH X */") == "A WITH X"
+  expect says("/* License: A */ /*\n * WITH X */") == "A WITH X"
+}
+
 test "each line's mistake is located" {
   expect mistakes_in("// Ann\n// License: A OR\n// License: A\n/* License: (B\n * AND C D) */")
     == [(:expected_license, 2, 17), (:expected_operator, 5, 10)]
