@@ -2,7 +2,7 @@
 // do, knows what it meant by each, and has its own reader for the answer.
 
 import random
-import ../licexpr { Release, normalize }
+import ../licexpr { Problem, Release, normalize }
 import ../src/identifiers { Alias, Table }
 
 const entries = Table {
@@ -219,5 +219,27 @@ test "the order of the files doesn't change the expression" (seed: Int) {
     var shuffled = copy project.headers
     rng.shuffle(edit shuffled)
     expect release_of(shuffled).expression == release_of(project.headers).expression
+  }
+}
+
+// An odd header may be refused, but it must never be given another meaning.
+fn is_misread(header: Text, meant: Truth) -> Bool {
+  release = release_of([header]) catch Problem(problem) { return problem is not :bad_headers(_) }
+  truth_of(release.expression) != meant
+}
+
+// Each way to cut the phrase in two at a gap between words.
+fn halves(phrase: Phrase) -> List<(Text, Text)> {
+  words = phrase.text.words().list()
+  List.filled_by(words.size - 1, at => (words[..at + 1].join(" "), words[at + 1..].join(" ")))
+}
+
+test "no margin of comment signs changes what a wrapped expression means" (seed: Int) {
+  var rng = random.new(seed)
+  signs: List<Text> = ["/", "*", "#", "%", "-", "--", ">", "|", "=", "@", "]]", "'''", " "]
+  phrase = random_phrase(edit rng, 0, 1)
+  for (first, rest) in halves(phrase) {
+    margin = List.filled_by(1 + rng.below(4), _ => one_of(edit rng, signs)).join("")
+    expect not is_misread("{margin} License: {first}\n{margin} {rest}", phrase.truth)
   }
 }
