@@ -7,11 +7,8 @@ pub data Passage {
   text: [u8],
   place: Place,
 
-  // It has no mark and no indent, so it's code unless a block comment is open.
-  is_bare: Bool,
-
-  // Its comment ends with it, because it's closed there or is a line comment.
-  ends_comment: Bool,
+  // It follows the end of a comment, and has no mark and no indent.
+  is_code: Bool,
 }
 
 // A parenthesis isn't one of these, since an expression may begin or end with one.
@@ -42,19 +39,26 @@ const closers: List<Text> = [
   "'''",
 ]
 
-// At the start of a line, each of these may be a comment's margin, as `'''` is in Visual Basic.
-const margin_closers: List<Text> = ["%>", "#>", `"""`, "'''"]
-
 const closer_start = ascii_set_where(c => closers.any(closer => closer[0] == c))
 const line_break = ascii_set("\r\n")
 const sign_end = ascii_set_where(c => word_start.has(c) or " \t(),".has(c))
 
+// What the text so far says about the next passage.
+type Context {
+  // The last line's leading marks.
+  margin: List<u8> = [],
+
+  // The last passage's comment has ended, because it was closed or was a line comment.
+  is_closed: Bool = false,
+}
+
 // The header needn't be UTF-8, and its lines may end with LF, CR LF or CR.
 pub fn passages(header: [u8], file: Size) -> List<Passage> {
-  var found = List<Passage>(), start = 0, number = 1
+  var found = List<Passage>(), context = Context {}, start = 0, number = 1
   while start < header.size {
     end = start + (header[start..].find_in(line_break) else header.size - start)
-    found.append(split_line(header[start..end], Place { file, line: number, column: 1 }))
+    place = Place { file, line: number, column: 1 }
+    found.append(split_line(header[start..end], place, edit context))
     start = end + if header[end..].starts_with("\r\n") { 2 } else { 1 }
     number += 1
   }
@@ -62,30 +66,33 @@ pub fn passages(header: [u8], file: Size) -> List<Passage> {
   found
 }
 
-// A blank line is an empty passage, but the nothing that follows a line's last closer isn't one.
-fn split_line(line: [u8], place: Place) -> List<Passage> {
+// Only a line that has nothing but marks gives an empty passage, since that ends an expression.
+fn split_line(line: [u8], place: Place, edit context: Context) -> List<Passage> {
+  // A margin that's repeated closes nothing, even if it has a closer in it, as MATLAB's "%>" does.
+  margin_end = line.skip(0, marks)
+  margin = line[..margin_end].trim()
+  closers_from = if margin == context.margin { margin_end } else { 0 }
+  context.margin = copy margin
+
   var found = List<Passage>(), start = 0
-  loop {
-    (end, next) = find_closer(line, if start == 0 { margin_end(line) } else { start })
-      else (line.size, line.size)
+  while start < line.size {
+    (end, next) = find_closer(line, max(start, closers_from)) else (line.size, line.size)
     marked = line[start..end]
     text_start = skip_marks(marked)
-    found.push(Passage {
-      text: without_border(marked[text_start..]),
-      place: Place { ..place, column: start + text_start + 1 },
-      is_bare: text_start == 0,
-      ends_comment: next > end or is_line_comment(marked.trim()),
-    })
+    if text_start < marked.size {
+      found.push(Passage {
+        text: without_border(marked[text_start..]),
+        place: Place { ..place, column: start + text_start + 1 },
+        is_code: context.is_closed and text_start == 0,
+      })
+    }
 
+    context.is_closed = next > end or is_line_comment(marked.trim())
     start = line.skip(next, blank)
-    if start == line.size { return found }
   }
-}
 
-fn margin_end(line: [u8]) -> Size {
-  indent = line.skip(0, blank)
-  margin = margin_closers.first_where(mark => line[indent..].starts_with(mark)) else return 0
-  indent + margin.size
+  if found.is_empty() { found.push(Passage { text: [], place, is_code: false }) }
+  found
 }
 
 // The first word or run of signs, in a form that's the same on each line if it's really a comment
@@ -106,8 +113,7 @@ pub fn Passage.without_lead(self) -> Passage {
   Passage {
     text: @text[start..],
     place: Place { ..@place, column: @place.column + start },
-    is_bare: false,
-    ends_comment: @ends_comment,
+    is_code: false,
   }
 }
 

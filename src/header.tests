@@ -123,7 +123,8 @@ test "code, and a later paragraph, aren't part of the expression" {
 }
 
 test "a closer at the start of a line doesn't make it a blank line" {
-  expect mistakes_in("%%> License: A\n%%> WITH X") == [(:unclear_wrap, 2, 5)]
+  expect says("%%> License: A\n%%> WITH X") == "A WITH X"
+  expect mistakes_in("/* License: A\n*/ WITH X") == [(:unclear_wrap, 2, 4)]
   expect says("/* License: A\n*/ /* WITH X */") == "A WITH X"
   expect says("/* License: A */ /*\n * WITH X */") == "A WITH X"
 }

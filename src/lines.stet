@@ -92,8 +92,7 @@ fn whole_line(passages: [Passage], offset: Size, index: Index) -> Line {
     if expression_start(passage.text) is not none { break }
 
     more = tokens.split(passage.text, passage.place)
-    is_code = passage.is_bare and passages[at - 1].ends_comment
-    if is_code or not continues(all_tokens, more, index) {
+    if passage.is_code or not continues(all_tokens, more, index) {
       rest = stranded_rest(all_tokens, passage, index) else break
       return :unreadable(Mistake { kind: :unclear_wrap, place: rest.place, found: rest.text })
     }
