@@ -129,6 +129,15 @@ test "a closer at the start of a line doesn't make it a blank line" {
   expect says("/* License: A */ /*\n * WITH X */") == "A WITH X"
 }
 
+test "the rest of an expression isn't passed over when its mark is missing or glued on" {
+  rest = each("OR LicenseRef-Mine", "WITH Own-exception", "WITH\nX", "or B.")
+  expect mistakes_in("# License: A\n{rest}") == [(:unclear_wrap, 2, 1)]
+
+  (mark, next) = each(("C", "C"), ("C ", "c"), ("NB. ", "NB."), ("000100 ", "000200"))
+  expect mistakes_in("{mark}SPDX-License-Identifier: A\n{next}{rest}")
+    == [(:unclear_wrap, 2, next.size + 1)]
+}
+
 test "each line's mistake is located" {
   expect mistakes_in("// Ann\n// License: A OR\n// License: A\n/* License: (B\n * AND C D) */")
     == [(:expected_license, 2, 17), (:expected_operator, 5, 10)]
