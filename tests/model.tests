@@ -243,3 +243,24 @@ test "no margin of comment signs changes what a wrapped expression means" (seed:
     expect not is_misread("{margin} License: {first}\n{margin} {rest}", phrase.truth)
   }
 }
+
+test "no missing, glued or foreign mark changes what a wrapped expression means" (seed: Int) {
+  var rng = random.new(seed)
+  margins: List<(Text, Text)> = [
+    ("# ", ""),
+    ("-- ", "    "),
+    ("// ", "//\u{a0}"),
+    ("# ", "⍝ "),
+    ("C", "C"),
+    ("C ", "c"),
+    ("NB. ", "NB."),
+    ("000100 ", "000200"),
+  ]
+  phrase = random_phrase(edit rng, 0, 1)
+  for (first, rest) in halves(phrase) {
+    (mark, next) = margins[rng.below(margins.size)]
+    wrapped = rest.replace(" ", one_of(edit rng, [" ", "\n{next}"]))
+    header = "{mark}SPDX-License-Identifier: {first}\n{next}{wrapped}"
+    expect not is_misread(header, phrase.truth)
+  }
+}
