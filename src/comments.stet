@@ -98,7 +98,7 @@ fn split_line(line: [u8], place: Place, edit context: Context) -> List<Passage> 
 // The first word or run of signs, in a form that's the same on each line if it's really a comment
 // mark that isn't listed here, such as Fortran's "C" or COBOL's line number.
 pub fn Passage.lead(self) -> List<u8> {
-  lead = @text[..lead_size(@text)].trim_chars(marks)
+  lead = @text[..@lead_size()].trim_chars(marks)
   if lead.all(byte => byte.is_digit()) {
     List.filled(lead.size, u8('0'))
   } else {
@@ -107,8 +107,26 @@ pub fn Passage.lead(self) -> List<u8> {
 }
 
 // The passage as it would be if its lead were a comment mark.
-pub fn Passage.without_lead(self) -> Passage {
-  size = lead_size(@text)
+pub fn Passage.without_lead(self) -> Passage { @without_mark(@lead_size()) }
+
+// Removes a lead of signs, or else `own_mark`, even if that's joined to a word as in "CWITH".
+pub fn Passage.without_odd_mark(self, own_mark: [u8]) -> Passage {
+  if not @starts_with_word() { return @without_lead() }
+  if @starts_with_mark(own_mark) { @without_mark(own_mark.size) } else { self }
+}
+
+// `mark` is in the form that `lead` gives.
+pub fn Passage.starts_with_mark(self, mark: [u8]) -> Bool {
+  not mark.is_empty() and @up_to(mark.size).lead() == mark
+}
+
+pub fn Passage.up_to(self, size: Size) -> Passage {
+  Passage { ..self, text: @text.first_items(size) }
+}
+
+fn Passage.starts_with_word(self) -> Bool { @text.first() is some(first) and word_start.has(first) }
+
+fn Passage.without_mark(self, size: Size) -> Passage {
   start = size + skip_marks(@text[size..])
   Passage {
     text: @text[start..],
@@ -117,9 +135,9 @@ pub fn Passage.without_lead(self) -> Passage {
   }
 }
 
-fn lead_size(text: [u8]) -> Size {
-  if text.first() is some(first) and word_start.has(first) { return text.skip(0, word_part) }
-  text.find_in(sign_end) else text.size
+fn Passage.lead_size(self) -> Size {
+  if @starts_with_word() { return @text.skip(0, word_part) }
+  @text.find_in(sign_end) else @text.size
 }
 
 fn is_line_comment(marked: [u8]) -> Bool {

@@ -138,6 +138,8 @@ test "the rest of an expression isn't passed over when its mark is missing or gl
     == [(:unclear_wrap, 2, next.size + 1)]
 }
 
+expect mistakes_in("CSPDX-License-Identifier: A OR\nCMIT") == [(:unclear_wrap, 2, 1)]
+
 test "each line's mistake is located" {
   expect mistakes_in("// Ann\n// License: A OR\n// License: A\n/* License: (B\n * AND C D) */")
     == [(:expected_license, 2, 17), (:expected_operator, 5, 10)]

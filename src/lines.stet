@@ -3,11 +3,15 @@
 import ./comments { Passage }
 import ./identifiers { Index }
 import ./mistakes { Mistake }
+import ./parser
 import ./tokens { Place, Token, blank, name_of }
 
 // An expression has its tokens, including any that were wrapped, and the place where it should
 // start.
 pub type Line = expression(List<Token>, Place) | unreadable(Mistake)
+
+// Where a license line's tag starts, and where its colon ends.
+type Tag { start: Size, end: Size }
 
 // These are in lower case. The British spellings are here so that such a line isn't passed over.
 const spdx_tags: List<Text> = ["spdx-license-identifier", "spdx-licence-identifier"]
@@ -19,8 +23,8 @@ pub fn license_lines(header: [u8], file: Size, index: Index) -> List<Line> {
   for at, passage in passages {
     if lacks_colon(passage.text) {
       found.push(:unreadable(Mistake { kind: :missing_colon, place: passage.place }))
-    } else if expression_start(passage.text) is some(offset) {
-      found.push(whole_line(passages[at..], offset, index))
+    } else if tag_in(passage.text) is some(tag) {
+      found.push(whole_line(passages[at..], tag.end, index))
     }
   }
 
@@ -34,30 +38,29 @@ fn without_own_marks(take passages: List<Passage>) -> List<Passage> {
   if own_marks.is_empty() { return passages }
 
   passages.map(passage => {
-    is_marked = own_marks.has(passage.lead()) and expression_start(passage.text) is none
+    is_marked = own_marks.has(passage.lead()) and tag_in(passage.text) is none
     if is_marked { passage.without_lead() } else { passage }
   })
 }
 
 fn own_mark(passage: Passage) -> List<u8>? {
-  if expression_start(passage.text) is none { return none }
-  lead = passage.lead()
-  is_tag =
-    spdx_tags.any(tag => lead.starts_with(tag)) or plain_tags.any(tag => lead.starts_with(tag))
-  if is_tag or lead.is_empty() { none } else { lead }
+  tag = try tag_in(passage.text)
+  lead = passage.up_to(tag.start).lead()
+  if lead.is_empty() or plain_tags.any(word => lead.starts_with(word)) { none } else { lead }
 }
 
-// Returns where the expression begins, if this is a license line. SPDX's tag counts anywhere in a
-// line. "License:" has to begin one, since prose has that word too.
-fn expression_start(text: [u8]) -> Size? {
+// Returns none unless this is a license line. SPDX's tag counts anywhere in a line.
+// "License:" has to begin one, since prose has that word too.
+fn tag_in(text: [u8]) -> Tag? {
   if not text.has(':') { return none }
 
   lower = text.lower_ascii()
-  spdx = spdx_tags.filter_map(tag => find_tag(lower, tag)).min()
+  spdx = spdx_tags.filter_map(tag => find_tag(lower, tag)).min_by(tag => tag.start)
   plain = plain_tags.filter_map(tag => skip_tag(lower, 0, tag)).first() else return spdx
 
   // Some headers have both, as in "License: SPDX-License-Identifier: MIT".
-  spdx_tags.filter_map(tag => skip_tag(lower, lower.skip(plain, blank), tag)).first() else plain
+  both = spdx_tags.filter_map(tag => skip_tag(lower, lower.skip(plain, blank), tag)).first()
+  Tag { start: 0, end: both else plain }
 }
 
 fn lacks_colon(text: [u8]) -> Bool {
@@ -65,12 +68,12 @@ fn lacks_colon(text: [u8]) -> Bool {
     and spdx_tags.all(tag => skip_tag(text.lower_ascii(), 0, tag) is none)
 }
 
-// Returns the position after the first use of the tag that has a colon.
-fn find_tag(text: [u8], tag: Str) -> Size? {
+// Finds the first use of the tag that has a colon.
+fn find_tag(text: [u8], tag: Str) -> Tag? {
   var from = 0
   loop {
     at = from + try text[from..].find_bytes(tag)
-    if skip_tag(text, at, tag) is some(end) { return end }
+    if skip_tag(text, at, tag) is some(end) { return Tag { start: at, end } }
     from = at + tag.size
   }
 }
@@ -86,21 +89,32 @@ fn skip_tag(text: [u8], at: Size, tag: Str) -> Size? {
 // Stopping too soon could leave behind an exception or a choice, and still parse.
 fn whole_line(passages: [Passage], offset: Size, index: Index) -> Line {
   start = Place { ..passages[0].place, column: passages[0].place.column + offset }
+  mark = own_mark(passages[0]) else []
   var all_tokens = tokens.split(passages[0].text[offset..], start)
   for at in 1..passages.size {
     passage = passages[at]
-    if expression_start(passage.text) is not none { break }
+    if tag_in(passage.text) is not none { break }
 
     more = tokens.split(passage.text, passage.place)
     if passage.is_code or not continues(all_tokens, more, index) {
-      rest = stranded_rest(all_tokens, passage, index) else break
-      return :unreadable(Mistake { kind: :unclear_wrap, place: rest.place, found: rest.text })
+      rest = stranded_rest(all_tokens, passage, index)
+        else unmarked_rest(all_tokens, passages[at..], mark, index)
+        else break
+      return unclear_wrap(rest)
     }
+
+    // Right under the mark "C", "CMIT" may be an unknown name, or the mark and MIT.
+    is_glued = passage.place.column == passages[0].place.column and passage.starts_with_mark(mark)
+    if is_glued and not is_known(more.first_items(1), index) { return unclear_wrap(more[0]) }
 
     all_tokens.append(more)
   }
 
   :expression(all_tokens, start)
+}
+
+fn unclear_wrap(token: Token) -> Line {
+  :unreadable(Mistake { kind: :unclear_wrap, place: token.place, found: token.text })
 }
 
 fn continues(before: [Token], after: [Token], index: Index) -> Bool {
@@ -140,6 +154,22 @@ fn stranded_rest(before: [Token], passage: Passage, index: Index) -> Token? {
   }
 
   none
+}
+
+// The same, if the expression would parse with these passages once their marks were put right.
+// That takes no known name, since code and prose seldom begin with an operator and then parse.
+fn unmarked_rest(before: [Token], passages: [Passage], mark: [u8], index: Index) -> Token? {
+  var all_tokens = copy before
+  for passage in passages {
+    reading = passage.without_odd_mark(mark)
+    more = tokens.split(reading.text, reading.place)
+    if tag_in(passage.text) is not none or not continues(all_tokens, more, index) { break }
+    all_tokens.append(more)
+  }
+
+  rest = try all_tokens.get(before.size)
+  _ = parser.parse(all_tokens, rest.place, index) catch _ { return none }
+  rest
 }
 
 // This tells "WITH LLVM-exception" from Ada's "with Zlib;" and BSD's "Redistribution and use".

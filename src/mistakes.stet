@@ -5,7 +5,7 @@ import ./tokens { Place }
 pub table MistakeKind  | explanation: Str {
   no_license           | "the header has no license line"
   missing_colon        | "expected a colon after SPDX-License-Identifier"
-  unclear_wrap         | "this may be more of the license line above, so give it the same comment mark or a blank line"
+  unclear_wrap         | "this may be more of the license line above, so join the two, or put a blank line between them"
   bad_character        | "this character can't be in a license expression"
   expected_license     | "expected a license"
   expected_exception   | "expected an exception after WITH"
