@@ -140,6 +140,12 @@ test "the rest of an expression isn't passed over when its mark is missing or gl
 
 expect mistakes_in("CSPDX-License-Identifier: A OR\nCMIT") == [(:unclear_wrap, 2, 1)]
 
+test "code after a comment doesn't give the license an exception" {
+  expect mistakes_in("-- License: A\n  WITH totals\n  AS (") == [(:unclear_wrap, 2, 3)]
+  expect mistakes_in("' License: A\nWith WScript") == [(:unclear_wrap, 2, 1)]
+  expect says("-- License: A\n  with Ada.Text_IO;") == "A"
+}
+
 test "each line's mistake is located" {
   expect mistakes_in("// Ann\n// License: A OR\n// License: A\n/* License: (B\n * AND C D) */")
     == [(:expected_license, 2, 17), (:expected_operator, 5, 10)]
