@@ -146,6 +146,37 @@ test "code after a comment doesn't give the license an exception" {
   expect says("-- License: A\n  with Ada.Text_IO;") == "A"
 }
 
+test "once a comment of any kind has ended, code that begins like an operator is just code" {
+  (opener, closer) = each(
+    ("//", ""),
+    ("#", ""),
+    ("--", ""),
+    (";", ""),
+    ("%", ""),
+    ("!", ""),
+    ("'", ""),
+    (`"`, ""),
+    ("REM", ""),
+    ("dnl", ""),
+    ("/*", "*/"),
+    ("(*", "*)"),
+    ("<!--", "-->"),
+    (`{#`, `#}`),
+    (`{{/*`, `*/}}`),
+  )
+  indent = each("", "  ", "\t")
+  code = each(
+    "with Ada.Text_IO;",
+    "WITH totals AS (",
+    "or r0, r1",
+    ", b = 1",
+    `{{ with .Title }}`,
+    `{% with a=1 %}`,
+  )
+  expect says("{indent}{opener} License: A {closer}\n{indent}{code}") == "A"
+  expect says("{opener} License: A {closer}\n{indent}{opener} WITH X {closer}") == "A WITH X"
+}
+
 test "each line's mistake is located" {
   expect mistakes_in("// Ann\n// License: A OR\n// License: A\n/* License: (B\n * AND C D) */")
     == [(:expected_license, 2, 17), (:expected_operator, 5, 10)]
