@@ -7,17 +7,18 @@ pub data Passage {
   text: [u8],
   place: Place,
 
-  // It follows the end of a comment, and has no mark and no indent.
+  // It follows the end of a comment, and doesn't begin another.
   is_code: Bool,
 }
 
 // A parenthesis isn't one of these, since an expression may begin or end with one.
 const marks = ascii_set_where(c => c.is_space() or `/*#;%!-<>{}[]'"=|.:@\~`.has(c))
-const long_marks: List<Text> = ["(*", "\u{feff}"]
+const byte_order_mark = "\u{feff}"
+const long_marks: List<Text> = ["(*", byte_order_mark]
 const word_marks: List<Text> = ["rem", "dnl"]
-const line_comments: List<Text> = ["//", "#", "--", ";", "%"]
-
-const block_lookalikes: List<Text> = ["--[", "#|", "#=", "#[", "###", `%{`]
+const line_comments: List<Text> = ["//", "#", "--", ";", "%", "!", "'", `"`]
+const openers: List<Text> = ["/*", "(*", "<!--"]
+const block_lookalikes: List<Text> = ["--[", "#|", "#=", "#[", "###", `%{`, `"""`, "'''"]
 
 const closers: List<Text> = [
   "*/",
@@ -71,7 +72,8 @@ fn split_line(line: [u8], place: Place, edit context: Context) -> List<Passage> 
   // A margin that's repeated closes nothing, even if it has a closer in it, as MATLAB's "%>" does.
   margin_end = line.skip(0, marks)
   margin = line[..margin_end].trim()
-  closers_from = if margin == context.margin { margin_end } else { 0 }
+  is_repeated = not margin.is_empty() and margin == context.margin
+  closers_from = if is_repeated { margin_end } else { 0 }
   context.margin = copy margin
 
   var found = List<Passage>(), start = 0
@@ -79,15 +81,18 @@ fn split_line(line: [u8], place: Place, edit context: Context) -> List<Passage> 
     (end, next) = find_closer(line, max(start, closers_from)) else (line.size, line.size)
     marked = line[start..end]
     text_start = skip_marks(marked)
+    is_code = context.is_closed and not (is_repeated and start == 0) and not begins_comment(marked)
     if text_start < marked.size {
       found.push(Passage {
         text: without_border(marked[text_start..]),
         place: Place { ..place, column: start + text_start + 1 },
-        is_code: context.is_closed and text_start == 0,
+        is_code,
       })
     }
 
-    context.is_closed = next > end or is_line_comment(marked.trim())
+    // Code may open a comment in a way that isn't known here, but not the "}}" after a closer.
+    is_tail = is_code and start > 0 and text_start == marked.size
+    context.is_closed = next > end or is_line_comment(marked) or is_tail
     start = line.skip(next, blank)
   }
 
@@ -140,9 +145,20 @@ fn Passage.lead_size(self) -> Size {
   @text.find_in(sign_end) else @text.size
 }
 
+fn begins_comment(marked: [u8]) -> Bool {
+  starts_with_any(marked, openers)
+    or starts_with_any(marked, block_lookalikes)
+    or is_line_comment(marked)
+}
+
 fn is_line_comment(marked: [u8]) -> Bool {
-  line_comments.any(mark => marked.starts_with(mark))
-    and not block_lookalikes.any(mark => marked.starts_with(mark))
+  if starts_with_any(marked, line_comments) { return not starts_with_any(marked, block_lookalikes) }
+  word_mark_size(marked.trim_start().trim_chars("@")) is not none
+}
+
+fn starts_with_any(marked: [u8], beginnings: [Text]) -> Bool {
+  text = (marked.strip_prefix(byte_order_mark) else marked).trim_start()
+  beginnings.any(beginning => text.starts_with(beginning))
 }
 
 // Returns where the next closer starts and ends.
@@ -165,7 +181,10 @@ fn skip_marks(text: [u8]) -> Size {
 
 fn long_mark_size(text: [u8]) -> Size? {
   if long_marks.first_where(mark => text.starts_with(mark)) is some(found) { return found.size }
+  word_mark_size(text)
+}
 
+fn word_mark_size(text: [u8]) -> Size? {
   found = try word_marks.first_where(mark => text.first_items(mark.size).equals_no_case_ascii(mark))
   if found.size == text.size or blank.has(text[found.size]) { found.size } else { none }
 }

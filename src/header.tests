@@ -144,7 +144,10 @@ test "code after a comment doesn't give the license an exception" {
   expect mistakes_in("-- License: A\n  WITH totals\n  AS (") == [(:unclear_wrap, 2, 3)]
   expect mistakes_in("' License: A\nWith WScript") == [(:unclear_wrap, 2, 1)]
   expect says("-- License: A\n  with Ada.Text_IO;") == "A"
+  expect says("\u{feff}-- License: A\nwith Ada.Text_IO;") == "A"
 }
+
+expect mistakes_in("# License: GPL-2\n  or later") == [(:unclear_wrap, 2, 3)]
 
 test "once a comment of any kind has ended, code that begins like an operator is just code" {
   (opener, closer) = each(

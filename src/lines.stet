@@ -168,7 +168,10 @@ fn unmarked_rest(before: [Token], passages: [Passage], mark: [u8], index: Index)
   }
 
   rest = try all_tokens.get(before.size)
-  _ = parser.parse(all_tokens, rest.place, index) catch _ { return none }
+  _ = parser.parse(all_tokens, rest.place, index) catch e {
+    if e.kind is not :or_later { return none }
+  }
+
   rest
 }
 
