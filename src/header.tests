@@ -180,6 +180,13 @@ test "once a comment of any kind has ended, code that begins like an operator is
   expect says("{opener} License: A {closer}\n{indent}{opener} WITH X {closer}") == "A WITH X"
 }
 
+test "a mistake isn't hidden by wrapping the line there" {
+  expect mistakes_in("# License: GPL-2\n# (with Classpath exception)")
+    == [(:expected_operator, 2, 3)]
+  expect mistakes_in("# License: MIT /\n# Apache-2.0") == [(:unclear_wrap, 2, 3)]
+  expect mistakes_in("# License: Boost\n# Software License, and MIT") == [(:unclear_wrap, 2, 3)]
+}
+
 test "each line's mistake is located" {
   expect mistakes_in("// Ann\n// License: A OR\n// License: A\n/* License: (B\n * AND C D) */")
     == [(:expected_license, 2, 17), (:expected_operator, 5, 10)]
