@@ -187,6 +187,33 @@ test "a mistake isn't hidden by wrapping the line there" {
   expect mistakes_in("# License: Boost\n# Software License, and MIT") == [(:unclear_wrap, 2, 3)]
 }
 
+test "known names that are joined wrongly are refused, wherever the line is wrapped" {
+  (opener, closer) = each(
+    ("", ""),
+    ("/ ", ""),
+    ("|| ", ""),
+    ("& ", ""),
+    ("+ ", ""),
+    ("- ", ""),
+    ("(", ")"),
+    ("(or ", ")"),
+    ("( with ", " )"),
+  )
+  first = each("A", "A or Unlisted", "(A and C)")
+  second = each("B", "X", "Classpath exception", "Apache License 2.0", "B or D")
+  line = "{first} {opener}{second}{closer}"
+  for at, byte in line.bytes {
+    if byte == ' ' {
+      expect says("# License: {line[..at]}\n#{line[at..]}") is none
+    }
+  }
+}
+
+test "a line that only repeats the license's name is no mistake" {
+  expect says("# License: MIT or Apache-2.0\n# {each("Expat", "(Apache License 2.0)")}")
+    == "MIT OR Apache-2.0"
+}
+
 test "each line's mistake is located" {
   expect mistakes_in("// Ann\n// License: A OR\n// License: A\n/* License: (B\n * AND C D) */")
     == [(:expected_license, 2, 17), (:expected_operator, 5, 10)]
