@@ -1,7 +1,7 @@
 // Finds the license lines in a file's header, and where each one's expression ends.
 
 import ./comments { Passage }
-import ./identifiers { Index }
+import ./identifiers { Index, Meaning }
 import ./mistakes { Mistake }
 import ./parser
 import ./tokens { Place, Token, blank, name_of }
@@ -99,6 +99,7 @@ fn whole_line(passages: [Passage], offset: Size, index: Index) -> Line {
     if passage.is_code or not continues(all_tokens, more, index) {
       rest = stranded_rest(all_tokens, passage, index)
         else unmarked_rest(all_tokens, passages[at..], mark, index)
+        else misjoined_rest(all_tokens, passage, index)
         else break
       return unclear_wrap(rest)
     }
@@ -128,18 +129,23 @@ fn resumes(before: [Token], after: [Token], index: Index) -> Bool {
   first = after.first() else return false
   first.is_operator()
     or first.symbol is :close | :comma
+    or (first.symbol is :open and after.get(1)?.is_operator() == true)
     or (before.last()?.symbol == :word and continues_name(before, after, index))
 }
 
 // Whether the line break is inside an alias, or before the noun in "with OpenSSL exception".
 fn continues_name(before: [Token], after: [Token], index: Index) -> Bool {
-  start = (before.find_last_where(token => token.symbol is not :word) else -1) + 1
+  start = last_name_start(before)
   name = name_of(before[start..])
   if index.begins_alias("{name} {after[0].text}") { return true }
 
   is_exception = before.get(start - 1)?.symbol == :with_
     and (start == before.size - 1 or index.begins_alias(name))
   is_exception and after[0].is_exception_noun() and after.get(1)?.symbol != :word
+}
+
+fn last_name_start(before: [Token]) -> Size {
+  (before.find_last_where(token => token.symbol is not :word) else -1) + 1
 }
 
 // A passage that seems to be code or prose may be the rest of the expression, with no comment mark
@@ -175,17 +181,53 @@ fn unmarked_rest(before: [Token], passages: [Passage], mark: [u8], index: Index)
   rest
 }
 
+// The same, for a comment that adds a known name but doesn't begin with an operator. It either has
+// nothing but known names, or may be the rest of an unknown name of several words.
+fn misjoined_rest(before: [Token], passage: Passage, index: Index) -> Token? {
+  if passage.is_code or before.is_empty() { return none }
+  reading = passage.without_odd_mark([])
+  after = tokens.split(reading.text, reading.place)
+
+  last_name = before[last_name_start(before)..]
+  is_rest_of_name = not last_name.is_empty()
+    and adds_known_name(after, index)
+    and meaning_of(last_name, index) is none
+  if is_rest_of_name or lists_new_name(before, after, index) { after[0] } else { none }
+}
+
+fn lists_new_name(before: [Token], after: [Token], index: Index) -> Bool {
+  if after.any(token => token.symbol is :stray) { return false }
+  listed = meanings_in(after, index)
+  if listed.has(none) { return false }
+
+  earlier = Set.of(meanings_in(before, index))
+  listed.any(meaning => not earlier.has(meaning))
+}
+
 // This tells "WITH LLVM-exception" from Ada's "with Zlib;" and BSD's "Redistribution and use".
 fn adds_known_name(after: [Token], index: Index) -> Bool {
   operator = after.find_where(token => token.is_operator()) else return false
   runs = after[operator..].split_where(token => token.symbol is not :word)
   words = runs.first_where(run => not run.is_empty()) else return false
-  has_noun = words[words.size - 1].is_exception_noun()
 
-  after.all(token => token.symbol is not :stray)
-    and (is_known(words, index) or (has_noun and is_known(words[..words.size - 1], index)))
+  after.all(token => token.symbol is not :stray) and is_known(words, index)
+}
+
+fn meanings_in(all_tokens: [Token], index: Index) -> List<Meaning?> {
+  var found = List<Meaning?>()
+  for words in all_tokens.split_where(token => token.symbol is not :word) {
+    if not words.is_empty() { found.push(meaning_of(words, index)) }
+  }
+
+  found
+}
+
+fn meaning_of(words: [Token], index: Index) -> Meaning? {
+  if index.look_up(name_of(words)) is some(meaning) { return meaning }
+  last = try words.last()
+  if last.is_exception_noun() { index.look_up(name_of(words[..words.size - 1])) } else { none }
 }
 
 fn is_known(words: [Token], index: Index) -> Bool {
-  index.look_up(name_of(words)) is not none or index.begins_alias(name_of(words))
+  meaning_of(words, index) is not none or index.begins_alias(name_of(words))
 }
