@@ -214,6 +214,14 @@ test "a line that only repeats the license's name is no mistake" {
     == "MIT OR Apache-2.0"
 }
 
+test "an operator between two license lines isn't passed over" {
+  tag = "SPDX-License-Identifier:"
+  expect mistakes_in("// {tag} A\n// or {tag} B") == [(:unclear_wrap, 2, 4)]
+  expect mistakes_in("/* {tag} A */ OR /* {tag} B */") == [(:unclear_wrap, 1, 34)]
+  expect mistakes_in("// {tag} A\n// WITH X {tag} B") == [(:unclear_wrap, 2, 4)]
+  expect says("// {tag} A\n// Ann and Bob. {tag} B") == "A AND B"
+}
+
 test "each line's mistake is located" {
   expect mistakes_in("// Ann\n// License: A OR\n// License: A\n/* License: (B\n * AND C D) */")
     == [(:expected_license, 2, 17), (:expected_operator, 5, 10)]
