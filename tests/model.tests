@@ -264,3 +264,15 @@ test "no missing, glued or foreign mark changes what a wrapped expression means"
     expect not is_misread(header, phrase.truth)
   }
 }
+
+test "repeating the tag after an operator doesn't change what an expression means" (seed: Int) {
+  var rng = random.new(seed)
+  tag = "SPDX-License-Identifier:"
+  phrase = random_phrase(edit rng, 0, 1)
+  for (first, rest) in halves(phrase) {
+    (opener, line_break, closer) = styles[rng.below(styles.size)]
+    operator = one_of(edit rng, ["or ", "OR ", "and ", "AND "])
+    tagged = rest.replace(operator, "{operator}{tag} ")
+    expect not is_misread("{opener}{tag} {first}{line_break}{tagged}{closer}", phrase.truth)
+  }
+}
