@@ -1,6 +1,6 @@
 // Strips comment marks. The file's language isn't known, so this knows the marks of most of them.
 
-import ./tokens { Place, blank, word_part, word_start }
+import ./tokens { Place, Token, blank, word_part, word_start }
 
 // A line, or the part of one up to the end of a comment, without the marks around it.
 pub data Passage {
@@ -99,6 +99,8 @@ fn split_line(line: [u8], place: Place, edit context: Context) -> List<Passage> 
   if found.is_empty() { found.push(Passage { text: [], place, is_code: false }) }
   found
 }
+
+pub fn Passage.tokens(self) -> List<Token> { tokens.split(@text, @place) }
 
 // The first word or run of signs, in a form that's the same on each line if it's really a comment
 // mark that isn't listed here, such as Fortran's "C" or COBOL's line number.

@@ -219,6 +219,7 @@ test "an operator between two license lines isn't passed over" {
   expect mistakes_in("// {tag} A\n// or {tag} B") == [(:unclear_wrap, 2, 4)]
   expect mistakes_in("/* {tag} A */ OR /* {tag} B */") == [(:unclear_wrap, 1, 34)]
   expect mistakes_in("// {tag} A\n// WITH X {tag} B") == [(:unclear_wrap, 2, 4)]
+  expect mistakes_in("// {tag} A\nOR\n// {tag} B") == [(:unclear_wrap, 2, 1)]
   expect says("// {tag} A\n// Ann and Bob. {tag} B") == "A AND B"
 }
 

@@ -93,9 +93,12 @@ fn whole_line(passages: [Passage], offset: Size, index: Index) -> Line {
   var all_tokens = tokens.split(passages[0].text[offset..], start)
   for at in 1..passages.size {
     passage = passages[at]
-    if tag_in(passage.text) is not none { break }
+    if tag_in(passage.text) is some(tag) {
+      rest = rest_before_tag(all_tokens, passage.up_to(tag.start), mark, index) else break
+      return unclear_wrap(rest)
+    }
 
-    more = tokens.split(passage.text, passage.place)
+    more = passage.tokens()
     if passage.is_code or not continues(all_tokens, more, index) {
       rest = stranded_rest(all_tokens, passage, index)
         else unmarked_rest(all_tokens, passages[at..], mark, index)
@@ -148,11 +151,17 @@ fn last_name_start(before: [Token]) -> Size {
   (before.find_last_where(token => token.symbol is not :word) else -1) + 1
 }
 
+// License lines are joined with AND, so an "or" before the second one's tag can't be ignored.
+fn rest_before_tag(before: [Token], lead_in: Passage, mark: [u8], index: Index) -> Token? {
+  after = lead_in.without_odd_mark(mark).tokens()
+  if resumes(before, after, index) { after[0] } else { none }
+}
+
 // A passage that seems to be code or prose may be the rest of the expression, with no comment mark
 // or a strange one. If it reads that way, this returns where that rest begins.
 fn stranded_rest(before: [Token], passage: Passage, index: Index) -> Token? {
   for reading in [passage, passage.without_lead()] {
-    after = tokens.split(reading.text, reading.place)
+    after = reading.tokens()
     if resumes(before, after, index) and adds_known_name(after, index) { return after[0] }
 
     // In "MIT or ISC, at your option", the first word is no mark.
@@ -162,14 +171,15 @@ fn stranded_rest(before: [Token], passage: Passage, index: Index) -> Token? {
   none
 }
 
-// The same, if the expression would parse with these passages once their marks were put right.
-// That takes no known name, since code and prose seldom begin with an operator and then parse.
+// The same, if these passages would go on from the expression once their marks were put right, and
+// then parse or lead to another license line. Code and prose seldom do, so it takes no known name.
 fn unmarked_rest(before: [Token], passages: [Passage], mark: [u8], index: Index) -> Token? {
   var all_tokens = copy before
   for passage in passages {
-    reading = passage.without_odd_mark(mark)
-    more = tokens.split(reading.text, reading.place)
-    if tag_in(passage.text) is not none or not continues(all_tokens, more, index) { break }
+    if tag_in(passage.text) is not none { return all_tokens.get(before.size) }
+
+    more = passage.without_odd_mark(mark).tokens()
+    if not continues(all_tokens, more, index) { break }
     all_tokens.append(more)
   }
 
@@ -185,8 +195,7 @@ fn unmarked_rest(before: [Token], passages: [Passage], mark: [u8], index: Index)
 // nothing but known names, or may be the rest of an unknown name of several words.
 fn misjoined_rest(before: [Token], passage: Passage, index: Index) -> Token? {
   if passage.is_code or before.is_empty() { return none }
-  reading = passage.without_odd_mark([])
-  after = tokens.split(reading.text, reading.place)
+  after = passage.without_odd_mark([]).tokens()
 
   last_name = before[last_name_start(before)..]
   is_rest_of_name = not last_name.is_empty()
