@@ -223,6 +223,12 @@ test "an operator between two license lines isn't passed over" {
   expect says("// {tag} A\n// Ann and Bob. {tag} B") == "A AND B"
 }
 
+test "a word of prose before the tag isn't cut out of a wrapped name" {
+  tag = "SPDX-License-Identifier:"
+  expect mistakes_in("// Modified by Ann. {tag} A OR\n// Modified MIT") == [(:unclear_wrap, 2, 4)]
+  expect says("// With thanks. {tag} A\n// WITH X") == "A WITH X"
+}
+
 test "each line's mistake is located" {
   expect mistakes_in("// Ann\n// License: A OR\n// License: A\n/* License: (B\n * AND C D) */")
     == [(:expected_license, 2, 17), (:expected_operator, 5, 10)]
