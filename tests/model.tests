@@ -276,3 +276,16 @@ test "repeating the tag after an operator doesn't change what an expression mean
     expect not is_misread("{opener}{tag} {first}{line_break}{tagged}{closer}", phrase.truth)
   }
 }
+
+test "prose before the tag doesn't change what an expression means, whatever its first word" (
+  seed: Int,
+) {
+  var rng = random.new(seed)
+  phrase = random_phrase(edit rng, 0, 1)
+  for (first, rest) in halves(phrase) {
+    margin = one_of(edit rng, [" * ", "// ", "#", "  ", ""])
+    (word, _) = rest.cut(' ')
+    header = "/*\n{margin}{word} by Ann. SPDX-License-Identifier: {first}\n{margin}{rest}\n*/"
+    expect not is_misread(header, phrase.truth)
+  }
+}
