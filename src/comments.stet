@@ -8,7 +8,10 @@ pub data Passage {
   place: Place,
 
   // It follows the end of a comment, and doesn't begin another.
-  is_code: Bool,
+  is_code: Bool = false,
+
+  // A known mark and a space come before it, so it needs no other mark.
+  follows_mark: Bool = false,
 }
 
 // A parenthesis isn't one of these, since an expression may begin or end with one.
@@ -87,6 +90,8 @@ fn split_line(line: [u8], place: Place, edit context: Context) -> List<Passage> 
         text: without_border(marked[text_start..]),
         place: Place { ..place, column: start + text_start + 1 },
         is_code,
+        follows_mark: not marked[..text_start].trim().is_empty()
+          and marked[text_start - 1].is_space(),
       })
     }
 
@@ -96,7 +101,7 @@ fn split_line(line: [u8], place: Place, edit context: Context) -> List<Passage> 
     start = line.skip(next, blank)
   }
 
-  if found.is_empty() { found.push(Passage { text: [], place, is_code: false }) }
+  if found.is_empty() { found.push(Passage { text: [], place }) }
   found
 }
 
@@ -135,11 +140,7 @@ fn Passage.starts_with_word(self) -> Bool { @text.first() is some(first) and wor
 
 fn Passage.without_mark(self, size: Size) -> Passage {
   start = size + skip_marks(@text[size..])
-  Passage {
-    text: @text[start..],
-    place: Place { ..@place, column: @place.column + start },
-    is_code: false,
-  }
+  Passage { text: @text[start..], place: Place { ..@place, column: @place.column + start } }
 }
 
 fn Passage.lead_size(self) -> Size {

@@ -226,6 +226,7 @@ test "an operator between two license lines isn't passed over" {
 test "a word of prose before the tag isn't cut out of a wrapped name" {
   tag = "SPDX-License-Identifier:"
   expect mistakes_in("// Modified by Ann. {tag} A OR\n// Modified MIT") == [(:unclear_wrap, 2, 4)]
+  expect mistakes_in("Own work. {tag} A with\nOwn exception") == [(:unclear_wrap, 2, 1)]
   expect says("// With thanks. {tag} A\n// WITH X") == "A WITH X"
 }
 

@@ -19,12 +19,13 @@ const plain_tags: List<Text> = ["license", "licence"]
 
 pub fn license_lines(header: [u8], file: Size, index: Index) -> List<Line> {
   var found = List<Line>()
-  passages = without_own_marks(comments.passages(header, file))
+  written = comments.passages(header, file)
+  passages = without_own_marks(written)
   for at, passage in passages {
     if lacks_colon(passage.text) {
       found.push(:unreadable(Mistake { kind: :missing_colon, place: passage.place }))
     } else if tag_in(passage.text) is some(tag) {
-      found.push(whole_line(passages[at..], tag.end, index))
+      found.push(whole_line(passages[at..], written[at..], tag.end, index))
     }
   }
 
@@ -45,7 +46,10 @@ fn without_own_marks(take passages: List<Passage>) -> List<Passage> {
 
 fn own_mark(passage: Passage) -> List<u8>? {
   tag = try tag_in(passage.text)
-  lead = passage.up_to(tag.start).lead()
+  lead_in = passage.up_to(tag.start)
+  if lead_in.tokens().first()?.is_operator() == true { return none }
+
+  lead = lead_in.lead()
   if lead.is_empty() or plain_tags.any(word => lead.starts_with(word)) { none } else { lead }
 }
 
@@ -87,7 +91,8 @@ fn skip_tag(text: [u8], at: Size, tag: Str) -> Size? {
 
 // Reads from `offset` in the first passage, and goes on to the lines that it was wrapped onto.
 // Stopping too soon could leave behind an exception or a choice, and still parse.
-fn whole_line(passages: [Passage], offset: Size, index: Index) -> Line {
+// `written` has the same passages, with the header's own marks still on.
+fn whole_line(passages: [Passage], written: [Passage], offset: Size, index: Index) -> Line {
   start = Place { ..passages[0].place, column: passages[0].place.column + offset }
   mark = own_mark(passages[0]) else []
   var all_tokens = tokens.split(passages[0].text[offset..], start)
@@ -96,6 +101,10 @@ fn whole_line(passages: [Passage], offset: Size, index: Index) -> Line {
     if tag_in(passage.text) is some(tag) {
       rest = rest_before_tag(all_tokens, passage.up_to(tag.start), mark, index) else break
       return unclear_wrap(rest)
+    }
+
+    if written[at] != passage and doubtful_mark(all_tokens, written[at], index) is some(word) {
+      return unclear_wrap(word)
     }
 
     more = passage.tokens()
@@ -149,6 +158,19 @@ fn continues_name(before: [Token], after: [Token], index: Index) -> Bool {
 
 fn last_name_start(before: [Token]) -> Size {
   (before.find_last_where(token => token.symbol is not :word) else -1) + 1
+}
+
+// What was learned as a mark may be the first word of some prose. This returns it if it could be
+// part of the expression here, as in "Modified BSD".
+fn doubtful_mark(before: [Token], written: Passage, index: Index) -> Token? {
+  after = written.tokens()
+  words = after[..(after.find_where(token => token.symbol is not :word) else after.size)]
+  if words.is_empty() or not continues(before, after, index) { return none }
+
+  begins_name = words.size > 1
+    and (is_known(words, index)
+      or (before.last()?.symbol == :with_ and words[1].is_exception_noun()))
+  if begins_name or resumes(before, after, index) or written.follows_mark { after[0] } else { none }
 }
 
 // License lines are joined with AND, so an "or" before the second one's tag can't be ignored.
