@@ -5,6 +5,7 @@ import (
 	"fmt"
 	"strings"
 	"testing"
+	"time"
 )
 
 // repeated fills in the format with each number below the count.
@@ -52,6 +53,27 @@ func TestManyFiles(t *testing.T) {
 func TestManyDifferentChoices(t *testing.T) {
 	release := mustNormalize(t, filesSaying(repeated("MIT OR Own-%d", 2_000)...))
 	expectEqual(t, len(release.Terms), 2_000)
+}
+
+// promptly fails for a call that takes far longer than the second or two that it should.
+func promptly(t *testing.T, call func()) {
+	t.Helper()
+	done := make(chan struct{})
+	go func() {
+		defer close(done)
+		call()
+	}()
+	select {
+	case <-done:
+	case <-time.After(40 * time.Second):
+		t.Fatal("the call has stalled")
+	}
+}
+
+func TestChoiceThatManyFilesShorten(t *testing.T) {
+	choice := strings.Join(repeated("A%[1]d AND B%[1]d", 2_000), " OR ")
+	files := filesSaying(append(repeated("A%d", 2_000), choice)...)
+	promptly(t, func() { expectEqual(t, len(mustNormalize(t, files).Terms), 2_001) })
 }
 
 // Multiplying either of these out would give 2^200 terms.
