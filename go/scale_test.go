@@ -25,9 +25,21 @@ func filesSaying(expressions ...string) []File {
 	return files
 }
 
-func mustNormalize(t *testing.T, files []File) *Release {
+// No call here should take more than a few seconds, so the time limit allows for a slow machine.
+func mustNormalize(t *testing.T, files []File) (release *Release) {
 	t.Helper()
-	release, err := Normalize(files, table)
+	var err error
+	done := make(chan struct{})
+	go func() {
+		defer close(done)
+		release, err = Normalize(files, table)
+	}()
+
+	select {
+	case <-done:
+	case <-time.After(40 * time.Second):
+		t.Fatal("the call has stalled")
+	}
 	if err != nil {
 		t.Fatal(err)
 	}
@@ -55,25 +67,20 @@ func TestManyDifferentChoices(t *testing.T) {
 	expectEqual(t, len(release.Terms), 2_000)
 }
 
-// promptly fails for a call that takes far longer than the second or two that it should.
-func promptly(t *testing.T, call func()) {
-	t.Helper()
-	done := make(chan struct{})
-	go func() {
-		defer close(done)
-		call()
-	}()
-	select {
-	case <-done:
-	case <-time.After(40 * time.Second):
-		t.Fatal("the call has stalled")
-	}
-}
-
 func TestChoiceThatManyFilesShorten(t *testing.T) {
 	choice := strings.Join(repeated("A%[1]d AND B%[1]d", 2_000), " OR ")
 	files := filesSaying(append(repeated("A%d", 2_000), choice)...)
-	promptly(t, func() { expectEqual(t, len(mustNormalize(t, files).Terms), 2_001) })
+	expectEqual(t, len(mustNormalize(t, files).Terms), 2_001)
+}
+
+func TestGroupThatManySiblingsShorten(t *testing.T) {
+	for outer, inner := range map[string]string{" AND ": " OR ", " OR ": " AND "} {
+		group := strings.Join(repeated("(A%[1]d"+outer+"B%[1]d)", 2_000), inner)
+		siblings := strings.Join(repeated("A%d", 2_000), outer)
+		release := mustNormalize(t, filesSaying(siblings+outer+"("+group+")"))
+		expectEqual(t, strings.Count(release.Expression, outer), 2_000)
+		expectEqual(t, strings.Count(release.Expression, inner), 1_999)
+	}
 }
 
 // Multiplying either of these out would give 2^200 terms.
