@@ -51,9 +51,16 @@ pub fn absorb(edit operands: List<Expression>, joint: Joint) -> Bool {
 
   // If either of two operands could go, this order removes the later one, which is the longer.
   for target in reverse 0..operands.size {
+    var is_shorter = false
     for other in 0..operands.size {
       if other == target or not overlaps(operands[target], operands[other], joint) { continue }
-      operands[target] = simplify(without_overlap(operands[target], operands[other], joint))
+      operands[target] = without_overlap(operands[target], operands[other], joint)
+      is_shorter = true
+    }
+
+    // This compares every pair of the operand's own parts, so it isn't done for each sibling.
+    if is_shorter {
+      operands[target] = simplify(operands[target])
       has_changed = true
     }
   }
