@@ -2,6 +2,7 @@ package main
 
 import (
 	"os"
+	"path/filepath"
 	"strings"
 	"testing"
 )
@@ -59,4 +60,20 @@ func TestHeaderKeepsAWrappedLine(t *testing.T) {
 	if got := string(headerOf([]byte(header+"\n// License: B\n"), 3)); got != header {
 		t.Errorf("got %q", got)
 	}
+}
+
+func expectBadTable(t *testing.T, text, message string) {
+	t.Helper()
+	path := filepath.Join(t.TempDir(), "table.json")
+	if err := os.WriteFile(path, []byte(text), 0o600); err != nil {
+		t.Fatal(err)
+	}
+	if _, err := readTable(path); err == nil || err.Error() != path+": "+message {
+		t.Errorf("got %v for %s", err, text)
+	}
+}
+
+func TestAliasWithTwoMeanings(t *testing.T) {
+	expectBadTable(t, `{"licenses": ["MIT", "ISC"], "aliases": {"Old": "MIT", "Old": "ISC"}}`,
+		`the key "Old" has two values`)
 }
