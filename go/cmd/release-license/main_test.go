@@ -77,3 +77,15 @@ func TestAliasWithTwoMeanings(t *testing.T) {
 	expectBadTable(t, `{"licenses": ["MIT", "ISC"], "aliases": {"Old": "MIT", "Old": "ISC"}}`,
 		`the key "Old" has two values`)
 }
+
+func TestNoPartOfATableIsDropped(t *testing.T) {
+	for text, message := range map[string]string{
+		`{"licenses": ["A"], "licenses": ["B"]}`:         `the key "licenses" has two values`,
+		`{"exceptions": ["A"], "exceptions": []}`:        `the key "exceptions" has two values`,
+		`{"aliases": {"A": "B"}, "aliases": {"A": "C"}}`: `the key "aliases" has two values`,
+		`{"aliases": {"A": "B", "\u0041": "C"}}`:         `the key "A" has two values`,
+		`{"licenses": ["A"]} {"licenses": ["B"]}`:        "there's more text after the table",
+	} {
+		expectBadTable(t, text, message)
+	}
+}
