@@ -81,7 +81,41 @@ func readTable(path string) (table licexpr.Table, err error) {
 	if err := decoder.Decode(&table); err != nil {
 		return table, fmt.Errorf("%s: %w", path, err)
 	}
+	if !json.Valid(text) {
+		return table, fmt.Errorf("%s: there's more text after the table", path)
+	}
+	if err := checkKeys(text); err != nil {
+		return table, fmt.Errorf("%s: %w", path, err)
+	}
 	return table, nil
+}
+
+// checkKeys refuses an object that gives a key two values, since decoding keeps only the last.
+func checkKeys(value json.RawMessage) error {
+	decoder := json.NewDecoder(bytes.NewReader(value))
+	if token, err := decoder.Token(); token != json.Delim('{') {
+		return err
+	}
+
+	members := map[json.Token]json.RawMessage{}
+	for decoder.More() {
+		key, err := decoder.Token()
+		if err != nil {
+			return err
+		}
+		var member json.RawMessage
+		if err := decoder.Decode(&member); err != nil {
+			return err
+		}
+		if earlier, ok := members[key]; ok && !bytes.Equal(earlier, member) {
+			return fmt.Errorf("the key %q has two values", key)
+		}
+		members[key] = member
+		if err := checkKeys(member); err != nil {
+			return err
+		}
+	}
+	return nil
 }
 
 // headerOf only stops at a blank line, so that it never cuts a wrapped expression in two.
