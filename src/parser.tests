@@ -71,3 +71,8 @@ test "nesting is limited" {
   expect read_as("(".repeat(100) + "A" + ")".repeat(100)) == "A"
   expect mistake_in("(".repeat(100_000)) == (:too_deep, 101)
 }
+
+test "\"or later\" is a mistake at the end of a sentence too" {
+  later = each("later", "Later") + each("", ".", "...", ":")
+  expect mistake_in("GPL-2.0 or {later}") == (:or_later, 12)
+}
