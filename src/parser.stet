@@ -17,6 +17,9 @@ import ./tokens { Place, Symbol, Token, name_of }
 // Everything that walks an expression recurses, on the stack of the caller's thread.
 pub const max_nesting = 100
 
+// The punctuation that a word may have in it, and so takes with it at the end of a sentence.
+const sentence_end = ascii_set(".:")
+
 // A use of a name that the table doesn't have.
 pub data Unknown { name: Text, place: Place }
 
@@ -143,7 +146,7 @@ fn Parser.license(edit self) -> License fails Mistake {
     some(:exception(_)) => fail mistake_at(words[0], :detached_exception)
     none => {
       // "GPL-2.0 or later" would otherwise be a choice between GPL-2.0-only and a license "later".
-      if follows_or and words[0].text.equals_no_case_ascii("later") {
+      if follows_or and words[0].text.trim_chars(sentence_end).equals_no_case_ascii("later") {
         fail mistake_at(words[0], :or_later)
       }
 
