@@ -191,6 +191,7 @@ spec fn Table.is_target(self, target: [u8], meaning: Meaning) -> Bool {
   if words.size == 1 { return @spells(words[0], meaning) }
 
   words.size == 3
+    and words[1].equals_no_case_ascii("with")
     and meaning is :license(license)
     and @spells_license(words[0], license.id)
     and license.exception is some(exception)
