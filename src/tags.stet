@@ -1,0 +1,46 @@
+// Finds the tag that makes a line a license line.
+
+import ./tokens { blank }
+
+// Where a license line's tag starts, and where its colon ends.
+pub data Tag { start: Size, end: Size }
+
+// These are in lower case. The British spellings are here so that such a line isn't passed over.
+const spdx_tags: List<Text> = ["spdx-license-identifier", "spdx-licence-identifier"]
+pub const plain_tags: List<Text> = ["license", "licence"]
+
+// Returns none unless this is a license line. SPDX's tag counts anywhere in a line.
+// "License:" has to begin one, since prose has that word too.
+pub fn tag_in(text: [u8]) -> Tag? {
+  if not text.has(':') { return none }
+
+  lower = text.lower_ascii()
+  spdx = spdx_tags.filter_map(tag => find_tag(lower, tag)).min_by(tag => tag.start)
+  plain = plain_tags.filter_map(tag => skip_tag(lower, 0, tag)).first() else return spdx
+
+  // Some headers have both, as in "License: SPDX-License-Identifier: MIT".
+  both = spdx_tags.filter_map(tag => skip_tag(lower, lower.skip(plain, blank), tag)).first()
+  Tag { start: 0, end: both else plain }
+}
+
+pub fn lacks_colon(text: [u8]) -> Bool {
+  spdx_tags.any(tag => text.first_items(tag.size).equals_no_case_ascii(tag))
+    and spdx_tags.all(tag => skip_tag(text.lower_ascii(), 0, tag) is none)
+}
+
+// Finds the first use of the tag that has a colon.
+fn find_tag(text: [u8], tag: Str) -> Tag? {
+  var from = 0
+  loop {
+    at = from + try text[from..].find_bytes(tag)
+    if skip_tag(text, at, tag) is some(end) { return Tag { start: at, end } }
+    from = at + tag.size
+  }
+}
+
+// Returns the position after the tag and its colon, if they're at this position.
+fn skip_tag(text: [u8], at: Size, tag: Str) -> Size? {
+  if not text[at..].starts_with(tag) { return none }
+  colon = text.skip(at + tag.size, blank)
+  if text.get(colon) == ':' { colon + 1 } else { none }
+}

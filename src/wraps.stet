@@ -1,0 +1,148 @@
+// Tells the rest of a wrapped expression from the prose or code after it. Throughout, `before` has
+// the expression's tokens so far.
+
+import ./comments { Passage }
+import ./identifiers { Index, Meaning }
+import ./parser
+import ./tags { tag_in }
+import ./tokens { Token, name_of }
+
+pub fn continues(before: [Token], after: [Token], index: Index) -> Bool {
+  last = before.last() else return false
+  if after.is_empty() { return false }
+  last.is_operator() or last.symbol is :open | :comma or resumes(before, after, index)
+}
+
+// Whether `after` goes on from an expression that could have ended.
+fn resumes(before: [Token], after: [Token], index: Index) -> Bool {
+  first = after.first() else return false
+  first.is_operator()
+    or first.symbol is :close | :comma
+    or (first.symbol is :open and after.get(1)?.is_operator() == true)
+    or (before.last()?.symbol == :word and continues_name(before, after, index))
+}
+
+// Whether the line break is inside an alias, or before the noun in "with OpenSSL exception".
+fn continues_name(before: [Token], after: [Token], index: Index) -> Bool {
+  start = last_name_start(before)
+  name = name_of(before[start..])
+  if index.begins_alias("{name} {after[0].text}") { return true }
+
+  is_exception = before.get(start - 1)?.symbol == :with_
+    and (start == before.size - 1 or index.begins_alias(name))
+  is_exception and after[0].is_exception_noun() and after.get(1)?.symbol != :word
+}
+
+fn last_name_start(before: [Token]) -> Size {
+  (before.find_last_where(token => token.symbol is not :word) else -1) + 1
+}
+
+// What was learned as a mark may be the first word of some prose. This returns it if it could be
+// part of the expression here, as in "Modified BSD".
+pub fn doubtful_mark(before: [Token], written: Passage, index: Index) -> Token? {
+  after = written.tokens()
+  words = after[..(after.find_where(token => token.symbol is not :word) else after.size)]
+  if words.is_empty() or not continues(before, after, index) { return none }
+
+  begins_name = words.size > 1
+    and (is_known(words, index)
+      or (before.last()?.symbol == :with_ and words[1].is_exception_noun()))
+  if begins_name or resumes(before, after, index) or written.follows_mark { after[0] } else { none }
+}
+
+// License lines are joined with AND, so an "or" before the second one's tag can't be ignored.
+pub fn rest_before_tag(before: [Token], lead_in: Passage, mark: [u8], index: Index) -> Token? {
+  after = lead_in.without_odd_mark(mark).tokens()
+  if resumes(before, after, index) { after[0] } else { none }
+}
+
+// What seems to be code or prose may be the rest of the expression. If the passages read that way,
+// this returns where that rest begins. `mark` is the license line's own, and may be empty.
+pub fn possible_rest(before: [Token], passages: [Passage], mark: [u8], index: Index) -> Token? {
+  known_rest(before, passages[0], index)
+    else parsable_rest(before, passages, mark, index)
+    else misjoined_rest(before, passages[0], index)
+}
+
+// A rest that adds a known name, and has no comment mark or has any one word in place of one.
+fn known_rest(before: [Token], passage: Passage, index: Index) -> Token? {
+  for reading in [passage, passage.without_lead()] {
+    after = reading.tokens()
+    if resumes(before, after, index) and adds_known_name(after, index) { return after[0] }
+
+    // In "MIT or ISC, at your option", the first word is no mark.
+    if is_known(after.first_items(1), index) { break }
+  }
+
+  none
+}
+
+// A rest that would parse, or lead to another license line, once its marks were put right. Code and
+// prose seldom do, so this takes no known name.
+fn parsable_rest(before: [Token], passages: [Passage], mark: [u8], index: Index) -> Token? {
+  var all_tokens = copy before
+  for passage in passages {
+    if tag_in(passage.text) is not none { return all_tokens.get(before.size) }
+
+    more = passage.without_odd_mark(mark).tokens()
+    if not continues(all_tokens, more, index) { break }
+    all_tokens.append(more)
+  }
+
+  rest = try all_tokens.get(before.size)
+  _ = parser.parse(all_tokens, rest.place, index) catch e {
+    if e.kind is not :or_later { return none }
+  }
+
+  rest
+}
+
+// A rest in a comment that adds a known name but doesn't begin with an operator. It either has
+// nothing but known names, or may be the rest of an unknown name of several words.
+fn misjoined_rest(before: [Token], passage: Passage, index: Index) -> Token? {
+  if passage.is_code or before.is_empty() { return none }
+  after = passage.without_odd_mark([]).tokens()
+
+  last_name = before[last_name_start(before)..]
+  is_rest_of_name = not last_name.is_empty()
+    and adds_known_name(after, index)
+    and meaning_of(last_name, index) is none
+  if is_rest_of_name or lists_new_name(before, after, index) { after[0] } else { none }
+}
+
+fn lists_new_name(before: [Token], after: [Token], index: Index) -> Bool {
+  if after.any(token => token.symbol is :stray) { return false }
+  listed = meanings_in(after, index)
+  if listed.has(none) { return false }
+
+  earlier = Set.of(meanings_in(before, index))
+  listed.any(meaning => not earlier.has(meaning))
+}
+
+// This tells "WITH LLVM-exception" from Ada's "with Zlib;" and BSD's "Redistribution and use".
+fn adds_known_name(after: [Token], index: Index) -> Bool {
+  operator = after.find_where(token => token.is_operator()) else return false
+  runs = after[operator..].split_where(token => token.symbol is not :word)
+  words = runs.first_where(run => not run.is_empty()) else return false
+
+  after.all(token => token.symbol is not :stray) and is_known(words, index)
+}
+
+fn meanings_in(all_tokens: [Token], index: Index) -> List<Meaning?> {
+  var found = List<Meaning?>()
+  for words in all_tokens.split_where(token => token.symbol is not :word) {
+    if not words.is_empty() { found.push(meaning_of(words, index)) }
+  }
+
+  found
+}
+
+fn meaning_of(words: [Token], index: Index) -> Meaning? {
+  if index.look_up(name_of(words)) is some(meaning) { return meaning }
+  last = try words.last()
+  if last.is_exception_noun() { index.look_up(name_of(words[..words.size - 1])) } else { none }
+}
+
+pub fn is_known(words: [Token], index: Index) -> Bool {
+  meaning_of(words, index) is not none or index.begins_alias(name_of(words))
+}
