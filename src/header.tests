@@ -1,3 +1,4 @@
+import random
 import ./mistakes { MistakeKind }
 import ./samples { sample_table }
 
@@ -245,4 +246,22 @@ test "a header with no license line is a mistake" {
 test "any bytes are read to the end" (before: List<u8>, after: List<u8>) {
   result = reading(concat([before, "\n// License: ", after]))
   expect result.mistakes.all(mistake => mistake.kind != :no_license)
+}
+
+// Random bytes hardly ever spell a tag or a closer, so they miss most of the reader's indexes.
+test "any jumble of marks, tags and names is read, and each mistake is at the text it quotes" (
+  seed: Int,
+) {
+  names = "SPDX-License-Identifier:|License:|A|X|C|Apache|License|exception| or | WITH |(|)|,|+"
+  signs = "\n|\n|\n| | |\u{feff}|\u{a0}|001|NB.|REM|/*|*/|(*|#|%>|'''|]]|@|."
+  pieces = names.split('|').list() + signs.split('|').list()
+  var rng = random.new(seed)
+  for _ in 0..50 {
+    header = List.filled_by(rng.below(30), _ => pieces[rng.below(pieces.size)]).join("")
+    for mistake in reading(header).mistakes {
+      if mistake.found.is_empty() or mistake.found.starts_with(`\x`) { continue }
+      line = header.split('\n').list()[mistake.place.line - 1]
+      expect line.bytes[mistake.place.column - 1..].starts_with(mistake.found)
+    }
+  }
 }
