@@ -1,6 +1,19 @@
 # Notes
 
 ## Open questions
+- **Should a license line need a blank line after it?** Here it doesn't, since most real headers go
+  straight on. The price is that a wrapped line which looks just like prose or code is lost in
+  silence, against rules 1 to 3. That's the rest of a name of several words that the table lacks
+  (`MIT`, then `No Attribution`), the rest of a word (`GPL-2.0`, then `-or-later`), an unknown name
+  with no operator or behind a strange word (`Z OR Foo`), and text outside the comment that wouldn't
+  parse (`OR ISC;`). Requiring the blank line would catch all of these.
+- **Should prose around license lines count?** Here two license lines both apply, even with
+  "Alternatively", or an "or" in a paragraph of its own, between them. A `License:` that doesn't begin
+  its line, as in `Copyright Ann. License: ISC` or `<?php // License: ISC`, is passed over. Each could
+  be a mistake instead.
+- **May an alias have a comma or an operator in it?** Here `Apache License, Version 2.0` and
+  `GPL-2.0 or later` make the table bad, since a header that had one could be read in two ways. The
+  longest alias could win instead.
 - **Does an unknown identifier stay in the expression even when it's absorbed?** SPEC.md says both
   that absorbed terms go and that an unknown identifier is kept. Here it's a term like any other, so
   `MIT` and `MIT OR Foo` give `MIT`, which is right whatever Foo turns out to be. Foo is still
@@ -13,7 +26,7 @@
 - **What should happen when it would take too long to tell whether a file needs a term?** That can
   take exponential time if the term is a choice with an AND inside it. Here the search stops after
   a million steps, and the file gets the mistake `too_intricate`, at line 1, so that rule 4 is never
-  broken and a release never stalls. Only headers that were built as puzzles have met the limit.
+  broken and no search runs on. Only headers that were built as puzzles have met the limit.
 
 ## Rules that must always hold
 1. The release's expression is satisfied by exactly the same sets of licenses as all of the headers
@@ -28,14 +41,21 @@
 
 ## Other rules
 - An expression goes on to the next line of its comment if it ends with an operator, a comma or `(`,
-  or if that line begins with an operator, a comma, `)`, the next word of an alias, or the last word
-  of `with Classpath exception`. So prose that begins with "With" needs a blank line above it. A
-  blank line always ends an expression.
+  or if that line begins with an operator (even after `(`), a comma, `)`, the next word of an alias, or
+  the last word of `with Classpath exception`. So prose that begins with "With" needs a blank line
+  above it. A line with nothing but comment marks is blank, and always ends an expression.
+- Once a comment has ended, a line that doesn't begin another one is code, however it's indented.
 - If a line has other text before SPDX's tag, its first word or run of signs is taken to be a comment
   mark, like Fortran's `C`, and is stripped from the header's other lines. Its case is ignored, and a
-  line number matches any other of the same length.
-- If the line after an expression reads like more of it and adds a name from the table, but has no
-  comment mark or has one strange word in front, that's a mistake. `with Ada.Text_IO;` is just code.
+  line number matches any other of the same length. An operator is never taken to be a mark.
+- The line after an expression is the mistake `unclear_wrap` if it may be more of it, which is when:
+  - It's code, or has a strange sign or a glued mark (`CWITH`) in front, and would parse as more.
+    `with Ada.Text_IO;` and `WITH totals AS (` wouldn't, so they're just code.
+  - It's code, or has one strange word in front, and goes on with an operator and a known name.
+  - It's a comment with nothing but known names, and one is new, as in `MIT /` and then `ISC`.
+  - It's a comment that follows an unknown name, and its first operator brings a known one.
+  - It goes on from the expression up to another tag, as in `or SPDX-License-Identifier: ISC`.
+  - What was taken to be its mark may be part of a name, as in `Modified BSD`.
 - A `License:` line that holds prose is a mistake, even if the header has an SPDX line too.
 - A line that begins with SPDX's tag and has no colon is a mistake. "Licence" is read as "License".
 - Each license line gives at most one mistake. Unknown identifiers are only reported once there are
@@ -54,3 +74,4 @@
 - Operands are written shortest first and then alphabetically, with each inner group in parentheses.
 - The command release-license takes a file's header to be its first 30 lines, and any more up to a
   blank one. It exits with 3 if it printed an expression but met an unknown identifier.
+  It refuses a table file that gives a key two values, or has more text after the table.
