@@ -1,12 +1,6 @@
 # Notes
 
 ## Open questions
-- **Should a license line need a blank line after it?** Here it doesn't, since most real headers go
-  straight on. The price is that a wrapped line which looks just like prose or code is lost in
-  silence, against rules 1 to 3. That's the rest of a name of several words that the table lacks
-  (`MIT`, then `No Attribution`), the rest of a word (`GPL-2.0`, then `-or-later`), an unknown name
-  with no operator or behind a strange word (`Z OR Foo`), and text outside the comment that wouldn't
-  parse (`OR ISC;`). Requiring the blank line would catch all of these.
 - **Should prose around license lines count?** Here two license lines both apply, even with
   "Alternatively", or an "or" in a paragraph of its own, between them. A `License:` that doesn't begin
   its line, as in `Copyright Ann. License: ISC` or `<?php // License: ISC`, is passed over. Each could
@@ -14,32 +8,25 @@
 - **May an alias have a comma or an operator in it?** Here `Apache License, Version 2.0` and
   `GPL-2.0 or later` make the table bad, since a header that had one could be read in two ways. The
   longest alias could win instead.
-- **Does an unknown identifier stay in the expression even when it's absorbed?** SPEC.md says both
-  that absorbed terms go and that an unknown identifier is kept. Here it's a term like any other, so
-  `MIT` and `MIT OR Foo` give `MIT`, which is right whatever Foo turns out to be. Foo is still
-  flagged, with its spelling and its place.
-- **What is a "term", and which files are "responsible" for it?** Here a term is one of the parts
-  that the release's expression joins with AND: a license, or a choice. A file is responsible for
-  it if that file's header can't be met without it. A file that only offers it as a choice isn't.
-- **Should one bad header stop the release?** Here it does, and so does a header with no license
-  line, since an expression that leaves a file out would promise too little.
-- **What should happen when it would take too long to tell whether a file needs a term?** That can
-  take exponential time if the term is a choice with an AND inside it. Here the search stops after
-  a million steps, and the file gets the mistake `too_intricate`, at line 1, so that rule 4 is never
-  broken and no search runs on. Only headers that were built as puzzles have met the limit.
 
 ## Rules that must always hold
 1. The release's expression is satisfied by exactly the same sets of licenses as all of the headers
    together.
 2. An exception never leaves its license, and never moves to another one.
 3. An identifier that the table doesn't know is kept as it's spelled and flagged. It's never
-   replaced with a similar one.
+   replaced with a similar one. It may be absorbed like any other term, so `MIT` and `MIT OR Foo` give
+   `MIT`, but it's still flagged, with its spelling and its place.
 4. Every term names the files that need it, and no file is blamed for a term that it doesn't need.
 5. No file is silently left out. If a header can't be read there's no expression, and I'm told the
    file, line and column.
 6. The same files give the same expression, in whatever order I list them.
 
 ## Other rules
+- A term is one of the parts that the release's expression joins with AND: a license, or a choice. A
+  file is responsible for it if its header can't be met without it, and not if it only offers it.
+- One bad header, or one with no license line, means that there's no expression.
+- The search for whether a file needs a term stops after a million steps, and the file gets the
+  mistake `too_intricate`, at line 1. Only a choice with an AND inside it takes a search.
 - An expression goes on to the next line of its comment if it ends with an operator, a comma or `(`,
   or if that line begins with an operator (even after `(`), a comma, `)`, the next word of an alias, or
   the last word of `with Classpath exception`. So prose that begins with "With" needs a blank line
