@@ -1,6 +1,31 @@
 // What the prose around license lines may say, and what it may not.
 
-import ./demo { answer }
+import random
+import ./demo { answer, one_of }
+
+// How each line of a header begins and ends. The last three marks have to be learned.
+const styles: List<(Text, Text)> = [
+  ("// ", ""),
+  ("#", "\r"),
+  ("/* ", " */"),
+  (" * ", "  *"),
+  ("", ""),
+  ("C     ", ""),
+  ("000100* ", ""),
+  ("⍝ ", ""),
+]
+
+data Drawn { header: Text, place: Text }
+
+// Puts the lines in a comment. `place` is the line and column of their one "^", which is taken out.
+fn commented(edit rng: random.Rng, lines: [Text]) -> Drawn {
+  (opener, closer) = styles[rng.below(styles.size)]
+  row = lines.find_where(line => line.has('^')) else panic("no line has a ^")
+  Drawn {
+    header: lines.map(line => "{opener}{line.replace("^", "")}{closer}").join("\n"),
+    place: "{row + 1}:{opener.size + lines[row].find_or_end('^') + 1}",
+  }
+}
 
 test "a known license after a License: in the middle of a line is refused" {
   expect answer("// TAG MIT\n// Portions copyright 2019. License: GPL-2.0{each("", ".")}")
@@ -9,3 +34,69 @@ test "a known license after a License: in the middle of a line is refused" {
 }
 
 expect answer("// TAG MIT\n// Full text of the license: https://example.org/mit") == "MIT"
+
+// A header that's under ISC, and has this text on some line after "License:".
+fn with_plain_tag(edit rng: random.Rng, lead_in: Str, text: Str) -> Drawn {
+  tag = one_of(edit rng, ["License:", "licence:", "LICENSE :"])
+  line = "{lead_in}^{tag}{one_of(edit rng, ["", " ", "\t ", " (", "( ("])}{text}"
+  layouts: List<List<Text>> = [
+    ["TAG ISC", line],
+    ["TAG ISC", "or ISC", line],
+    ["TAG ISC", "", line, "Thanks."],
+    [line, "TAG ISC"],
+    ["{line} TAG ISC"],
+  ]
+  layout = rng.below(layouts.size)
+  commented(edit rng, layouts[layout])
+}
+
+const lead_ins: List<Text> = [
+  "Copyright Ann. ",
+  "Copyright 2019.",
+  "Parser (",
+  "<?php // ",
+  "X-",
+  "Ann\u{a0}",
+  "The license: see below. ",
+  "Sublicense: MIT, ",
+]
+
+test "a known name after a License: that isn't read is always located" (seed: Int) {
+  var rng = random.new(seed)
+  names: List<Text> = [
+    "MIT",
+    "expat",
+    "MIT+",
+    "GPL-2+",
+    "Apache License 2.0",
+    "apache \t LICENSE 2.0",
+    "Classpath",
+  ]
+  endings: List<Text> = [
+    "", ".", "...", ". Thanks", ")", ".)", ", mostly", " or Foo", " only", "/X11",
+  ]
+  for _ in 0..20 {
+    lead_in = one_of(edit rng, lead_ins)
+    text = one_of(edit rng, names) + one_of(edit rng, endings)
+    drawn = with_plain_tag(edit rng, lead_in, text)
+    expect answer(drawn.header) == "misplaced_tag {drawn.place}"
+  }
+}
+
+test "with anything else after it, a License: in the middle of a line is prose" (seed: Int) {
+  var rng = random.new(seed)
+  others: List<Text> = [
+    "",
+    "see MIT",
+    "MIT-like",
+    "MIT.txt",
+    "GPL-2.0.1",
+    "Apache",
+    "Apache License 3.0",
+    `"MIT"`,
+  ]
+  for _ in 0..20 {
+    (lead_in, text) = (one_of(edit rng, lead_ins), one_of(edit rng, others))
+    expect answer(with_plain_tag(edit rng, lead_in, text).header) == "ISC"
+  }
+}
