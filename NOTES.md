@@ -2,9 +2,7 @@
 
 ## Open questions
 - **Should prose around license lines count?** Here two license lines both apply, even with
-  "Alternatively", or an "or" in a paragraph of its own, between them. A `License:` that doesn't begin
-  its line, as in `Copyright Ann. License: ISC` or `<?php // License: ISC`, is passed over. Each could
-  be a mistake instead.
+  "Alternatively", or an "or" in a paragraph of its own, between them. That could be a mistake instead.
 - **May an alias have a comma or an operator in it?** Here `Apache License, Version 2.0` and
   `GPL-2.0 or later` make the table bad, since a header that had one could be read in two ways. The
   longest alias could win instead.
@@ -20,6 +18,8 @@
 5. No file is silently left out. If a header can't be read there's no expression, and I'm told the
    file, line and column.
 6. The same files give the same expression, in whatever order I list them.
+7. A known license right after `License:`, on the same line, is never dropped without a word: it's
+   read, or I'm told where it is.
 
 ## Other rules
 - A term is one of the parts that the release's expression joins with AND: a license, or a choice. A
@@ -44,6 +44,9 @@
   - It goes on from the expression up to another tag, as in `or SPDX-License-Identifier: ISC`.
   - What was taken to be its mark may be part of a name, as in `Modified BSD`.
 - A `License:` line that holds prose is a mistake, even if the header has an SPDX line too.
+- Each `License:` that's a `misplaced_tag` is reported, at the start of that word. It has to be a whole
+  word, as in `X-License:` but not `Sublicense:` or `my_license:`. The known name may be an exception,
+  and may have opening parentheses before it, or a full stop or a colon after it. `MIT.txt` isn't one.
 - A line that begins with SPDX's tag and has no colon is a mistake. "Licence" is read as "License".
 - Each license line gives at most one mistake. Unknown identifiers are only reported once there are
   no mistakes.

@@ -46,12 +46,18 @@ func TestMistakes(t *testing.T) {
 		{"good.go", []byte("// License: MIT")},
 		{"open.go", []byte("// Ann\n// License: (MIT")},
 		{"empty.go", nil},
+		{"part.go", []byte("// License: MIT\n// By Ann. Licence: GPL-2+")},
 	}, table)
 
 	expectEqual(t, release, (*Release)(nil))
 	expectEqual(t, err, Mistakes{
 		{"unclosed_parenthesis", `this parenthesis is never closed, at "("`, Place{"open.go", 2, 13}},
 		{"no_license", "the header has no license line", Place{"empty.go", 1, 1}},
+		{
+			"misplaced_tag",
+			`this license isn't read in the middle of a line, so give it a line of its own, at "Licence"`,
+			Place{"part.go", 2, 12},
+		},
 	})
 }
 

@@ -148,7 +148,7 @@ func TestDeepestNesting(t *testing.T) {
 
 // A minified file may be one long line.
 func TestLongLines(t *testing.T) {
-	for _, filler := range []string{"x", "*/", "(*", "-", "spdx-license-identifier "} {
+	for _, filler := range []string{"x", "*/", "(*", "-", "spdx-license-identifier ", "license:", " license: ("} {
 		header := "/* License: MIT */ x" + strings.Repeat(filler, 1_000_000/len(filler))
 		expectEqual(t, mustNormalize(t, []File{{"a", []byte(header)}}).Expression, "MIT")
 	}

@@ -21,7 +21,7 @@ test "a license line is found by either tag" {
     "# License: A or B",
     " * LICENCE: SPDX-License-Identifier: A OR B",
   )
-  expect says("#!/bin/sh\n{line}\n// This is under the license: C\n") == "A OR B"
+  expect says("#!/bin/sh\n{line}\n// This is under the license: see above\n") == "A OR B"
 }
 
 test "all of a header's license lines apply" {

@@ -30,6 +30,9 @@ pub type Index {
 
   // Each alias's first word, its first two words, and so on up to all of it.
   alias_beginnings: Set<Text>,
+
+  // No name that the table knows has more bytes than this, even with a plus.
+  pub readonly longest_name: Int,
   pub readonly entries: ProofOnly<Table>,
 }
   claim @names.is_of(@entries)
@@ -40,11 +43,14 @@ type Names { listed: Map<Text, Meaning>, aliases: Map<Text, Meaning> }
 pub fn Index.new(entries: Table) -> Index fails TableProblem {
   claim if succeeds { result.entries == entries }
 
+  names = Names.new(entries)
+  keys = names.listed.keys() + names.aliases.keys()
   Index {
-    names: Names.new(entries),
+    names,
     alias_beginnings: Set.of(
       entries.aliases.flat_map(alias => beginnings(alias.old.lower_ascii()))
     ),
+    longest_name: keys.map(key => key.size + 1).max() else 0,
     entries: proof_only(entries),
   }
 }

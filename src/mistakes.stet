@@ -5,6 +5,7 @@ import ./tokens { Place }
 pub table MistakeKind  | explanation: Str {
   no_license           | "the header has no license line"
   missing_colon        | "expected a colon after SPDX-License-Identifier"
+  misplaced_tag        | "this license isn't read in the middle of a line, so give it a line of its own"
   unclear_wrap         | "this may be more of the license line above, so join the two, or put a blank line between them"
   bad_character        | "this character can't be in a license expression"
   expected_license     | "expected a license"

@@ -12,13 +12,10 @@ import ./spelling {
   adds_no_license, are_flags_of, has_licenses_of, has_symbol, is_spelled_at, keeps_licenses,
   name_at, name_end, names_exception, names_license, spaced, starts_license, has_license_at,
 }
-import ./tokens { Place, Symbol, Token, name_of }
+import ./tokens { Place, Symbol, Token, name_of, sentence_end }
 
 // Everything that walks an expression recurses, on the stack of the caller's thread.
 pub const max_nesting = 100
-
-// The punctuation that a word may have in it, and so takes with it at the end of a sentence.
-const sentence_end = ascii_set(".:")
 
 // A use of a name that the table doesn't have.
 pub data Unknown { name: Text, place: Place }

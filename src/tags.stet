@@ -1,6 +1,6 @@
 // Finds the tag that makes a line a license line.
 
-import ./tokens { blank }
+import ./tokens { blank, word_start }
 
 // Where a license line's tag starts, and where its colon ends.
 pub data Tag { start: Size, end: Size }
@@ -21,6 +21,22 @@ pub fn tag_in(text: [u8]) -> Tag? {
   // Some headers have both, as in "License: SPDX-License-Identifier: MIT".
   both = spdx_tags.filter_map(tag => skip_tag(lower, lower.skip(plain, blank), tag)).first()
   Tag { start: 0, end: both else plain }
+}
+
+// Finds each "License:" that's a whole word, wherever it is.
+pub fn plain_tags_in(text: [u8]) -> List<Tag> {
+  if not text.has(':') { return [] }
+
+  lower = text.lower_ascii()
+  var found = List<Tag>()
+  for tag in plain_tags {
+    for start in lower.find_all_bytes(tag) {
+      if lower.get(start - 1) is some(last) and (word_start.has(last) or last == '_') { continue }
+      if skip_tag(lower, start, tag) is some(end) { found.push(Tag { start, end }) }
+    }
+  }
+
+  found.sorted_by(tag => tag.start)
 }
 
 pub fn lacks_colon(text: [u8]) -> Bool {

@@ -15,6 +15,9 @@ pub const blank = ascii_set(" \t")
 pub const word_start = ascii_set_where(c => c.is_letter() or c.is_digit())
 pub const word_part = ascii_set_where(c => word_start.has(c) or c is '.' | '-' | '_' | ':')
 
+// The punctuation that a word may have in it, and so takes with it at the end of a sentence.
+pub const sentence_end = ascii_set(".:")
+
 // `start` is the place of the text's first byte.
 pub fn split(text: [u8], start: Place) -> List<Token> {
   var tokens = List<Token>(), at = text.skip(0, blank)
@@ -40,6 +43,9 @@ pub fn Token.is_operator(self) -> Bool { @symbol is :and_ | :or_ | :with_ }
 pub fn Token.is_exception_noun(self) -> Bool { @text.equals_no_case_ascii("exception") }
 
 pub fn name_of(words: [Token]) -> Text { words.map(word => word.text).join(" ") }
+
+// Spaces a name's text as `name_of` would its tokens.
+pub fn respaced(name: Str) -> Text { name.words().list().join(" ") }
 
 // The place just after the token.
 pub fn Token.end(self) -> Place { Place { ..@place, column: @place.column + @text.size } }

@@ -23,8 +23,8 @@ pub fn demo_table() -> Table {
   }
 }
 
-// Gives the expression and any names that are flagged, or else each mistake with its line and column.
-// In the header, TAG stands for SPDX's tag.
+// Gives the expression and any names that are flagged, or else each mistake with its line and
+// column. In the header, TAG stands for SPDX's tag.
 pub fn answer_by(entries: Table, header: Str) -> Text {
   text = header.replace("TAG", "SPDX-License-Identifier:")
   release = normalize([copy text.bytes], entries) catch Problem(problem) {

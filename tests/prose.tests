@@ -100,3 +100,17 @@ test "with anything else after it, a License: in the middle of a line is prose" 
     expect answer(with_plain_tag(edit rng, lead_in, text).header) == "ISC"
   }
 }
+
+test "each misplaced tag is located, even if the header has no license line" {
+  expect answer("// Ours. Licence: MIT. Theirs. License: ISC")
+    == "misplaced_tag 1:10, misplaced_tag 1:32"
+}
+
+test "a tag isn't hidden by being taken for a comment mark" {
+  expect answer("X-License: TAG MIT\nX-License: Expat") == "misplaced_tag 2:3"
+}
+
+test "a License: that's read as part of an expression only gives that line's mistake" {
+  expect answer("// TAG MIT; License: ISC") == "bad_character 1:32"
+  expect answer("// TAG MIT\n// or License: ISC") == "expected_operator 2:16"
+}
