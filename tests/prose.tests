@@ -114,3 +114,16 @@ test "a License: that's read as part of an expression only gives that line's mis
   expect answer("// TAG MIT; License: ISC") == "bad_character 1:32"
   expect answer("// TAG MIT\n// or License: ISC") == "expected_operator 2:16"
 }
+
+test "prose that offers a choice between two license lines is refused" {
+  expect answer("// TAG MIT\n// Alternatively, you may use this file under:\n// TAG GPL-2.0")
+    == "unclear_choice 3:4"
+  expect answer("// TAG MIT\n//\n// or\n//\n// TAG GPL-2.0") == "unclear_choice 5:4"
+}
+
+test "other prose, and prose after the last license line, offer no choice" {
+  expect answer(
+    "// TAG MIT\n//\n// The parser below, with or without changes, is under:\n// TAG ISC"
+  ) == "ISC AND MIT"
+  expect answer("// TAG MIT OR ISC\n//\n// Alternatively, ask the authors.") == "ISC OR MIT"
+}
