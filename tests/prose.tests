@@ -127,3 +127,33 @@ test "other prose, and prose after the last license line, offer no choice" {
   ) == "ISC AND MIT"
   expect answer("// TAG MIT OR ISC\n//\n// Alternatively, ask the authors.") == "ISC OR MIT"
 }
+
+// A header that has MIT, these words and ISC. The last few words may be on the second tag's line.
+fn with_words_between(edit rng: random.Rng, words: [Text]) -> Drawn {
+  var text = one_of(edit rng, ["TAG MIT\n\n", "Alternatively:\nTAG MIT\nor Expat\n\n"])
+  for word in words { text.add(word + one_of(edit rng, [" ", " ", "\n", "\n\n"])) }
+  text.add(if text.ends_with("\n") { one_of(edit rng, ["^TAG", "^License:"]) } else { "^TAG" })
+  text.add(one_of(edit rng, [" ISC", " ISC\n\nOr, alternatively, ask."]))
+  lines = text.lines().map(line => "{line}")
+  commented(edit rng, lines)
+}
+
+test "two license lines are joined with AND just if the words between them offer no choice" (
+  seed: Int,
+) {
+  var rng = random.new(seed)
+  ors: List<Text> = ["or", "OR", "Or,", "or:", "(or)", "-- or --", "—or—"]
+  alternatives: List<Text> = [
+    "alternatively", "Alternatively,", "(ALTERNATIVELY)", "alternatively...",
+  ]
+  others: List<Text> = [
+    "under:", "this", "For", "Original", "Orçamento", "or_else", "alternative", "2019",
+  ]
+  for _ in 0..20 {
+    words = List.filled_by(1 + rng.below(4), _ => one_of(edit rng, ors + alternatives + others))
+    drawn = with_words_between(edit rng, words)
+    is_choice = ors.has(words[0]) or words.any(word => alternatives.has(word))
+    expect answer(drawn.header)
+      == if is_choice { "unclear_choice {drawn.place}" } else { "ISC AND MIT" }
+  }
+}
