@@ -231,6 +231,10 @@ test "a word of prose before the tag isn't cut out of a wrapped name" {
   expect says("// With thanks. {tag} A\n// WITH X") == "A WITH X"
 }
 
+test "an operator with punctuation on it isn't taken for a comment mark" {
+  expect says("// With: thanks. SPDX-License-Identifier: A\n// WITH Own") == "A WITH Own"
+}
+
 test "each line's mistake is located" {
   expect mistakes_in("// Ann\n// License: A OR\n// License: A\n/* License: (B\n * AND C D) */")
     == [(:expected_license, 2, 17), (:expected_operator, 5, 10)]
