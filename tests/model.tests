@@ -285,7 +285,10 @@ test "prose before the tag doesn't change what an expression means, whatever its
   for (first, rest) in halves(phrase) {
     margin = one_of(edit rng, [" * ", "// ", "#", "  ", ""])
     (word, _) = rest.cut(' ')
-    header = "/*\n{margin}{word} by Ann. SPDX-License-Identifier: {first}\n{margin}{rest}\n*/"
-    expect not is_misread(header, phrase.truth)
+    for stop in ["", ":", ".", "--"] {
+      prose = "{word}{stop} by Ann."
+      header = "/*\n{margin}{prose} SPDX-License-Identifier: {first}\n{margin}{rest}\n*/"
+      expect not is_misread(header, phrase.truth)
+    }
   }
 }
