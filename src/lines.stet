@@ -50,10 +50,8 @@ fn without_own_marks(take passages: List<Passage>) -> List<Passage> {
 
 fn own_mark(passage: Passage) -> List<u8>? {
   tag = try tag_in(passage.text)
-  lead_in = passage.up_to(tag.start)
-  if lead_in.tokens().first()?.is_operator() == true { return none }
-
-  lead = lead_in.lead()
+  lead = passage.up_to(tag.start).lead()
+  if tokens.split(lead, passage.place).any(token => token.is_operator()) { return none }
   if lead.is_empty() or plain_tags.any(word => lead.starts_with(word)) { none } else { lead }
 }
 
