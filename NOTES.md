@@ -1,8 +1,6 @@
 # Notes
 
 ## Open questions
-- **Should prose around license lines count?** Here two license lines both apply, even with
-  "Alternatively", or an "or" in a paragraph of its own, between them. That could be a mistake instead.
 - **May an alias have a comma or an operator in it?** Here `Apache License, Version 2.0` and
   `GPL-2.0 or later` make the table bad, since a header that had one could be read in two ways. The
   longest alias could win instead.
@@ -47,6 +45,9 @@
 - Each `License:` that's a `misplaced_tag` is reported, at the start of that word. It has to be a whole
   word, as in `X-License:` but not `Sublicense:` or `my_license:`. The known name may be an exception,
   and may have opening parentheses before it, or a full stop or a colon after it. `MIT.txt` isn't one.
+- For `unclear_choice`, the prose between two license lines is all of the text from the end of the
+  first expression to the second tag, even outside a comment. A line that only says "or alternatively"
+  counts too. The place is the second tag's start. A mistake that's already in that text stands alone.
 - A line that begins with SPDX's tag and has no colon is a mistake. "Licence" is read as "License".
 - Each license line gives at most one mistake. Unknown identifiers are only reported once there are
   no mistakes.

@@ -47,6 +47,7 @@ func TestMistakes(t *testing.T) {
 		{"open.go", []byte("// Ann\n// License: (MIT")},
 		{"empty.go", nil},
 		{"part.go", []byte("// License: MIT\n// By Ann. Licence: GPL-2+")},
+		{"dual.go", []byte("// License: MIT\n// Alternatively, SPDX-License-Identifier: GPL-2+")},
 	}, table)
 
 	expectEqual(t, release, (*Release)(nil))
@@ -57,6 +58,11 @@ func TestMistakes(t *testing.T) {
 			"misplaced_tag",
 			`this license isn't read in the middle of a line, so give it a line of its own, at "Licence"`,
 			Place{"part.go", 2, 12},
+		},
+		{
+			"unclear_choice",
+			`the text before this license line may offer a choice, so write one line with OR, at "SPDX-License-Identifier"`,
+			Place{"dual.go", 2, 19},
 		},
 	})
 }

@@ -2,10 +2,10 @@
 
 import ./expression { Expression, License, holds, join, mentions }
 import ./identifiers { Index, Table }
-import ./lines { Line, license_lines }
+import ./lines { Line, license_lines, parse_line }
 import ./mistakes { Mistake }
-import ./parser { Parsed, Unknown }
-import ./spelling { flags_all, has_licenses_of, is_flag_of, is_spelled }
+import ./parser { Unknown }
+import ./spelling { flags_all, is_flag_of, is_spelled }
 import ./tokens { Place }
 
 // What a header says. The expression joins all of its license lines with AND, and is only the
@@ -64,19 +64,6 @@ pub fn read(header: [u8], file: Size, index: Index) -> Reading {
   }
 
   Reading { expression: join(:all, expressions), unknowns, mistakes }
-}
-
-fn parse_line(line: Line, index: Index) -> Parsed fails Mistake {
-  claim if succeeds {
-    line is :expression(spelled, start)
-      and result == parser.parse(spelled, start, index)
-      and has_licenses_of(result.expression, spelled, index.entries)
-  }
-
-  match line {
-    :expression(all_tokens, start) => parser.parse(all_tokens, start, index)
-    :unreadable(mistake) => fail mistake
-  }
 }
 
 // Whether one of the lines spells this license, with just this exception or with none.

@@ -256,7 +256,7 @@ test "any bytes are read to the end" (before: List<u8>, after: List<u8>) {
 test "any jumble of marks, tags and names is read, and each mistake is at the text it quotes" (
   seed: Int,
 ) {
-  names = "SPDX-License-Identifier:|License:|A|X|C|Apache|License|exception| or | WITH |(|)|,|+"
+  names = "SPDX-License-Identifier:|License:|A|X|C|Apache|License|exception|alternatively| or | WITH |(|)|,|+"
   signs = "\n|\n|\n| | |\u{feff}|\u{a0}|001|NB.|REM|/*|*/|(*|#|%>|'''|]]|@|."
   pieces = names.split('|').list() + signs.split('|').list()
   var rng = random.new(seed)

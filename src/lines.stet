@@ -3,7 +3,9 @@
 import ./comments { Passage }
 import ./identifiers { Index }
 import ./mistakes { Mistake }
-import ./prose { misplaced_tags }
+import ./parser { Parsed }
+import ./prose { is_alternatively, misplaced_tags, mistake_at_tag, offers_choice }
+import ./spelling { has_licenses_of }
 import ./tags { lacks_colon, plain_tags, tag_in }
 import ./tokens { Place, Token }
 import ./wraps { continues, doubtful_mark, is_known, possible_rest, rest_before_tag }
@@ -12,24 +14,72 @@ import ./wraps { continues, doubtful_mark, is_known, possible_rest, rest_before_
 // start.
 pub type Line = expression(List<Token>, Place) | unreadable(Mistake)
 
+pub fn parse_line(line: Line, index: Index) -> Parsed fails Mistake {
+  claim if succeeds {
+    line is :expression(spelled, start)
+      and result == parser.parse(spelled, start, index)
+      and has_licenses_of(result.expression, spelled, index.entries)
+  }
+
+  match line {
+    :expression(all_tokens, start) => parser.parse(all_tokens, start, index)
+    :unreadable(mistake) => fail mistake
+  }
+}
+
+// The text after a license line's tag, as positions in the header's passages.
+type Gap {
+  // The first passage after the tag's own, and the first after any that the expression was wrapped
+  // onto.
+  start: Size,
+  prose_start: Size,
+
+  // The license line's own comment mark, which may be empty.
+  mark: List<u8>,
+}
+
 pub fn license_lines(header: [u8], file: Size, index: Index) -> List<Line> {
-  var found = List<Line>(), prose_start = 0
+  var found = List<Line>(), last_gap: Gap? = none
   written = comments.passages(header, file)
   passages = without_own_marks(written)
   for at, passage in passages {
     if lacks_colon(passage.text) {
       found.push(:unreadable(Mistake { kind: :missing_colon, place: passage.place }))
     } else if tag_in(passage.text) is some(tag) {
-      refuse_misplaced_tags(edit found, passage.up_to(tag.start), index)
+      lead_in = written[at].up_to(written[at].text.size - passage.text.size + tag.start)
+      refuse_misplaced_tags(edit found, lead_in, index)
+
+      is_choice = last_gap is some(gap)
+        and is_unclear_choice(found[found.size - 1], gap, written[gap.start..at] + [lead_in], index)
+      if is_choice {
+        found.push(:unreadable(mistake_at_tag(passage, tag, :unclear_choice)))
+      }
+
+      // A license line gives one mistake at most, but an unclear wrap is that of a later line.
       (line, size) = whole_line(passages[at..], written[at..], tag.end, index)
-      found.push(line)
-      prose_start = at + size
-    } else if at >= prose_start {
+      if not is_choice or line is :unreadable(_) { found.push(line) }
+      last_gap = Gap { start: at + 1, prose_start: at + size, mark: lead_in.lead() }
+    } else if at >= (last_gap?.prose_start else 0) {
       refuse_misplaced_tags(edit found, written[at], index)
     }
   }
 
   found
+}
+
+// Whether the text between two license lines offers a choice, and has no other mistake. `last` is
+// the last thing that was found, which is the first of those lines or a mistake after it.
+fn is_unclear_choice(last: Line, gap: Gap, between: [Passage], index: Index) -> Bool {
+  is_offered = offers_choice(between[gap.prose_start - gap.start..], gap.mark)
+  parsed = parse_line(last, index) catch e {
+    return is_offered and e.place.is_before(between[0].place)
+  }
+
+  // A line that only says "or alternatively:" has been read as more of the expression.
+  is_offered
+    or parsed.unknowns.any(
+      unknown => is_alternatively(unknown.name) and not unknown.place.is_before(between[0].place)
+    )
 }
 
 fn refuse_misplaced_tags(edit found: List<Line>, passage: Passage, index: Index) {

@@ -7,6 +7,7 @@ pub table MistakeKind  | explanation: Str {
   missing_colon        | "expected a colon after SPDX-License-Identifier"
   misplaced_tag        | "this license isn't read in the middle of a line, so give it a line of its own"
   unclear_wrap         | "this may be more of the license line above, so join the two, or put a blank line between them"
+  unclear_choice       | "the text before this license line may offer a choice, so write one line with OR"
   bad_character        | "this character can't be in a license expression"
   expected_license     | "expected a license"
   expected_exception   | "expected an exception after WITH"

@@ -1,5 +1,6 @@
 // Finds what can't be passed over in the prose around license lines.
 
+import unicode
 import ./comments { Passage }
 import ./identifiers { Index }
 import ./mistakes { Mistake, MistakeKind }
@@ -18,7 +19,7 @@ pub fn misplaced_tags(prose: Passage, index: Index) -> List<Mistake> {
     .map(tag => mistake_at_tag(prose, tag, :misplaced_tag))
 }
 
-fn mistake_at_tag(passage: Passage, tag: Tag, kind: MistakeKind) -> Mistake {
+pub fn mistake_at_tag(passage: Passage, tag: Tag, kind: MistakeKind) -> Mistake {
   (spelling, _) = passage.text[tag.start..].cut(':')
   place = Place { ..passage.place, column: passage.place.column + tag.start }
   Mistake { kind, place, found: spelling.trim_end().utf8_lossy() }
@@ -44,4 +45,34 @@ fn ends_name(rest: [u8]) -> Bool {
   is_before_word = rest.get(1) is some(byte) and word_start.has(byte)
   if sentence_end.has(next) { return not is_before_word }
   if next == '+' { is_before_word } else { not word_part.has(next) }
+}
+
+// Whether the prose has the word "alternatively", or begins with "or". `mark` is only a guess at
+// its comment mark, so it's read both with that and without it.
+pub fn offers_choice(prose: [Passage], mark: [u8]) -> Bool {
+  unmarked = prose.map(passage => {
+    if passage.follows_mark { return passage }
+    passage.without_odd_mark(mark)
+  })
+
+  has_choice_word(prose) or has_choice_word(unmarked)
+}
+
+fn has_choice_word(prose: [Passage]) -> Bool {
+  words = prose.flat_map(passage => words_in(passage.text))
+  words.first() == "or" or words.any(word => is_alternatively(word))
+}
+
+pub fn is_alternatively(word: Str) -> Bool {
+  word.trim_chars(sentence_end).equals_no_case_ascii("alternatively")
+}
+
+// The words are in lower case, and have no punctuation.
+fn words_in(text: [u8]) -> List<Text> {
+  var bare = ""
+  for c in text.utf8_lossy().chars {
+    bare.push_char(if unicode.is_letter(c) or c.is_digit() or c == '_' { c } else { ' ' })
+  }
+
+  bare.words().map(word => word.lower_ascii())
 }

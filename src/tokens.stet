@@ -47,6 +47,9 @@ pub fn name_of(words: [Token]) -> Text { words.map(word => word.text).join(" ") 
 // Spaces a name's text as `name_of` would its tokens.
 pub fn respaced(name: Str) -> Text { name.words().list().join(" ") }
 
+// Both places have to be in one file.
+pub fn Place.is_before(self, other: Place) -> Bool { (@line, @column) < (other.line, other.column) }
+
 // The place just after the token.
 pub fn Token.end(self) -> Place { Place { ..@place, column: @place.column + @text.size } }
 

@@ -157,3 +157,37 @@ test "two license lines are joined with AND just if the words between them offer
       == if is_choice { "unclear_choice {drawn.place}" } else { "ISC AND MIT" }
   }
 }
+
+test "a choice is seen on one line, outside a comment, and behind a learned mark" {
+  expect answer("/* TAG MIT */ /* Alternatively: */ /* TAG ISC */") == "unclear_choice 1:60"
+  expect answer("<!-- TAG MIT -->\nAlternatively:\n<!-- TAG ISC -->") == "unclear_choice 3:6"
+  expect answer("C License: MIT\nC\nC or\nC TAG ISC") == "unclear_choice 4:3"
+  expect answer("CTAG MIT\nCAlternatively\nCTAG ISC") == "unclear_choice 3:2"
+  expect answer("A file. TAG MIT\nAlternatively:\nTAG ISC") == "unclear_choice 3:1"
+}
+
+test "an \"or\" in a wrapped expression, or later in the prose, isn't the prose's first word" {
+  expect answer("// TAG MIT\n// or ISC\n// TAG Apache-2.0") == "Apache-2.0 AND (ISC OR MIT)"
+  expect answer("// TAG MIT\n// Ann or Bob. TAG ISC") == "ISC AND MIT"
+  expect answer("// Ann. TAG MIT\n//\n// Ann or Bob. TAG ISC") == "ISC AND MIT"
+}
+
+test "\"or alternatively\" between two license lines isn't an unknown license" {
+  expect answer("// TAG MIT\n// or alternatively{each("", ":")}\n// TAG ISC")
+    == "unclear_choice 3:4"
+}
+
+test "a mistake in the text between two license lines stands alone" {
+  expect answer("// TAG MIT\n// or TAG ISC") == "unclear_wrap 2:4"
+  expect answer("// TAG MIT\n// or\n// TAG ISC") == "expected_license 2:6"
+  expect answer("// TAG MIT\n// or you may\n// alternatively use\n// TAG ISC")
+    == "expected_operator 2:11"
+  expect answer("// TAG MIT\n// Alternatively, License: Expat\n// TAG ISC") == "misplaced_tag 2:19"
+}
+
+test "an unclear choice is its line's one mistake, and hides none on the lines around it" {
+  expect answer("// TAG (MIT\n// Alternatively:\n// TAG (ISC")
+    == "unclosed_parenthesis 1:29, unclear_choice 3:4"
+  expect answer("// TAG MIT\n// Alternatively:\n// TAG ISC\n// or TAG Expat")
+    == "unclear_choice 3:4, unclear_wrap 4:4"
+}
