@@ -1,8 +1,9 @@
 // Aliases that have commas and operators in them.
 
+import random
 import ../licexpr { normalize }
 import ../src/identifiers { Alias, Table }
-import ./demo { answer_by, demo_table }
+import ./demo { answer_by, demo_table, one_of }
 
 fn everyday_table(more: [Alias] = []) -> Table {
   var entries = demo_table()
@@ -44,4 +45,69 @@ test "an alias can't be an expression, or have a comma or an operator at either 
   )
   expect check_alias("MIT or", "MIT") fails :bad_table(:not_a_name("MIT or"))
   expect check_alias(", MIT", "MIT") fails :bad_table(:not_a_name(", MIT"))
+}
+
+const names: List<Text> = ["MIT", "Expat", "Foo", "Bar"]
+const joints: List<Text> = ["or", "or", "and", "and", "with", ", and", ",", ""]
+const targets: List<Text> = ["ISC", "Apache-2.0", "BSD-3-Clause"]
+
+fn random_words(edit rng: random.Rng) -> List<Text> {
+  var text = one_of(edit rng, names)
+  for _ in 0..1 + rng.below(4) {
+    text.add(" {one_of(edit rng, joints)} {one_of(edit rng, names)}")
+  }
+
+  text.words().map(word => "{word}")
+}
+
+// Each is a stretch of the words, so they overlap. Some go on, so that only their beginning
+// matches.
+fn random_aliases(edit rng: random.Rng, words: [Text]) -> List<Alias> {
+  var aliases = List<Alias>()
+  for current in targets {
+    var stretch = copy words[rng.below(words.size)..].first_items(2 + rng.below(5))
+    if rng.below(3) == 0 { stretch.push(one_of(edit rng, names)) }
+
+    is_name = names.has(stretch[0]) and names.has(stretch[stretch.size - 1])
+    is_new = aliases.all(alias => alias.old != stretch.join(" "))
+    if is_name and is_new and stretch.any(word => not names.has(word)) {
+      aliases.push(Alias { old: stretch.join(" "), current })
+    }
+  }
+
+  aliases
+}
+
+// The model: from the left, the longest alias that's there in full is replaced by its target.
+fn with_targets(words: [Text], aliases: [Alias]) -> Text {
+  if words.is_empty() { return "" }
+  for size in reverse 1..=words.size {
+    alias = aliases.first_where(alias => alias.old == words[..size].join(" ")) else continue
+    return "{alias.current} {with_targets(words[size..], aliases)}"
+  }
+
+  "{words[0]} {with_targets(words[1..], aliases)}"
+}
+
+// The expression and the names that are flagged, or none if the line has a mistake.
+fn reading(line: Str, aliases: [Alias] = []) -> (Text, List<Text>)? {
+  header = concat(["License: ", line])
+  release = normalize([header], everyday_table(aliases)) catch :bad_headers(_) { return none }
+  (release.expression, release.unknowns.map(unknown => unknown.name))
+}
+
+test "a line reads as if the longest aliases were replaced, unless one is an expression" (
+  seed: Int,
+) {
+  var rng = random.new(seed)
+  for _ in 0..20 {
+    words = random_words(edit rng)
+    aliases = random_aliases(edit rng, words)
+    line = words.map(word => word + one_of(edit rng, [" ", " \t "])).join("")
+    if aliases.any(alias => reading(alias.old) is some((_, []))) {
+      expect reading(line, aliases) fails :bad_table(:two_meanings(_))
+    } else {
+      expect reading(line, aliases) == reading(with_targets(words, aliases))
+    }
+  }
 }

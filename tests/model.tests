@@ -12,6 +12,11 @@ const entries = Table {
     Alias { old: "Expat", current: "MIT" },
     Alias { old: "MIT No Attribution", current: "MIT-0" },
     Alias { old: "Apache License 2.0", current: "Apache-2.0" },
+    Alias { old: "Apache License, Version 2.0", current: "Apache-2.0" },
+    Alias { old: "Apache License, Version 2.0 or later", current: "Apache-2.0+" },
+    Alias { old: "Apache-2.0 or any later version", current: "Apache-2.0+" },
+    Alias { old: "Expat with no credit", current: "MIT-0" },
+    Alias { old: "Class and Library Path", current: "Classpath-exception-2.0" },
     Alias { old: "GPL-2", current: "GPL-2.0-only" },
     Alias { old: "Classpath", current: "Classpath-exception-2.0" },
     Alias { old: "GNU Classpath", current: "Classpath-exception-2.0" },
@@ -22,14 +27,20 @@ const entries = Table {
 // Each row has the ways to spell one license, and begins with the one that a release has to use.
 const spellings: List<List<Text>> = [
   ["MIT", "mit", "Expat"],
-  ["MIT-0", "MIT No Attribution"],
-  ["Apache-2.0", "Apache License 2.0", "APACHE license 2.0"],
-  ["Apache-2.0+", "apache-2.0+"],
+  ["MIT-0", "MIT No Attribution", "Expat WITH no credit"],
+  ["Apache-2.0", "Apache License 2.0", "APACHE license 2.0", "Apache License , version 2.0"],
+  [
+    "Apache-2.0+",
+    "apache-2.0+",
+    "Apache License,Version 2.0 OR later",
+    "Apache-2.0 or any later version",
+  ],
   ["GPL-2.0-only", "GPL-2"],
   [
     "GPL-2.0-only WITH Classpath-exception-2.0",
     "GPL-2 with Classpath exception",
     "gpl-2 With GNU Classpath Exception",
+    "GPL-2 with Class and Library Path exception",
     "GPL-2 CE",
   ],
   ["GPL-2.0-only WITH Claspath", "GPL-2 with Claspath exception"],
