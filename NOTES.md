@@ -1,9 +1,9 @@
 # Notes
 
 ## Open questions
-- **May an alias have a comma or an operator in it?** Here `Apache License, Version 2.0` and
-  `GPL-2.0 or later` make the table bad, since a header that had one could be read in two ways. The
-  longest alias could win instead.
+- **Should an alias be refused if it's an expression of other aliases that have operators?** The ticket
+  only counts aliases that have no comma or operator. So `MIT or GPL-2.0 or later` may be an alias beside
+  `GPL-2.0 or later`, and then it wins, and hides that choice.
 
 ## Rules that must always hold
 1. The release's expression is satisfied by exactly the same sets of licenses as all of the headers
@@ -18,6 +18,7 @@
 6. The same files give the same expression, in whatever order I list them.
 7. A known license right after `License:`, on the same line, is never dropped without a word: it's
    read, or I'm told where it is.
+8. An alias only applies where a header spells all of it.
 
 ## Other rules
 - A term is one of the parts that the release's expression joins with AND: a license, or a choice. A
@@ -54,13 +55,18 @@
 - Having no files is an error, and not an empty expression.
 - `(A OR B) WITH X`, a second exception, a listed exception in a license's place and a listed license
   after WITH are all mistakes. Any exception may go with any license.
-- `A, and B, or C` and `GPL-2.0 or later` are mistakes, since each could be misread.
+- `A, and B, or C` and `GPL-2.0 or later` are mistakes, since each could be misread, unless the table
+  has that very alias.
 - In `with Classpath exception`, the last word is dropped unless the table has it as part of the name.
 - Any listed license may take a `+`, which makes it a different term. An alias may not, so `GPL-2+`
   is unknown unless the table has that very alias. Versions are never compared.
 - An alias may be several words, but an unknown name of several words is a mistake. An alias can't
   stand for another alias.
-- Unknown identifiers are the same only if their case is too. `LicenseRef-…`, `NONE` and
+- An alias with a comma or an operator has two meanings if it already reads as an expression of listed
+  names and of aliases that have neither, whatever it stands for. An exception's alias also has two if it
+  reads that way after WITH, as `Classpath or MIT` does.
+- In the table, an alias has single spaces, and needs none around a comma.
+ only if their case is too. `LicenseRef-…`, `NONE` and
   `NOASSERTION` are unknown unless the table lists them.
 - Operands are written shortest first and then alphabetically, with each inner group in parentheses.
 - The command release-license takes a file's header to be its first 30 lines, and any more up to a

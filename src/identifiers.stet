@@ -1,10 +1,12 @@
 // The caller's table of identifiers, and what a name in a header means by it.
 
+import ./aliases { hides_expression }
 import ./expression { License }
 import ./tokens
 
-// An old name, which may be several words. `current` is a listed license, a listed exception, or
-// one of each, as in "GPL-2.0-only WITH Classpath-exception-2.0".
+// An old name, which may be several words, with commas and operators between them. `current` is a
+// listed license, a listed exception, or one of each, as in "GPL-2.0-only WITH
+// Classpath-exception-2.0".
 pub data Alias { old: Text, current: Text }
 
 pub data Table { licenses: List<Text>, exceptions: List<Text> = [], aliases: List<Alias> = [] }
@@ -45,14 +47,18 @@ pub fn Index.new(entries: Table) -> Index fails TableProblem {
 
   names = Names.new(entries)
   keys = names.listed.keys() + names.aliases.keys()
-  Index {
+  index = Index {
     names,
-    alias_beginnings: Set.of(
-      entries.aliases.flat_map(alias => beginnings(alias.old.lower_ascii()))
-    ),
+    alias_beginnings: Set.of(entries.aliases.flat_map(alias => beginnings(alias.key()))),
     longest_name: keys.map(key => key.size + 1).max() else 0,
     entries: proof_only(entries),
   }
+
+  for alias in entries.aliases {
+    if hides_expression(alias.old, index) { fail :two_meanings(alias.old) }
+  }
+
+  index
 }
 
 // Returns none for a name that the table doesn't have.
@@ -64,8 +70,12 @@ pub fn Index.look_up(self, name: Str) -> Meaning? {
   @names.aliases.get(name.lower_ascii()) else @names.look_up_listed(name)
 }
 
+pub fn Index.is_alias(self, name: Str) -> Bool { @names.aliases.has(name.lower_ascii()) }
+
 // Whether these are the first words of an alias, or all of one.
 pub fn Index.begins_alias(self, words: Str) -> Bool { @alias_beginnings.has(words.lower_ascii()) }
+
+fn Alias.key(self) -> Text { tokens.respaced(@old).lower_ascii() }
 
 fn beginnings(name: Str) -> List<Text> {
   words = name.words().list()
@@ -98,7 +108,7 @@ fn Names.new(entries: Table) -> Names fails TableProblem {
 
   for at, alias in entries.aliases {
     invariant every key, meaning in names.aliases { entries.has_alias(key, meaning) }
-    invariant every done in entries.aliases[..at] { names.aliases.has(done.old.lower_ascii()) }
+    invariant every done in entries.aliases[..at] { names.aliases.has(done.key()) }
 
     names.add_alias(alias)
   }
@@ -126,10 +136,10 @@ fn Names.add_listed(edit self, id: Str, meaning: Meaning) fails TableProblem {
 }
 
 fn Names.add_alias(edit self, alias: Alias) fails TableProblem {
-  if not alias.old.split(' ').all(word => tokens.is_word(word)) { fail :not_a_name(alias.old) }
+  if not tokens.is_name(alias.old) { fail :not_a_name(alias.old) }
   meaning = @look_up_target(alias.current) else fail :bad_target(alias.old)
 
-  key = alias.old.lower_ascii()
+  key = alias.key()
   if @listed.get(key) is some(listed) and listed != meaning { fail :two_meanings(alias.old) }
   if @aliases.get_or_insert(key, meaning) != meaning { fail :two_meanings(alias.old) }
 }
@@ -156,7 +166,7 @@ pub spec fn Table.knows(self, name: [u8]) -> Bool {
   key = name.lower_ascii()
   (any id in @licenses { key == id.lower_ascii() or key == id.lower_ascii() + "+" })
     or (any id in @exceptions { key == id.lower_ascii() })
-    or any alias in @aliases { key == alias.old.lower_ascii() }
+    or any alias in @aliases { key == alias.key() }
 }
 
 pub spec fn Table.gives(self, name: [u8], meaning: Meaning) -> Bool {
@@ -187,9 +197,7 @@ spec fn Table.spells_license(self, name: [u8], id: [u8]) -> Bool {
 }
 
 spec fn Table.has_alias(self, key: [u8], meaning: Meaning) -> Bool {
-  any alias in @aliases {
-    alias.old.lower_ascii() == key and @is_target(alias.current, meaning)
-  }
+  any alias in @aliases { alias.key() == key and @is_target(alias.current, meaning) }
 }
 
 spec fn Table.is_target(self, target: [u8], meaning: Meaning) -> Bool {
@@ -209,7 +217,7 @@ spec fn Names.is_of(self, entries: Table) -> Bool {
     and (every key, meaning in @aliases { entries.has_alias(key, meaning) })
     and (every id in entries.licenses { @listed.get(id.lower_ascii()) is some(:license(_)) })
     and (every id in entries.exceptions { @listed.has(id.lower_ascii()) })
-    and every alias in entries.aliases { @aliases.has(alias.old.lower_ascii()) }
+    and every alias in entries.aliases { @aliases.has(alias.key()) }
 }
 
 spec fn Names.lists_only(self, entries: Table) -> Bool {

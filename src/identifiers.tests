@@ -44,7 +44,13 @@ test "an alias has to stand for what's listed" {
 }
 
 test "an entry that no header could spell is refused" {
-  name = each("", "a/b", "GPL or later", "two  spaces", "AND")
+  name = each("", "a/b", "GPL or", "with GPL", "GPL,", "a (or b) c", "two  spaces", "a,\tb", "AND")
   expect with_alias(name, "MIT") fails :not_a_name(_)
+  expect Index.new(Table { licenses: [name] }) fails :not_a_name(_)
+}
+
+test "only an alias may have a comma or an operator" {
+  name = each("GPL or later", "GPL,2")
+  expect with_alias(name, "MIT") succeeds
   expect Index.new(Table { licenses: [name] }) fails :not_a_name(_)
 }

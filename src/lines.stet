@@ -1,5 +1,6 @@
 // Finds the license lines in a file's header, and where each one's expression ends.
 
+import ./aliases { with_whole_aliases }
 import ./comments { Passage }
 import ./identifiers { Index }
 import ./mistakes { Mistake }
@@ -138,7 +139,7 @@ fn whole_line(passages: [Passage], written: [Passage], offset: Size, index: Inde
     at += 1
   }
 
-  (:expression(all_tokens, start), at)
+  (:expression(with_whole_aliases(all_tokens, index), start), at)
 }
 
 fn unclear_wrap(token: Token) -> Line {

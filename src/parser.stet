@@ -5,6 +5,7 @@
 //   all_of   = operand { "and" operand }
 //   operand  = "(" sentence ")" | name [ "with" name [ "exception" ] ]
 
+import ./aliases { alias_size, has_joint }
 import ./expression { Expression, Joint, License, join, mentions }
 import ./identifiers { Index }
 import ./mistakes { Mistake, MistakeKind }
@@ -147,7 +148,7 @@ fn Parser.license(edit self) -> License fails Mistake {
         fail mistake_at(words[0], :or_later)
       }
 
-      License { id: flag(words, edit @unknowns) }
+      License { id: flag(words, @index, edit @unknowns) }
     }
   }
 }
@@ -170,18 +171,28 @@ fn Parser.exception(edit self) -> Text fails Mistake {
   match @index.look_up(name_of(words)) {
     some(:exception(exception)) => exception
     some(:license(_)) => fail mistake_at(words[0], :not_an_exception)
-    none => flag(words, edit @unknowns)
+    none => flag(words, @index, edit @unknowns)
   }
 }
 
 // Records a name that the table doesn't have, and returns it as it's spelled. Only an alias can be
 // several words, so an unknown name that is has lost an operator.
-fn flag(words: [Token], edit unknowns: List<Unknown>) -> Text fails Mistake {
+fn flag(words: [Token], index: Index, edit unknowns: List<Unknown>) -> Text fails Mistake {
   require not words.is_empty()
 
-  if words.size > 1 { fail mistake_at(words[1], :expected_operator) }
+  if words.size > 1 {
+    fail mistake_at(extra_word(words, index), :expected_operator)
+  }
+
   unknowns.push(Unknown { name: words[0].text, place: words[0].place })
   words[0].text
+}
+
+// Where an unknown name of several words needs an operator. In "GPL-2.0 or later version", that's
+// after the alias, and not at its own "or".
+fn extra_word(words: [Token], index: Index) -> Token {
+  size = alias_size(words, index)
+  if has_joint(name_of(words[..size])) { words[size] } else { words[1] }
 }
 
 fn Parser.eat_words(edit self) -> List<Token> {

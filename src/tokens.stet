@@ -37,6 +37,16 @@ pub fn is_word(text: Str) -> Bool {
   not text.is_empty() and token_end(text.bytes, 0) == text.size and symbol_of(text.bytes) is :word
 }
 
+// Whether a header could use this text as an alias. It has to begin and end with a word, and have
+// only single spaces.
+pub fn is_name(text: Str) -> Bool {
+  parts = split(text, Place { file: 0, line: 1, column: 1 })
+  parts.first()?.symbol == :word
+    and parts.last()?.symbol == :word
+    and parts.all(part => part.symbol is :word | :comma or part.is_operator())
+    and text == text.words().list().join(" ")
+}
+
 pub fn Token.is_operator(self) -> Bool { @symbol is :and_ | :or_ | :with_ }
 
 // Whether it's the last word of Debian's "with OpenSSL exception".
@@ -45,7 +55,7 @@ pub fn Token.is_exception_noun(self) -> Bool { @text.equals_no_case_ascii("excep
 pub fn name_of(words: [Token]) -> Text { words.map(word => word.text).join(" ") }
 
 // Spaces a name's text as `name_of` would its tokens.
-pub fn respaced(name: Str) -> Text { name.words().list().join(" ") }
+pub fn respaced(name: Str) -> Text { name.replace(",", " , ").words().list().join(" ") }
 
 // Both places have to be in one file.
 pub fn Place.is_before(self, other: Place) -> Bool { (@line, @column) < (other.line, other.column) }

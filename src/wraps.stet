@@ -1,6 +1,7 @@
 // Tells the rest of a wrapped expression from the prose or code after it. Throughout, `before` has
 // the expression's tokens so far.
 
+import ./aliases { with_whole_aliases }
 import ./comments { Passage }
 import ./identifiers { Index, Meaning }
 import ./parser
@@ -19,22 +20,35 @@ fn resumes(before: [Token], after: [Token], index: Index) -> Bool {
   first.is_operator()
     or first.symbol is :close | :comma
     or (first.symbol is :open and after.get(1)?.is_operator() == true)
-    or (before.last()?.symbol == :word and continues_name(before, after, index))
+    or continues_name(before, after, index)
 }
 
 // Whether the line break is inside an alias, or before the noun in "with OpenSSL exception".
 fn continues_name(before: [Token], after: [Token], index: Index) -> Bool {
-  start = last_name_start(before)
-  name = name_of(before[start..])
-  if index.begins_alias("{name} {after[0].text}") { return true }
+  is_noun = after[0].is_exception_noun()
+    and after.get(1)?.symbol != :word
+    and before.last()?.symbol == :word
+  if is_noun and before.get(before.size - 2)?.symbol == :with_ { return true }
 
-  is_exception = before.get(start - 1)?.symbol == :with_
-    and (start == before.size - 1 or index.begins_alias(name))
-  is_exception and after[0].is_exception_noun() and after.get(1)?.symbol != :word
+  // An alias may have begun before the last comma or operator.
+  var name = ""
+  for start, token in reverse before {
+    name = if name.is_empty() { token.text } else { "{token.text} {name}" }
+    if name.size > index.longest_name { break }
+
+    previous = before.get(start - 1)?.symbol
+    if previous == :word or not index.begins_alias(name) { continue }
+    if index.begins_alias("{name} {after[0].text}") or (is_noun and previous == :with_) {
+      return true
+    }
+  }
+
+  false
 }
 
-fn last_name_start(before: [Token]) -> Size {
-  (before.find_last_where(token => token.symbol is not :word) else -1) + 1
+fn last_name_in(before: [Token], index: Index) -> List<Token> {
+  joined = with_whole_aliases(before, index)
+  copy joined[(joined.find_last_where(token => token.symbol is not :word) else -1) + 1..]
 }
 
 // What was learned as a mark may be the first word of some prose. This returns it if it could be
@@ -90,7 +104,7 @@ fn parsable_rest(before: [Token], passages: [Passage], mark: [u8], index: Index)
   }
 
   rest = try all_tokens.get(before.size)
-  _ = parser.parse(all_tokens, rest.place, index) catch e {
+  _ = parser.parse(with_whole_aliases(all_tokens, index), rest.place, index) catch e {
     if e.kind is not :or_later { return none }
   }
 
@@ -103,7 +117,7 @@ fn misjoined_rest(before: [Token], passage: Passage, index: Index) -> Token? {
   if passage.is_code or before.is_empty() { return none }
   after = passage.without_odd_mark([]).tokens()
 
-  last_name = before[last_name_start(before)..]
+  last_name = last_name_in(before, index)
   is_rest_of_name = not last_name.is_empty()
     and adds_known_name(after, index)
     and meaning_of(last_name, index) is none
@@ -121,8 +135,9 @@ fn lists_new_name(before: [Token], after: [Token], index: Index) -> Bool {
 
 // This tells "WITH LLVM-exception" from Ada's "with Zlib;" and BSD's "Redistribution and use".
 fn adds_known_name(after: [Token], index: Index) -> Bool {
-  operator = after.find_where(token => token.is_operator()) else return false
-  runs = after[operator..].split_where(token => token.symbol is not :word)
+  joined = with_whole_aliases(after, index)
+  operator = joined.find_where(token => token.is_operator()) else return false
+  runs = joined[operator..].split_where(token => token.symbol is not :word)
   words = runs.first_where(run => not run.is_empty()) else return false
 
   after.all(token => token.symbol is not :stray) and is_known(words, index)
@@ -130,7 +145,8 @@ fn adds_known_name(after: [Token], index: Index) -> Bool {
 
 fn meanings_in(all_tokens: [Token], index: Index) -> List<Meaning?> {
   var found = List<Meaning?>()
-  for words in all_tokens.split_where(token => token.symbol is not :word) {
+  for words in with_whole_aliases(all_tokens, index)
+      .split_where(token => token.symbol is not :word) {
     if not words.is_empty() { found.push(meaning_of(words, index)) }
   }
 

@@ -47,6 +47,35 @@ test "an alias can't be an expression, or have a comma or an operator at either 
   expect check_alias(", MIT", "MIT") fails :bad_table(:not_a_name(", MIT"))
 }
 
+test "the space around an alias's comma doesn't matter" {
+  name = each("Apache License,Version 2.0", "Apache License , Version 2.0")
+  expect says(name) == "Apache-2.0"
+  expect check_alias(name, "MIT") fails :bad_table(:two_meanings(_))
+}
+
+test "an exception's alias can't hide a choice that follows an exception" {
+  name = each("Classpath or MIT", "Classpath exception, and Expat")
+  expect check_alias(name, "LLVM-exception") fails :bad_table(:two_meanings(_))
+  expect check_alias("Classpath or similar", "LLVM-exception") succeeds
+}
+
+test "a name that isn't quite an alias is a mistake, or is flagged" {
+  expect says("Apache License, Version 2.01") == "expected_operator 1:19"
+  expect says("GPL-2.0 or later.") == "or_later 1:23"
+  expect says("(GPL-2.0) or later") == "or_later 1:25"
+  expect says("GPL-2.0 or later version") == "expected_operator 1:29"
+  expect says("GPL-2.0 or laterally") == "GPL-2.0-only OR laterally, flagging laterally"
+}
+
+test "the line after an expression is judged with whole aliases" {
+  name = each("Apache License, Version 2.0", "GPL-2.0 or later")
+  expect says("MIT /\n# {name}") == "unclear_wrap 2:3"
+  expect says("MIT\nZ or {name}") == "unclear_wrap 2:3"
+  expect says("MIT\nor Foo or {name}") == "unclear_wrap 2:1"
+  expect says("{name}\n# ({name})") == says(name)
+  expect says("{name}\n# It was under ISC or MIT") == says(name)
+}
+
 const names: List<Text> = ["MIT", "Expat", "Foo", "Bar"]
 const joints: List<Text> = ["or", "or", "and", "and", "with", ", and", ",", ""]
 const targets: List<Text> = ["ISC", "Apache-2.0", "BSD-3-Clause"]
