@@ -66,7 +66,7 @@
   names and of aliases that have neither, whatever it stands for. An exception's alias also has two if it
   reads that way after WITH, as `Classpath or MIT` does.
 - In the table, an alias has single spaces, and needs none around a comma.
- only if their case is too. `LicenseRef-…`, `NONE` and
+- Unknown identifiers are the same only if their case is too. `LicenseRef-…`, `NONE` and
   `NOASSERTION` are unknown unless the table lists them.
 - Operands are written shortest first and then alphabetically, with each inner group in parentheses.
 - The command release-license takes a file's header to be its first 30 lines, and any more up to a
