@@ -1,16 +1,32 @@
 // Tells the commas and operators that are part of an alias from those that join names.
 
-import ./identifiers { Index }
+import ./identifiers { Index, Table }
 import ./parser
+import ./spelling { spaced }
 import ./tokens { Place, Token }
 
 // Makes words of the commas and operators in each alias, so that the parser sees it as one name.
 // Reading from the left, the longest alias wins.
 pub fn with_whole_aliases(written: [Token], index: Index) -> List<Token> {
-  var found = copy written, alias_end = 0
-  for at in 0..written.size {
-    if at >= alias_end { alias_end = at + alias_size(written[at..], index) }
-    if at < alias_end { found[at].symbol = :word }
+  // No token is lost, and no comma or operator becomes a word unless a whole alias is around it.
+  claim result.size == written.size
+  claim every at, token in result { may_read_as(written, at, token, index.entries) }
+
+  var found = copy written, start = 0
+  while start < written.size {
+    invariant found.size == written.size
+    invariant every at, token in found { may_read_as(written, at, token, index.entries) }
+
+    end = start + alias_size(written[start..], index)
+    prove written[start..end] == written[start..][..end - start]
+    for at in start..end {
+      invariant found.size == written.size
+      invariant every done, token in found { may_read_as(written, done, token, index.entries) }
+
+      found[at].symbol = :word
+    }
+
+    start = max(end, start + 1)
   }
 
   found
@@ -18,6 +34,9 @@ pub fn with_whole_aliases(written: [Token], index: Index) -> List<Token> {
 
 // How many tokens there are in the longest alias that these begin with, or 0 if there's none.
 pub fn alias_size(written: [Token], index: Index) -> Size {
+  claim result <= written.size
+  claim result == 0 or index.entries.is_alias(spaced(written[..result]))
+
   var longest = 0
   for size in 1..=written.size {
     name = tokens.name_of(written[..size])
@@ -47,4 +66,17 @@ fn unknown_count(text: Str, index: Index) -> Size? {
   start = Place { file: 0, line: 1, column: 1 }
   parsed = parser.parse(tokens.split(text, start), start, index) catch _ { return none }
   parsed.unknowns.size
+}
+
+spec fn may_read_as(written: [Token], at: Int, token: Token, entries: Table) -> Bool {
+  token == written[at]
+    or (token == Token { ..written[at], symbol: :word } and is_in_alias(written, at, entries))
+}
+
+spec fn is_in_alias(written: [Token], at: Int, entries: Table) -> Bool {
+  any start in 0..written.size {
+    any end in start..=written.size {
+      start <= at < end and entries.is_alias(spaced(written[start..end]))
+    }
+  }
 }

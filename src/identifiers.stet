@@ -70,7 +70,11 @@ pub fn Index.look_up(self, name: Str) -> Meaning? {
   @names.aliases.get(name.lower_ascii()) else @names.look_up_listed(name)
 }
 
-pub fn Index.is_alias(self, name: Str) -> Bool { @names.aliases.has(name.lower_ascii()) }
+pub fn Index.is_alias(self, name: Str) -> Bool {
+  claim result == @entries.is_alias(name)
+
+  @names.aliases.has(name.lower_ascii())
+}
 
 // Whether these are the first words of an alias, or all of one.
 pub fn Index.begins_alias(self, words: Str) -> Bool { @alias_beginnings.has(words.lower_ascii()) }
@@ -166,7 +170,11 @@ pub spec fn Table.knows(self, name: [u8]) -> Bool {
   key = name.lower_ascii()
   (any id in @licenses { key == id.lower_ascii() or key == id.lower_ascii() + "+" })
     or (any id in @exceptions { key == id.lower_ascii() })
-    or any alias in @aliases { key == alias.key() }
+    or @is_alias(name)
+}
+
+pub spec fn Table.is_alias(self, name: [u8]) -> Bool {
+  any alias in @aliases { name.lower_ascii() == alias.key() }
 }
 
 pub spec fn Table.gives(self, name: [u8], meaning: Meaning) -> Bool {
