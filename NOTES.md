@@ -19,6 +19,7 @@
 7. A known license right after `License:`, on the same line, is never dropped without a word: it's
    read, or I'm told where it is.
 8. An alias only applies where a header spells all of it.
+9. With a good table, readable headers that have no AND inside a choice always give an expression.
 
 ## Other rules
 - A term is one of the parts that the release's expression joins with AND: a license, or a choice. A

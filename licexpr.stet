@@ -1,6 +1,8 @@
 // Reads the license lines in source headers, and writes one simplified expression for a release.
 
-import ./src/expression { Expression, License, holds, is_drawn_from, join, mentions }
+import ./src/expression {
+  Expression, License, has_no_and_in_choice, holds, is_drawn_from, join, mentions,
+}
 import ./src/header { Reading, flags_all_in, is_flag_in, is_spelled_in }
 import ./src/identifiers { Index, Table, TableProblem }
 import ./src/lines { license_lines }
@@ -46,6 +48,11 @@ export fn normalize(headers: [List<u8>], identifiers: Table) -> Release fails Pr
 
   claim if Index.new(identifiers) returns index {
     if summarize(read_all(headers, index)) fails problem { fails reported and reported == problem }
+  }
+
+  // With a good table, readable headers that have no AND inside a choice always give an expression.
+  claim if headers.size > 0 and Index.new(identifiers) returns index {
+    if every reading in read_all(headers, index) { is_ordinary(reading) } { succeeds }
   }
 
   // No license is written unless a header spells it, with that same exception or with none.
@@ -97,6 +104,7 @@ fn summarize(readings: [Reading]) -> Release fails Problem {
     fails :bad_headers(reported) and reported == readings.flat_map(reading => reading.mistakes)
   }
 
+  claim if readings.size > 0 and every reading in readings { is_ordinary(reading) } { succeeds }
   claim if succeeds {
     result.unknowns == readings.flat_map(reading => reading.unknowns)
   }
@@ -140,6 +148,10 @@ fn summarize(readings: [Reading]) -> Release fails Problem {
     terms: combined.map(term => Term { expression: term.expression.spdx(), files: term.files }),
     unknowns: readings.flat_map(reading => reading.unknowns),
   }
+}
+
+spec fn is_ordinary(reading: Reading) -> Bool {
+  reading.mistakes.is_empty() and has_no_and_in_choice(reading.expression)
 }
 
 // Whether `whole` is satisfied by the same sets of licenses as all of the headers, and has only

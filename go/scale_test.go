@@ -62,6 +62,24 @@ func TestManyFiles(t *testing.T) {
 	}
 }
 
+func TestManyDifferentLicenses(t *testing.T) {
+	names := repeated("L%d", 6_002)[1:]
+	files := filesSaying(names...)
+	want := map[string][]string{}
+	for i, name := range names {
+		want[name] = []string{files[i].Name}
+	}
+
+	release := mustNormalize(t, files)
+	got := map[string][]string{}
+	for _, term := range release.Terms {
+		got[term.Expression] = term.Files
+	}
+	expectEqual(t, got, want)
+	expectEqual(t, len(release.Terms), 6_001)
+	expectEqual(t, len(release.Unknowns), 6_001)
+}
+
 func TestManyDifferentChoices(t *testing.T) {
 	release := mustNormalize(t, filesSaying(repeated("MIT OR Own-%d", 2_000)...))
 	expectEqual(t, len(release.Terms), 2_000)

@@ -85,12 +85,82 @@ pub spec fn is_drawn_from(part: Expression, sources: [Expression]) -> Bool {
   }
 }
 
+// Whether it's a license, or a choice of single licenses.
+pub fn is_plain(term: Expression) -> Bool {
+  claim if result {
+    every chosen: SpecSet<License> {
+      holds(term, chosen)
+        == any license: License { mentions(term, license) and chosen.has(license) }
+    }
+  }
+
+  :group(joint, options) = term else return true
+  joint is :any and options.all(option => option is :license(_))
+}
+
+// A demand is one of the parts that a header joins with AND.
+pub spec fn demands_of(header: Expression) -> [Expression] {
+  claim every chosen: SpecSet<License> {
+    holds_joined(:all, result, chosen) == holds(header, chosen)
+  }
+
+  if header is :group(:all, parts) { parts } else { [header] }
+}
+
+// A header only needs a term with no AND if one of its demands does.
+pub proof fn one_demand_is_enough(header: Expression, term: Expression) {
+  require has_no_and(term), entails(header, term)
+  claim any demand in demands_of(header) { entails(demand, term) }
+
+  others = SpecSet.of(license_list(header)).difference(SpecSet.of(license_list(term)))
+
+  // This is the most that can be accepted without meeting the term, so some demand fails on it.
+  prove not holds(term, others)
+  if demands_of(header).first_where(demand => not holds(demand, others)) is some(unmet) {
+    prove every chosen: SpecSet<License> {
+      if not holds(term, chosen) { not holds(unmet, chosen) }
+    } by {
+      more_never_hurts(unmet, chosen, others)
+    }
+  }
+}
+
+pub spec fn has_no_and(expression: Expression) -> Bool {
+  claim if is_plain(expression) { result }
+  claim if result {
+    every chosen: SpecSet<License> {
+      holds(expression, chosen)
+        == any license: License { mentions(expression, license) and chosen.has(license) }
+    }
+  }
+
+  :group(joint, options) = expression else return true
+  joint is :any and every option in options { has_no_and(option) }
+}
+
+pub spec fn has_no_and_in_choice(expression: Expression) -> Bool {
+  claim if has_plain_demands(expression) { result }
+
+  :group(:all, parts) = expression else return has_no_and(expression)
+  every part in parts { has_no_and_in_choice(part) }
+}
+
+// This is what's left of an expression with no AND inside a choice, once nested groups are merged.
+pub spec fn has_plain_demands(expression: Expression) -> Bool {
+  every demand in demands_of(expression) { is_plain(demand) }
+}
+
 // Joins the operands, without nesting a group in one of its own kind or making a group of one.
 pub fn join(joint: Joint, operands: [Expression]) -> Expression {
   claim is_drawn_from(result, operands)
   claim every operand in operands { is_drawn_from(operand, [result]) }
   claim every chosen: SpecSet<License> {
     holds(result, chosen) == holds_joined(joint, operands, chosen)
+  }
+
+  claim if joint is :any and every operand in operands { is_plain(operand) } { is_plain(result) }
+  claim if joint is :all and every operand in operands { has_plain_demands(operand) } {
+    has_plain_demands(result)
   }
 
   flat = flatten(joint, operands)
@@ -109,6 +179,14 @@ pub fn flatten(joint: Joint, operands: [Expression]) -> List<Expression> {
 
   claim every chosen: SpecSet<License> {
     holds_joined(joint, result, chosen) == holds_joined(joint, operands, chosen)
+  }
+
+  claim if joint is :any and every operand in operands { is_plain(operand) } {
+    every part in result { part is :license(_) }
+  }
+
+  claim if joint is :all and every operand in operands { has_plain_demands(operand) } {
+    every part in result { is_plain(part) }
   }
 
   var flat = List<Expression>()

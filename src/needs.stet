@@ -4,7 +4,8 @@
 // would leave a file off a term's list, so this is exact, and gives up if that would take too long.
 
 import ./expression {
-  Expression, Joint, License, entails, holds, join, license_list, mentions, more_never_hurts,
+  Expression, Joint, License, entails, holds, is_plain, join, license_list, mentions,
+  more_never_hurts,
 }
 import ./simplify { implies }
 
@@ -36,19 +37,6 @@ pub fn needs(
 
   if is_plain(term) or implies(premise, term) { return true }
   search(Question { premise, term }, limit)
-}
-
-// Whether it's a license, or a choice of single licenses.
-pub fn is_plain(term: Expression) -> Bool {
-  claim if result {
-    every chosen: SpecSet<License> {
-      holds(term, chosen)
-        == any license: License { mentions(term, license) and chosen.has(license) }
-    }
-  }
-
-  :group(joint, options) = term else return true
-  joint is :any and options.all(option => option is :license(_))
 }
 
 pub fn licenses_in(whole: Expression) -> Set<License> {

@@ -1,10 +1,10 @@
 // Combines the files' expressions, and works out which files are responsible for each term.
 
 import ./expression {
-  Expression, License, entails, flatten, holds, holds_joined, is_drawn_from, license_list, mentions,
-  more_never_hurts,
+  Expression, License, demands_of, entails, flatten, has_no_and_in_choice, has_plain_demands, holds,
+  holds_joined, is_drawn_from, is_plain, one_demand_is_enough,
 }
-import ./needs { is_plain, licenses_in, needs }
+import ./needs { licenses_in, needs }
 import ./simplify { absorb, simplify, sort_key }
 
 // One of the parts that a release joins with AND. `files` has the positions, in rising order, of
@@ -18,6 +18,9 @@ pub data Undecided { file: Size }
 type Sources = Map<Expression, List<Size>>
 
 pub fn combine(headers: [Expression]) -> List<Term> fails Undecided {
+  // Only an AND inside a choice can make it give up, however many headers or terms there are.
+  claim if every header in headers { has_no_and_in_choice(header) } { succeeds }
+
   // The same sets of licenses satisfy the terms as satisfy the headers.
   claim if succeeds {
     every chosen: SpecSet<License> {
@@ -90,14 +93,6 @@ spec fn has_demands(sources: Sources, headers: [Expression]) -> Bool {
   }
 }
 
-spec fn demands_of(header: Expression) -> [Expression] {
-  claim every chosen: SpecSet<License> {
-    holds_joined(:all, result, chosen) == holds(header, chosen)
-  }
-
-  if header is :group(:all, parts) { parts } else { [header] }
-}
-
 spec fn is_listed(sources: Sources, source: Expression, file: Size) -> Bool {
   sources.get(source) is some(files) and files.has(file)
 }
@@ -123,7 +118,6 @@ fn list_under(edit sources: Sources, source: Expression, file: Size) {
   sources.get_or_insert(source, []).push(file)
 }
 
-// A demand is one of the parts that a header joins with AND.
 fn group_by_demand(headers: [Expression]) -> Sources {
   claim has_demands(result, headers)
   claim every demand, _ in result { is_drawn_from(demand, headers) }
@@ -132,6 +126,9 @@ fn group_by_demand(headers: [Expression]) -> Sources {
   }
 
   claim every demand, files in result { all_need(files, demand, headers) }
+  claim if every header in headers { has_plain_demands(header) } {
+    every demand, _ in result { is_plain(demand) }
+  }
 
   var files_by_demand: Sources = Map()
   for file, header in headers {
@@ -174,6 +171,10 @@ fn unabsorbed_parts(demands: [Expression]) -> List<Expression> {
     holds_joined(:all, result, chosen) == holds_joined(:all, demands, chosen)
   }
 
+  claim if every demand in demands { is_plain(demand) } {
+    every part in result { is_plain(part) }
+  }
+
   remainders = remainders_of(demands.sorted_by(sort_key))
   prove every remainder in remainders { is_drawn_from(remainder, demands) }
   prove every remainder in remainders {
@@ -192,6 +193,9 @@ fn remainders_of(demands: [Expression]) -> List<Expression> {
   }
 
   claim every at, demand in demands { entails(demand, result[at]) }
+  claim every at, demand in demands {
+    if is_plain(demand) { has_plain_demands(result[at]) }
+  }
 
   var remainders = copy demands
   while absorb(edit remainders, :all) {}
@@ -224,24 +228,6 @@ fn responsible_files(
   }
 
   files_needing(term, files_by_demand)
-}
-
-// A header only needs a plain term if one of its demands does.
-proof fn one_demand_is_enough(header: Expression, term: Expression) {
-  require is_plain(term), entails(header, term)
-  claim any demand in demands_of(header) { entails(demand, term) }
-
-  others = SpecSet.of(license_list(header)).difference(SpecSet.of(license_list(term)))
-
-  // This is the most that can be accepted without meeting the term, so some demand fails on it.
-  prove not holds(term, others)
-  if demands_of(header).first_where(demand => not holds(demand, others)) is some(unmet) {
-    prove every chosen: SpecSet<License> {
-      if not holds(term, chosen) { not holds(unmet, chosen) }
-    } by {
-      more_never_hurts(unmet, chosen, others)
-    }
-  }
 }
 
 fn files_needing(term: Expression, sources: Sources) -> List<Size> {
