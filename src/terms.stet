@@ -126,6 +126,10 @@ fn group_by_demand(headers: [Expression]) -> Sources {
   }
 
   claim every demand, files in result { all_need(files, demand, headers) }
+  claim every demand, _ in result {
+    any header in headers { entails(header, demand) }
+  }
+
   claim if every header in headers { has_plain_demands(header) } {
     every demand, _ in result { is_plain(demand) }
   }
