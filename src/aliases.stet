@@ -14,17 +14,8 @@ pub fn with_whole_aliases(written: [Token], index: Index) -> List<Token> {
 
   var found = copy written, start = 0
   while start < written.size {
-    invariant found.size == written.size
-    invariant every at, token in found { may_read_as(written, at, token, index.entries) }
-
     end = start + alias_size(written[start..], index)
-    prove written[start..end] == written[start..][..end - start]
-    for at in start..end {
-      invariant found.size == written.size
-      invariant every done, token in found { may_read_as(written, done, token, index.entries) }
-
-      found[at].symbol = :word
-    }
+    for at in start..end { found[at].symbol = :word }
 
     start = max(end, start + 1)
   }

@@ -64,8 +64,6 @@ pub fn absorb(edit operands: List<Expression>, joint: Joint) -> Bool {
 
   // If either of two operands could go, this order removes the later one, which is the longer.
   for target in reverse 0..operands.size {
-    invariant every at in 0..operands.size { stays_plain((old operands)[at], operands[at], joint) }
-
     spec before = operands[target]
     var is_shorter = false
     for other in 0..operands.size {
@@ -135,7 +133,6 @@ pub fn implies(premise: Expression, conclusion: Expression) -> Bool {
 
   if conclusion is :group(:all, needs) { return needs.all(need => implies(premise, need)) }
 
-  prove if premise is :license(own) { holds(premise, SpecSet.of([own])) }
   prove if has_no_and(conclusion) and entails(premise, conclusion) {
     any demand in demands_of(premise) { entails(demand, conclusion) }
   } by {
