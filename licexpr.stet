@@ -84,7 +84,14 @@ export fn normalize(headers: [List<u8>], identifiers: Table) -> Release fails Pr
   }
 
   index = Index.new(identifiers) catch e { fail :bad_table(e) }
-  summarize(read_all(headers, index))
+  readings = read_all(headers, index)
+  prove every file, text in headers {
+    if readings[file].mistakes.is_empty() {
+      flags_all_in(readings[file].unknowns, license_lines(text, file, index), identifiers)
+    }
+  }
+
+  summarize(readings)
 }
 
 fn read_all(headers: [List<u8>], index: Index) -> List<Reading> {
