@@ -1,32 +1,50 @@
 # Notes
 
 ## Open questions
-- **Should an alias be refused if it's an expression of other aliases that have operators?** The ticket
-  only counts aliases that have no comma or operator. So `MIT or GPL-2.0 or later` may be an alias beside
-  `GPL-2.0 or later`, and then it wins, and hides that choice.
+- **Is the pattern `./` empty?** A leading `./` is ignored, so it's taken to be, and is a `bad_pattern`.
+- **Does an alias have two meanings if only an unusual reading makes it an expression?** Beside
+  `MIT or Foo` and `Foo or Bar`, the alias `MIT or Foo or Bar` is `MIT` or the second one, though a header
+  is read from the left. It's refused, so that adding an alias can never make a bad table good.
 
 ## Rules that must always hold
-1. The release's expression is satisfied by exactly the same sets of licenses as all of the headers
-   together.
+What applies to a file is the last override that matches it, or else its header, or else, if the
+header's only mistake is `no_license`, the last fallback that matches it.
+
+1. The release's expression is satisfied by exactly the same sets of licenses as what applies to all
+   of the files together.
 2. An exception never leaves its license, and never moves to another one.
-3. An identifier that the table doesn't know is kept as it's spelled and flagged. It's never
-   replaced with a similar one. It may be absorbed like any other term, so `MIT` and `MIT OR Foo` give
-   `MIT`, but it's still flagged, with its spelling and its place.
+3. An identifier that the table doesn't know is kept as it's spelled and flagged, unless it's in an
+   overridden header. It's never replaced with a similar one. It may be absorbed like any other term, so
+   `MIT` and `MIT OR Foo` give `MIT`, but it's still flagged, with its spelling and its place.
 4. Every term names the files that need it, and no file is blamed for a term that it doesn't need.
-5. No file is silently left out. If a header can't be read there's no expression, and I'm told the
-   file, line and column.
-6. The same files give the same expression, in whatever order I list them.
+5. No file is silently left out. If a header can't be read and no declaration applies in its place,
+   there's no expression, and I'm told the file, line and column.
+6. The same files and declarations give the same expression, in whatever order I list the files.
 7. A known license right after `License:`, on the same line, is never dropped without a word: it's
    read, or I'm told where it is.
-8. An alias only applies where a header spells all of it.
-9. With a good table, readable headers that have no AND inside a choice always give an expression.
+8. An alias only applies where a header or a declaration spells all of it.
+9. With a good table and good declarations, there's always an expression if what applies to each file
+   is readable and has no AND inside a choice.
+10. A fallback never replaces or hides anything that a header's license lines say, right or wrong.
+11. An override is never silent: I'm told the file, the declaration and what the header gave.
+12. Every file is in the account once, and the account's expressions together are satisfied by exactly
+    the same sets of licenses as the release's.
 
 ## Other rules
 - A term is one of the parts that the release's expression joins with AND: a license, or a choice. A
-  file is responsible for it if its header can't be met without it, and not if it only offers it.
-- One bad header, or one with no license line, means that there's no expression.
+  file is responsible for it if what applies to the file can't be met without it, and not if it only
+  offers it.
+- Every declaration is checked, and gives at most one mistake. Bad ones are reported together, in order,
+  with no header's mistakes. Only a bad table comes before them, so having no files doesn't.
+- A line break in a declaration's expression is a `bad_character`, even at its end.
+- An unknown name in a declaration is flagged once for each place in it, even if it applies to no file.
+  Those flags follow the headers'.
+- A declaration is unused if it applied to no file, even if it matched some.
+- A name that's passed twice is two files, and is in the account twice.
+- A name is matched byte for byte, as it's given. `a//b`, `a/../b` and `a\b` aren't tidied.
 - The search for whether a file needs a term stops after a million steps, and the file gets the
-  mistake `too_intricate`, at line 1. Only a choice with an AND inside it takes a search.
+  mistake `too_intricate`, at line 1, even if a declaration applies to it. Only a choice with an AND
+  inside it takes a search.
 - An expression goes on to the next line of its comment if it ends with an operator, a comma or `(`,
   or if that line begins with an operator (even after `(`), a comma, `)`, the next word of an alias, or
   the last word of `with Classpath exception`. So prose that begins with "With" needs a blank line
@@ -63,13 +81,17 @@
   is unknown unless the table has that very alias. Versions are never compared.
 - An alias may be several words, but an unknown name of several words is a mistake. An alias can't
   stand for another alias.
-- An alias with a comma or an operator has two meanings if it already reads as an expression of listed
-  names and of aliases that have neither, whatever it stands for. An exception's alias also has two if it
-  reads that way after WITH, as `Classpath or MIT` does.
+- An alias with a comma or an operator has two meanings if it reads as an expression of listed names
+  and any of the table's other aliases, whatever it stands for. An exception's alias also has two if it
+  reads that way after WITH, as `Classpath or MIT` does, but not if it's just another one and the word
+  "exception".
 - In the table, an alias has single spaces, and needs none around a comma.
 - Unknown identifiers are the same only if their case is too. `LicenseRef-…`, `NONE` and
   `NOASSERTION` are unknown unless the table lists them.
 - Operands are written shortest first and then alphabetically, with each inner group in parentheses.
 - The command release-license takes a file's header to be its first 30 lines, and any more up to a
   blank one. It exits with 3 if it printed an expression but met an unknown identifier.
-  It refuses a table file that gives a key two values, or has more text after the table.
+  It refuses a file of declarations or a table file that has an unknown key, gives a key two values, or
+  has more text at its end.
+- Whenever the command prints an expression, it notes each overridden file and then each unused
+  declaration on standard error, after any unknown identifiers. Neither changes its exit status.
