@@ -1,9 +1,8 @@
 // Tells the commas and operators that are part of an alias from those that join names.
 
-import ./identifiers { Index, Table }
-import ./parser
+import ./identifiers { Index, Meaning, Table }
 import ./spelling { spaced }
-import ./tokens { Place, Token }
+import ./tokens { Place, Symbol, Token }
 
 // Makes words of the commas and operators in each alias, so that the parser sees it as one name.
 // Reading from the left, the longest alias wins.
@@ -41,22 +40,67 @@ pub fn alias_size(written: [Token], index: Index) -> Size {
 // Whether the name has a comma or an operator in it.
 pub fn has_joint(name: Str) -> Bool { name.words().any(word => not tokens.is_word(word)) }
 
-// Whether the alias already reads as known names and the operators between them. The parser knows
-// no alias with a comma or an operator here, since the tokens skip `with_whole_aliases`.
+// Whether the alias can also be read as known names and the operators between them. Any of the
+// other aliases may be among those names, and not just the longest.
 pub fn hides_expression(alias: Str, index: Index) -> Bool {
   if not has_joint(alias) { return false }
+  written = tokens.split(alias, Place { file: 0, line: 1, column: 1 })
 
   // An exception's name stands after WITH, where "Classpath or MIT" would hide a choice.
-  unknown_count(alias, index) == 0
-    or (index.look_up(tokens.respaced(alias)) is some(:exception(_))
-      and unknown_count("LicenseRef-unlisted WITH {alias}", index) == 1)
+  is_exception = index.look_up(tokens.name_of(written)) is some(:exception(_))
+  [Symbol.and_, Symbol.or_].any(after_comma => {
+    joins_names(written, :license, after_comma, index)
+      or (is_exception and joins_names(written, :exception, after_comma, index))
+  })
 }
 
-// Returns none if the text isn't an expression.
-fn unknown_count(text: Str, index: Index) -> Size? {
-  start = Place { file: 0, line: 1, column: 1 }
-  parsed = parser.parse(tokens.split(text, start), start, index) catch _ { return none }
-  parsed.unknowns.size
+// What a name has to stand for, where it is in an expression.
+type Role = license | exception
+
+// Whether the tokens can be cut into two or more known names that make an expression. Giving each
+// way to the parser would take exponential time, so this finds where a name could start. All of an
+// expression's commas have the same operator after them.
+fn joins_names(written: [Token], first: Role, after_comma: Symbol, index: Index) -> Bool {
+  var starts = Set<(Int, Role)>()
+  starts.add((0, first))
+  for start in 0..written.size {
+    for role in Role.all {
+      if not starts.has((start, role)) { continue }
+
+      for (size, meaning) in leading_names(written[start..], role, index) {
+        end = start + size
+        match written[end..].first_items(2).map(token => token.symbol) {
+          [] if start > 0 => return true
+          [:and_ | :or_, _] => starts.add((end + 1, :license))
+          [:comma, operator] if operator == after_comma => starts.add((end + 2, :license))
+          [:with_, _] if takes_exception(meaning) => starts.add((end + 1, :exception))
+          else => {}
+        }
+      }
+    }
+  }
+
+  false
+}
+
+// The size in tokens and the meaning of each known name in this role that the tokens begin with.
+fn leading_names(written: [Token], role: Role, index: Index) -> List<(Int, Meaning)> {
+  var found = List<(Int, Meaning)>()
+  for size in 1..=max(alias_size(written, index), 1) {
+    meaning = index.look_up(tokens.name_of(written[..size])) else continue
+    if (meaning is :exception(_)) != (role is :exception) { continue }
+
+    found.push((size, meaning))
+    if role is :exception and written.get(size)?.is_exception_noun() == true {
+      found.push((size + 1, meaning))
+    }
+  }
+
+  found
+}
+
+fn takes_exception(meaning: Meaning) -> Bool {
+  meaning is :license(license) and license.exception is none
 }
 
 spec fn may_read_as(written: [Token], at: Int, token: Token, entries: Table) -> Bool {

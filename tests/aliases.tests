@@ -25,6 +25,8 @@ fn check_alias(name: Str, current: Str) {
   _ = normalize([copy "License: MIT".bytes], everyday_table([Alias { old: name, current }]))
 }
 
+fn two_meanings(name: Str) -> Text { "the table gives \"{name}\" two meanings" }
+
 test "an alias may have commas and operators, and be wrapped anywhere" {
   line = "Apache License, Version 2.0 or MIT, and GPL-2.0 or later with Classpath exception"
   meant = "GPL-2.0-or-later WITH Classpath-exception-2.0 AND (Apache-2.0 OR MIT)"
@@ -57,6 +59,30 @@ test "an exception's alias can't hide a choice that follows an exception" {
   name = each("Classpath or MIT", "Classpath exception, and Expat")
   expect check_alias(name, "LLVM-exception") fails :bad_table(:two_meanings(_))
   expect check_alias("Classpath or similar", "LLVM-exception") succeeds
+}
+
+test "an alias can't be an expression of other aliases that have operators" {
+  expect check_alias("MIT or GPL-2.0 or later", "MIT") fails :bad_table(
+    :two_meanings("MIT or GPL-2.0 or later")
+  )
+
+  name = "GPL-2.0 or later with Classpath exception"
+  expect says("MIT", [Alias { old: name, current: "GPL-2.0-or-later" }]) == two_meanings(name)
+  expect check_alias("Apache License, Version 2.0 or later", "Apache-2.0+") succeeds
+  expect check_alias("gpl-2.0 OR LATER", "GPL-2.0-or-later") succeeds
+}
+
+test "a longer alias at its start doesn't excuse an alias that's an expression" {
+  name = each("MIT or Apache License 2.0", "MIT or Apache License, Version 2.0")
+  more = [Alias { old: "MIT or Apache", current: "MIT" }, Alias { old: name, current: "MIT" }]
+  expect says("MIT", more) == two_meanings(name)
+}
+
+test "an exception's alias may add the noun to another one, but not a choice" {
+  short = Alias { old: "Class and Path", current: "Classpath-exception-2.0" }
+  expect says("MIT", [short, Alias { ..short, old: "Class and Path exception" }]) == "MIT"
+  expect says("MIT", [short, Alias { ..short, old: "Class and Path or MIT" }])
+    == two_meanings("Class and Path or MIT")
 }
 
 test "a name that isn't quite an alias is a mistake, or is flagged" {
@@ -125,6 +151,55 @@ fn reading(line: Str, aliases: [Alias] = []) -> (Text, List<Text>)? {
   (release.expression, release.unknowns.map(unknown => unknown.name))
 }
 
+// The demo has a one-word alias for this, which unlike the three words takes no noun after it.
+const with_classpath = "GPL-2.0-only WITH Classpath-exception-2.0"
+
+// The model: each text that comes of replacing any of the aliases in the words by their targets.
+fn replacements(words: [Text], aliases: [Alias]) -> List<Text> {
+  if words.is_empty() { return [""] }
+
+  var found = replacements(words[1..], aliases).map(rest => "{words[0]} {rest}")
+  for size in 1..=words.size {
+    alias = aliases.first_where(alias => alias.old == words[..size].join(" ")) else continue
+    name = alias.current.replace(with_classpath, "GPL-2.0-with-classpath-exception")
+    found.append(replacements(words[size..], aliases).map(rest => "{name} {rest}"))
+  }
+
+  found
+}
+
+fn is_expression(alias: Alias, aliases: [Alias]) -> Bool {
+  is_exception = alias.current == "LLVM-exception"
+  replacements(alias.old.words().map(word => "{word}"), aliases.filter(other => other != alias))
+    .any(text => is_all_known(text) or (is_exception and is_all_known("MIT with {text}")))
+}
+
+fn is_all_known(line: Str) -> Bool { reading(line) is some((_, [])) }
+
+test "an alias is refused just if the parser takes some reading of it" (seed: Int) {
+  var rng = random.new(seed)
+  others: List<Alias> = [
+    Alias { old: "MIT or Foo", current: "ISC" },
+    Alias { old: "Foo or Bar", current: "ISC" },
+    Alias { old: "Foo , and Bar", current: "ISC" },
+    Alias { old: "MIT with Foo", current: with_classpath },
+    Alias { old: "Foo and Bar", current: "LLVM-exception" },
+  ]
+  parts = others.map(other => other.old) + ["MIT", "Expat", "ISC+", "Classpath"]
+  for _ in 0..20 {
+    var name = one_of(edit rng, parts)
+    for _ in 0..1 + rng.below(3) {
+      joint = one_of(edit rng, ["or", "and", "with", "with", ", and", ", or", ","])
+      name.add(" {joint} {one_of(edit rng, parts)}")
+      if rng.below(6) == 0 { name.add(" exception") }
+    }
+
+    alias = Alias { old: name, current: one_of(edit rng, ["MIT", "LLVM-exception"]) }
+    expect says("MIT", others + [alias])
+      == if is_expression(alias, others) { two_meanings(name) } else { "MIT" }
+  }
+}
+
 test "a line reads as if the longest aliases were replaced, unless one is an expression" (
   seed: Int,
 ) {
@@ -133,7 +208,7 @@ test "a line reads as if the longest aliases were replaced, unless one is an exp
     words = random_words(edit rng)
     aliases = random_aliases(edit rng, words)
     line = words.map(word => word + one_of(edit rng, [" ", " \t "])).join("")
-    if aliases.any(alias => reading(alias.old) is some((_, []))) {
+    if aliases.any(alias => is_expression(alias, aliases)) {
       expect reading(line, aliases) fails :bad_table(:two_meanings(_))
     } else {
       expect reading(line, aliases) == reading(with_targets(words, aliases))
