@@ -18,7 +18,13 @@ pub data Release {
 
   // Every use of a name that the table doesn't have, even in a term that was absorbed.
   unknowns: List<Unknown>,
+
+  // One entry for each file, in the order given.
+  account: List<Entry>,
 }
+
+// The expression that applies to a file, simplified and written as a release's is.
+pub data Entry { expression: Text }
 
 // A license or a choice that the release needs. `files` has the positions, in rising order, of the
 // headers that can't be satisfied without it.
@@ -147,13 +153,17 @@ fn summarize(readings: [Reading]) -> Release fails Problem {
     fail :bad_headers([Mistake { kind: :too_intricate, place }])
   }
 
-  whole = join(:all, combined.map(term => term.expression))
+  whole = join(:all, combined.terms.map(term => term.expression))
   prove stands_for(whole, expressions)
 
   Release {
     expression: whole.spdx(),
-    terms: combined.map(term => Term { expression: term.expression.spdx(), files: term.files }),
+    terms: combined.terms.map(term => Term {
+      expression: term.expression.spdx(),
+      files: term.files,
+    }),
     unknowns: readings.flat_map(reading => reading.unknowns),
+    account: combined.simplified.map(own => Entry { expression: own.spdx() }),
   }
 }
 

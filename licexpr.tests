@@ -19,6 +19,11 @@ test "a release has one expression, and the files behind each term" {
       Term { expression: "Apache-2.0 OR MIT", files: [0, 1] },
     ],
     unknowns: [],
+    account: [
+      Entry { expression: "Apache-2.0 OR MIT" },
+      Entry { expression: "GPL-2.0-or-later WITH Classpath-exception-2.0 AND (Apache-2.0 OR MIT)" },
+      Entry { expression: "A OR Apache-2.0 OR MIT" },
+    ],
   }
 }
 

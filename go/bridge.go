@@ -128,6 +128,9 @@ func (c *call) release(from *C.licexpr_Release) *Release {
 	for _, unknown := range unsafe.Slice(from.unknowns.data, from.unknowns.size) {
 		release.Unknowns = append(release.Unknowns, Unknown{goString(unknown.name), c.place(unknown.place)})
 	}
+	for i, entry := range unsafe.Slice(from.account.data, from.account.size) {
+		release.Account = append(release.Account, Entry{c.files[i].Name, goString(entry.expression)})
+	}
 	return release
 }
 

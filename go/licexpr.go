@@ -31,6 +31,15 @@ type Release struct {
 
 	// Unknowns has every use of a name that the table lacks, even in a term that was absorbed.
 	Unknowns []Unknown
+
+	// Account has one entry for each file, in the order given.
+	Account []Entry
+}
+
+// An Entry says what applies to a file.
+type Entry struct {
+	File       string
+	Expression string // It's simplified and written as a release's is.
 }
 
 // A Term is a license or a choice, and the files that can't be used without it.

@@ -38,6 +38,11 @@ func TestRelease(t *testing.T) {
 			{"Apache-2.0 OR MIT", []string{"a.go", "b\xff.py"}},
 		},
 		Unknowns: []Unknown{{"MIT-0", Place{"c.c", 2, 29}}},
+		Account: []Entry{
+			{File: "a.go", Expression: "Apache-2.0 OR MIT"},
+			{File: "b\xff.py", Expression: "GPL-2.0-or-later WITH Classpath-exception-2.0 AND (Apache-2.0 OR MIT)"},
+			{File: "c.c", Expression: "MIT-0"},
+		},
 	})
 }
 

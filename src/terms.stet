@@ -11,32 +11,37 @@ import ./simplify { absorb, simplify, sort_key }
 // the headers that can't be satisfied without it.
 pub data Term { expression: Expression, files: List<Size> }
 
+// `simplified` has each header's own expression, in the order given.
+pub data Combined { terms: List<Term>, simplified: List<Expression> }
+
 // It took too long to work out whether this file needs one of the terms.
 pub data Undecided { file: Size }
 
 // For each header, or each demand, the files that have it.
 type Sources = Map<Expression, List<Size>>
 
-pub fn combine(headers: [Expression]) -> List<Term> fails Undecided {
+pub fn combine(headers: [Expression]) -> Combined fails Undecided {
   // Only an AND inside a choice can make it give up, however many headers or terms there are.
   claim if every header in headers { has_no_and_in_choice(header) } { succeeds }
 
   // The same sets of licenses satisfy the terms as satisfy the headers.
   claim if succeeds {
     every chosen: SpecSet<License> {
-      all_hold(result, chosen) == holds_joined(:all, headers, chosen)
+      all_hold(result.terms, chosen) == holds_joined(:all, headers, chosen)
     }
   }
 
   // No license loses an exception, gains one or changes its name.
   claim if succeeds {
-    every term in result { is_drawn_from(term.expression, headers) }
+    every term in result.terms { is_drawn_from(term.expression, headers) }
   }
 
   // Every term has a file, and names just the files that can't be satisfied without it.
   claim if succeeds {
-    every term in result { are_responsible(term.files, term.expression, headers) }
+    every term in result.terms { are_responsible(term.files, term.expression, headers) }
   }
+
+  claim if succeeds { result.simplified == headers.map(header => simplify(header)) }
 
   // Most files of a project say the same few things, so the slow steps see each of them only once.
   simplified = headers.map(header => simplify(header))
@@ -60,7 +65,7 @@ pub fn combine(headers: [Expression]) -> List<Term> fails Undecided {
     terms.push(Term { expression: part, files })
   }
 
-  terms
+  Combined { terms, simplified }
 }
 
 pub spec fn all_hold(terms: [Term], chosen: SpecSet<License>) -> Bool {

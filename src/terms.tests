@@ -2,7 +2,7 @@ import random
 import ./samples { expression_of, random_expression, truth_table }
 
 fn combined(headers: [Str]) -> List<Text> {
-  combine(headers.map(header => expression_of(header)))
+  combine(headers.map(header => expression_of(header))).terms
     .map(term => "{term.expression.spdx()} from {term.files}")
 }
 
@@ -35,7 +35,7 @@ test "the terms mean what the headers do, and name the right files" {
   var rng = random.new(each(0..20))
   for _ in 0..50 {
     headers = random_headers(edit rng, 1 + rng.below(4))
-    terms = combine(headers)
+    terms = combine(headers).terms
     expect truth_table(:group(:all, terms.map(term => term.expression)))
       == truth_table(:group(:all, headers))
 
@@ -56,7 +56,7 @@ test "the order of the files, and repeating one, don't change the terms" {
     headers = random_headers(edit rng, 3)
     var shuffled = headers + [headers[0]]
     rng.shuffle(edit shuffled)
-    expect combine(shuffled).map(term => term.expression)
-      == combine(headers).map(term => term.expression)
+    expect combine(shuffled).terms.map(term => term.expression)
+      == combine(headers).terms.map(term => term.expression)
   }
 }

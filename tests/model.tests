@@ -216,6 +216,14 @@ test "the terms make up the expression, and name just the files that need them" 
   }
 }
 
+test "the account has each file as a release of that file alone would be written" (seed: Int) {
+  for project in random_projects(seed) {
+    written = release_of(project.headers).account.map(entry => entry.expression)
+    expect written.map(text => truth_of(text)) == project.truths
+    expect written == project.headers.map(header => release_of([header]).expression)
+  }
+}
+
 test "just the unknown names are flagged, each at its place" (seed: Int) {
   for project in random_projects(seed) {
     flagged = release_of(project.headers).unknowns
