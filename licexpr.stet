@@ -11,6 +11,9 @@ import ./src/parser { Unknown }
 import ./src/terms { are_responsible }
 import ./src/tokens { Place }
 
+// `header` is the text at the top of the file, with its comment marks. Neither need be UTF-8.
+pub data File { name: List<u8> = [], header: List<u8> }
+
 pub data Release {
   // The terms joined with AND, in SPDX's syntax.
   expression: Text,
@@ -43,22 +46,21 @@ Problem is Shown {
   }
 }
 
-// Each header is the text at the top of one file, with its comment marks. Results refer to a file
-// by its position in `headers`.
-export fn normalize(headers: [List<u8>], identifiers: Table) -> Release fails Problem {
+// Results refer to a file by its position in `files`.
+export fn normalize(files: [File], identifiers: Table) -> Release fails Problem {
   // The claims of `summarize` apply, to a reading of every header by the caller's own table.
   claim if Index.new(identifiers) fails { fails :bad_table(_) }
   claim if Index.new(identifiers) returns index {
-    if summarize(read_all(headers, index)) returns release { succeeds and result == release }
+    if summarize(read_all(files, index)) returns release { succeeds and result == release }
   }
 
   claim if Index.new(identifiers) returns index {
-    if summarize(read_all(headers, index)) fails problem { fails reported and reported == problem }
+    if summarize(read_all(files, index)) fails problem { fails reported and reported == problem }
   }
 
   // With a good table, readable headers that have no AND inside a choice always give an expression.
-  claim if headers.size > 0 and Index.new(identifiers) returns index {
-    if every reading in read_all(headers, index) { is_ordinary(reading) } { succeeds }
+  claim if files.size > 0 and Index.new(identifiers) returns index {
+    if every reading in read_all(files, index) { is_ordinary(reading) } { succeeds }
   }
 
   // No license is written unless a header spells it, with that same exception or with none.
@@ -66,8 +68,8 @@ export fn normalize(headers: [List<u8>], identifiers: Table) -> Release fails Pr
     any written: Expression {
       result.expression == written.spdx() and every license: License {
         if mentions(written, license) {
-          any file, text in headers {
-            is_spelled_in(license, license_lines(text, file, index), identifiers)
+          any at, file in files {
+            is_spelled_in(license, license_lines(file.header, at, index), identifiers)
           }
         }
       }
@@ -76,35 +78,35 @@ export fn normalize(headers: [List<u8>], identifiers: Table) -> Release fails Pr
 
   // Just the names that the table doesn't have are flagged.
   claim if succeeds and Index.new(identifiers) returns index {
-    every file, text in headers {
-      flags_all_in(result.unknowns, license_lines(text, file, index), identifiers)
+    every at, file in files {
+      flags_all_in(result.unknowns, license_lines(file.header, at, index), identifiers)
     }
   }
 
   claim if succeeds and Index.new(identifiers) returns index {
     every flag in result.unknowns {
-      any file, text in headers {
-        is_flag_in(flag, license_lines(text, file, index), identifiers)
+      any at, file in files {
+        is_flag_in(flag, license_lines(file.header, at, index), identifiers)
       }
     }
   }
 
   index = Index.new(identifiers) catch e { fail :bad_table(e) }
-  readings = read_all(headers, index)
-  prove every file, text in headers {
-    if readings[file].mistakes.is_empty() {
-      flags_all_in(readings[file].unknowns, license_lines(text, file, index), identifiers)
+  readings = read_all(files, index)
+  prove every at, file in files {
+    if readings[at].mistakes.is_empty() {
+      flags_all_in(readings[at].unknowns, license_lines(file.header, at, index), identifiers)
     }
   }
 
   summarize(readings)
 }
 
-fn read_all(headers: [List<u8>], index: Index) -> List<Reading> {
-  claim result.size == headers.size
-  claim every file, text in headers { result[file] == header.read(text, file, index) }
+fn read_all(files: [File], index: Index) -> List<Reading> {
+  claim result.size == files.size
+  claim every at, file in files { result[at] == header.read(file.header, at, index) }
 
-  List.filled_by(headers.size, file => header.read(headers[file], file, index))
+  List.filled_by(files.size, at => header.read(files[at].header, at, index))
 }
 
 fn summarize(readings: [Reading]) -> Release fails Problem {
@@ -149,7 +151,7 @@ fn summarize(readings: [Reading]) -> Release fails Problem {
 
   expressions = readings.map(reading => reading.expression)
   combined = terms.combine(expressions) catch e {
-    place = Place { file: e.file, line: 1, column: 1 }
+    place = Place { source: :file(e.file), line: 1, column: 1 }
     fail :bad_headers([Mistake { kind: :too_intricate, place }])
   }
 

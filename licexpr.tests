@@ -3,7 +3,7 @@ import ./src/samples { expression_of, random_expression, sample_table, truth_tab
 import ./src/tokens { Place }
 
 fn release_of(headers: [Str]) -> Release {
-  normalize(headers.map(text => copy text.bytes), sample_table())
+  normalize(headers.map(text => File { header: text.bytes }), sample_table())
 }
 
 test "a release has one expression, and the files behind each term" {
@@ -31,7 +31,7 @@ test "an unknown identifier is kept and flagged" {
   release = release_of(["// License: MIT", "\n// License: MIT-0"])
   expect release.expression == "MIT AND MIT-0"
   expect release.unknowns
-    == [Unknown { name: "MIT-0", place: Place { file: 1, line: 2, column: 13 } }]
+    == [Unknown { name: "MIT-0", place: Place { source: :file(1), line: 2, column: 13 } }]
 }
 
 test "an unknown identifier is still flagged when it's absorbed" {
@@ -43,8 +43,8 @@ test "an unknown identifier is still flagged when it's absorbed" {
 test "bad headers give every mistake, and no expression" {
   _ = release_of(["// License: A AND X", "// License: A", "// Ann"]) catch Problem(problem) {
     :bad_headers(mistakes) = problem else panic("the headers are at fault")
-    expect mistakes.map(mistake => (mistake.place.file, mistake_code(mistake)))
-      == [(0, "detached_exception"), (2, "no_license")]
+    expect mistakes.map(mistake => (mistake.place.source, mistake_code(mistake)))
+      == [(:file(0), "detached_exception"), (:file(2), "no_license")]
     expect mistake_message(mistakes[0]) == `an exception has to follow its license and WITH, at "X"`
     expect problem_message(problem) == "the headers have 2 mistakes"
     return
@@ -61,7 +61,7 @@ test "the expression that's written means what the headers that were read do" {
   for _ in 0..30 {
     originals = List.filled_by(1 + rng.below(5), _ => random_expression(edit rng, 3))
     headers = originals.map(original => concat([as_header(original, edit rng)]))
-    release = normalize(headers, sample_table())
+    release = normalize(headers.map(text => File { header: text }), sample_table())
     expect truth_table(expression_of(release.expression)) == truth_table(:group(:all, originals))
     expect release.unknowns.size == originals.sum(original => original.spdx().count("Mystery"))
   }

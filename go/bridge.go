@@ -9,6 +9,7 @@ package licexpr
 static licexpr_Release *release_of(licexpr_ReleaseOrProblem *result) { return &result->ok; }
 static licexpr_Problem *problem_of(licexpr_ReleaseOrProblem *result) { return &result->failed; }
 static licexpr_MistakeList *mistakes_of(licexpr_Problem *problem) { return &problem->bad_headers; }
+static int64_t file_of(licexpr_Source source) { return source.file; }
 */
 import "C"
 
@@ -50,7 +51,7 @@ func normalize(files []File, table Table) (*Release, error) {
 	}
 
 	var result C.licexpr_ReleaseOrProblem
-	if C.licexpr_try_normalize(c.heap, c.headers(), &identifiers, &result) != C.licexpr_RETURNED {
+	if C.licexpr_try_normalize(c.heap, c.fileSlice(), &identifiers, &result) != C.licexpr_RETURNED {
 		return nil, stopped()
 	}
 	if result.kind != C.licexpr_ReleaseOrProblem_ok {
@@ -72,13 +73,17 @@ func pin[T any](c *call, items []T) (*T, C.size_t) {
 	return &items[0], C.size_t(len(items))
 }
 
-func (c *call) headers() (slice C.licexpr_U8ListSlice) {
-	headers := make([]C.licexpr_U8List, len(c.files))
+func (c *call) bytes(from []byte) C.licexpr_U8List {
+	data, size := pin(c, from)
+	return C.licexpr_U8List{data: (*C.uint8_t)(data), size: size}
+}
+
+func (c *call) fileSlice() (slice C.licexpr_FileSlice) {
+	files := make([]C.licexpr_File, len(c.files))
 	for i, file := range c.files {
-		data, size := pin(c, file.Header)
-		headers[i] = C.licexpr_U8List{data: (*C.uint8_t)(data), size: size}
+		files[i] = C.licexpr_File{name: c.bytes([]byte(file.Name)), header: c.bytes(file.Header)}
 	}
-	slice.data, slice.size = pin(c, headers)
+	slice.data, slice.size = pin(c, files)
 	return slice
 }
 
@@ -165,7 +170,7 @@ func (c *call) mistakes(list *C.licexpr_MistakeList) error {
 }
 
 func (c *call) place(place C.licexpr_Place) Place {
-	return Place{c.files[place.file].Name, int(place.line), int(place.column)}
+	return Place{c.files[C.file_of(place.source)].Name, int(place.line), int(place.column)}
 }
 
 func goString(text C.licexpr_Text) string {

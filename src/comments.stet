@@ -61,7 +61,7 @@ pub fn passages(header: [u8], file: Size) -> List<Passage> {
   var found = List<Passage>(), context = Context {}, start = 0, number = 1
   while start < header.size {
     end = start + (header[start..].find_in(line_break) else header.size - start)
-    place = Place { file, line: number, column: 1 }
+    place = Place { source: :file(file), line: number, column: 1 }
     found.append(split_line(header[start..end], place, edit context))
     start = end + if header[end..].starts_with("\r\n") { 2 } else { 1 }
     number += 1

@@ -44,5 +44,5 @@ test "places count every kind of line ending, and bytes" {
   found = passages("\u{feff}# a\r\n\r\n * b\rc\n/* d */ e", 7)
   expect found.map(passage => (passage.place.line, passage.place.column))
     == [(1, 6), (2, 1), (3, 4), (4, 1), (5, 4), (5, 9)]
-  expect found.all(passage => passage.place.file == 7)
+  expect found.all(passage => passage.place.source == :file(7))
 }

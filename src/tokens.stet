@@ -1,8 +1,10 @@
 // Splits the text of an expression into words and punctuation.
 
-// Where something is. `file` is a position in the caller's list of headers, and counts from 0.
-// Lines and columns count from 1, and a column counts bytes.
-pub data Place { file: Size, line: Size, column: Size }
+// Where something is. Lines and columns count from 1, and a column counts bytes.
+pub data Place { source: Source, line: Size, column: Size }
+
+// A position in the caller's list of files or of declarations, which counts from 0.
+pub type Source = file(Size) | declaration(Size)
 
 // A `stray` is a byte that no expression has. It's left for the parser to report, so that the first
 // mistake in a line is the one that's reported.
@@ -40,7 +42,7 @@ pub fn is_word(text: Str) -> Bool {
 // Whether a header could use this text as an alias. It has to begin and end with a word, and have
 // only single spaces.
 pub fn is_name(text: Str) -> Bool {
-  parts = split(text, Place { file: 0, line: 1, column: 1 })
+  parts = split(text, Place { source: :file(0), line: 1, column: 1 })
   parts.first()?.symbol == :word
     and parts.last()?.symbol == :word
     and parts.all(part => part.symbol is :word | :comma or part.is_operator())

@@ -1,4 +1,6 @@
-fn tokens_of(text: Str) -> List<Token> { split(text, Place { file: 0, line: 1, column: 10 }) }
+fn tokens_of(text: Str) -> List<Token> {
+  split(text, Place { source: :file(0), line: 1, column: 10 })
+}
 
 test "operators are recognized in any case, and only as whole words" {
   symbols = tokens_of("(a OR Orange), and b With x").map(token => token.symbol)

@@ -1,7 +1,7 @@
 // Aliases that have commas and operators in them.
 
 import random
-import ../licexpr { normalize }
+import ../licexpr { File, normalize }
 import ../src/identifiers { Alias, Table }
 import ./demo { answer_by, demo_table, one_of }
 
@@ -22,7 +22,9 @@ fn says(expression: Str, more: [Alias] = []) -> Text {
 }
 
 fn check_alias(name: Str, current: Str) {
-  _ = normalize([copy "License: MIT".bytes], everyday_table([Alias { old: name, current }]))
+  _ = normalize([File { header: "License: MIT".bytes }], everyday_table([
+    Alias { old: name, current },
+  ]))
 }
 
 fn two_meanings(name: Str) -> Text { "the table gives \"{name}\" two meanings" }
@@ -147,7 +149,10 @@ fn with_targets(words: [Text], aliases: [Alias]) -> Text {
 // The expression and the names that are flagged, or none if the line has a mistake.
 fn reading(line: Str, aliases: [Alias] = []) -> (Text, List<Text>)? {
   header = concat(["License: ", line])
-  release = normalize([header], everyday_table(aliases)) catch :bad_headers(_) { return none }
+  release = normalize([File { header }], everyday_table(aliases)) catch :bad_headers(_) {
+    return none
+  }
+
   (release.expression, release.unknowns.map(unknown => unknown.name))
 }
 

@@ -1,7 +1,7 @@
 // The demo's table, and what `normalize` says of one header, for the tests beside this file.
 
 import random
-import ../licexpr { Problem, mistake_code, normalize }
+import ../licexpr { File, Problem, mistake_code, normalize }
 import ../src/identifiers { Alias, Table }
 
 pub fn demo_table() -> Table {
@@ -27,7 +27,7 @@ pub fn demo_table() -> Table {
 // column. In the header, TAG stands for SPDX's tag.
 pub fn answer_by(entries: Table, header: Str) -> Text {
   text = header.replace("TAG", "SPDX-License-Identifier:")
-  release = normalize([copy text.bytes], entries) catch Problem(problem) {
+  release = normalize([File { header: text.bytes }], entries) catch Problem(problem) {
     :bad_headers(mistakes) = problem else return problem.text()
     return mistakes
       .map(mistake => "{mistake_code(mistake)} {mistake.place.line}:{mistake.place.column}")

@@ -2,8 +2,9 @@
 // do, knows what it meant by each, and has its own reader for the answer.
 
 import random
-import ../licexpr { Problem, Release, normalize }
+import ../licexpr { File, Problem, Release, normalize }
 import ../src/identifiers { Alias, Table }
+import ../src/tokens { Source }
 
 const entries = Table {
   licenses: ["MIT", "MIT-0", "Apache-2.0", "GPL-2.0-only"],
@@ -156,13 +157,13 @@ fn outer_parts(text: Str, separator: Str) -> List<Text> {
 }
 
 // Each use of an unknown name, with its file, line and column.
-fn unknowns_in(headers: [Text]) -> List<(Text, Int, Int, Int)> {
-  var found = List<(Text, Int, Int, Int)>()
+fn unknowns_in(headers: [Text]) -> List<(Text, Source, Int, Int)> {
+  var found = List<(Text, Source, Int, Int)>()
   for file, header in headers {
     for row, line in header.replace("\r\n", "\n").replace("\r", "\n").lines() {
       for at in 0..line.size {
         name = unknown_names.first_where(name => line.bytes[at..].starts_with(name)) else continue
-        found.push((name, file, row + 1, at + 1))
+        found.push((name, :file(file), row + 1, at + 1))
       }
     }
   }
@@ -171,7 +172,7 @@ fn unknowns_in(headers: [Text]) -> List<(Text, Int, Int, Int)> {
 }
 
 fn release_of(headers: [Text]) -> Release {
-  normalize(headers.map(header => copy header.bytes), entries)
+  normalize(headers.map(header => File { header: header.bytes }), entries)
 }
 
 data Project { headers: List<Text>, truths: List<Truth> }
@@ -227,7 +228,7 @@ test "the account has each file as a release of that file alone would be written
 test "just the unknown names are flagged, each at its place" (seed: Int) {
   for project in random_projects(seed) {
     flagged = release_of(project.headers).unknowns
-      .map(use => (use.name, Int(use.place.file), Int(use.place.line), Int(use.place.column)))
+      .map(use => (use.name, use.place.source, Int(use.place.line), Int(use.place.column)))
     expect flagged == unknowns_in(project.headers)
   }
 }
