@@ -1,5 +1,6 @@
 // Reads the license lines in source headers, and writes one simplified expression for a release.
 
+import ./src/declarations { Declaration, Rule, read_rules }
 import ./src/expression {
   Expression, License, has_no_and_in_choice, holds, is_drawn_from, join, mentions,
 }
@@ -19,7 +20,8 @@ pub data Release {
   expression: Text,
   terms: List<Term>,
 
-  // Every use of a name that the table doesn't have, even in a term that was absorbed.
+  // Every use of a name that the table doesn't have, even in a term that was absorbed. Those in
+  // headers come first, and then those in declarations.
   unknowns: List<Unknown>,
 
   // One entry for each file, in the order given.
@@ -34,28 +36,39 @@ pub data Entry { expression: Text }
 pub data Term { expression: Text, files: List<Size> }
 
 // An empty expression would say that a release needs no license, so having no headers is a problem.
-pub type Problem = no_headers | bad_table(TableProblem) | bad_headers(List<Mistake>)
+pub type Problem =
+  | no_headers
+  | bad_table(TableProblem)
+  | bad_declarations(List<Mistake>)
+  | bad_headers(List<Mistake>)
 
 Problem is Shown {
   fn text(self) -> Text {
     match self {
       :no_headers => "there are no headers"
       :bad_table(problem) => problem.text()
+      :bad_declarations(mistakes) =>
+        "the declarations have {mistakes.size.with_noun("mistake", "mistakes")}"
       :bad_headers(mistakes) => "the headers have {mistakes.size.with_noun("mistake", "mistakes")}"
     }
   }
 }
 
-// Results refer to a file by its position in `files`.
-export fn normalize(files: [File], identifiers: Table) -> Release fails Problem {
+// Results refer to a file or a declaration by its position in its list.
+export fn normalize(files: [File], identifiers: Table, declared: [Declaration] = []) -> Release
+    fails Problem {
   // The claims of `summarize` apply, to a reading of every header by the caller's own table.
   claim if Index.new(identifiers) fails { fails :bad_table(_) }
   claim if Index.new(identifiers) returns index {
-    if summarize(read_all(files, index)) returns release { succeeds and result == release }
+    if summarize(read_all(files, index), read_rules(declared, index)) returns release {
+      succeeds and result == release
+    }
   }
 
   claim if Index.new(identifiers) returns index {
-    if summarize(read_all(files, index)) fails problem { fails reported and reported == problem }
+    if summarize(read_all(files, index), read_rules(declared, index)) fails problem {
+      fails reported and reported == problem
+    }
   }
 
   // With a good table, readable headers that have no AND inside a choice always give an expression.
@@ -92,6 +105,7 @@ export fn normalize(files: [File], identifiers: Table) -> Release fails Problem 
   }
 
   index = Index.new(identifiers) catch e { fail :bad_table(e) }
+  rules = read_rules(declared, index) catch e { fail :bad_declarations(e.mistakes) }
   readings = read_all(files, index)
   prove every at, file in files {
     if readings[at].mistakes.is_empty() {
@@ -99,7 +113,7 @@ export fn normalize(files: [File], identifiers: Table) -> Release fails Problem 
     }
   }
 
-  summarize(readings)
+  summarize(readings, rules)
 }
 
 fn read_all(files: [File], index: Index) -> List<Reading> {
@@ -109,7 +123,7 @@ fn read_all(files: [File], index: Index) -> List<Reading> {
   List.filled_by(files.size, at => header.read(files[at].header, at, index))
 }
 
-fn summarize(readings: [Reading]) -> Release fails Problem {
+fn summarize(readings: [Reading], rules: [Rule]) -> Release fails Problem {
   // No file is left out, and no mistake or flag is lost.
   claim fails
     == (readings.is_empty()
@@ -164,7 +178,8 @@ fn summarize(readings: [Reading]) -> Release fails Problem {
       expression: term.expression.spdx(),
       files: term.files,
     }),
-    unknowns: readings.flat_map(reading => reading.unknowns),
+    unknowns: readings.flat_map(reading => reading.unknowns)
+      + rules.flat_map(rule => rule.parsed.unknowns),
     account: combined.simplified.map(own => Entry { expression: own.spdx() }),
   }
 }

@@ -8,8 +8,10 @@ package licexpr
 // Go can't name the members of a union.
 static licexpr_Release *release_of(licexpr_ReleaseOrProblem *result) { return &result->ok; }
 static licexpr_Problem *problem_of(licexpr_ReleaseOrProblem *result) { return &result->failed; }
-static licexpr_MistakeList *mistakes_of(licexpr_Problem *problem) { return &problem->bad_headers; }
+static licexpr_MistakeList *bad_headers_of(licexpr_Problem *problem) { return &problem->bad_headers; }
+static licexpr_MistakeList *bad_declarations_of(licexpr_Problem *problem) { return &problem->bad_declarations; }
 static int64_t file_of(licexpr_Source source) { return source.file; }
+static int64_t declaration_of(licexpr_Source source) { return source.declaration; }
 */
 import "C"
 
@@ -35,7 +37,7 @@ type call struct {
 	pinner runtime.Pinner
 }
 
-func normalize(files []File, table Table) (*Release, error) {
+func normalize(files []File, table Table, declarations []Declaration) (*Release, error) {
 	// The reason that a call stopped is kept for each thread.
 	runtime.LockOSThread()
 	defer runtime.UnlockOSThread()
@@ -51,7 +53,8 @@ func normalize(files []File, table Table) (*Release, error) {
 	}
 
 	var result C.licexpr_ReleaseOrProblem
-	if C.licexpr_try_normalize(c.heap, c.fileSlice(), &identifiers, &result) != C.licexpr_RETURNED {
+	declared := c.declarationSlice(declarations)
+	if C.licexpr_try_normalize(c.heap, c.fileSlice(), &identifiers, declared, &result) != C.licexpr_RETURNED {
 		return nil, stopped()
 	}
 	if result.kind != C.licexpr_ReleaseOrProblem_ok {
@@ -84,6 +87,19 @@ func (c *call) fileSlice() (slice C.licexpr_FileSlice) {
 		files[i] = C.licexpr_File{name: c.bytes([]byte(file.Name)), header: c.bytes(file.Header)}
 	}
 	slice.data, slice.size = pin(c, files)
+	return slice
+}
+
+func (c *call) declarationSlice(from []Declaration) (slice C.licexpr_DeclarationSlice) {
+	declarations := make([]C.licexpr_Declaration, len(from))
+	for i, declaration := range from {
+		declarations[i] = C.licexpr_Declaration{
+			pattern:     c.bytes([]byte(declaration.Pattern)),
+			expression:  c.bytes([]byte(declaration.Expression)),
+			is_override: C.bool(declaration.Override),
+		}
+	}
+	slice.data, slice.size = pin(c, declarations)
 	return slice
 }
 
@@ -149,8 +165,10 @@ func (c *call) problem(problem *C.licexpr_Problem) error {
 			return stopped()
 		}
 		return fmt.Errorf("%w: %s", ErrBadTable, goString(message))
+	case C.licexpr_Problem_bad_declarations:
+		return c.mistakes(C.bad_declarations_of(problem))
 	case C.licexpr_Problem_bad_headers:
-		return c.mistakes(C.mistakes_of(problem))
+		return c.mistakes(C.bad_headers_of(problem))
 	}
 	panic("licexpr: the library has a kind of problem that this package doesn't know")
 }
@@ -170,8 +188,15 @@ func (c *call) mistakes(list *C.licexpr_MistakeList) error {
 }
 
 func (c *call) place(place C.licexpr_Place) Place {
+	if place.source.kind == C.licexpr_Source_declaration {
+		label := fmt.Sprint(declarationLabel, numberOf(C.declaration_of(place.source)))
+		return Place{File: label, Column: int(place.column)}
+	}
 	return Place{c.files[C.file_of(place.source)].Name, int(place.line), int(place.column)}
 }
+
+// The library counts declarations from 0, and a caller from 1.
+func numberOf(position C.int64_t) int { return int(position) + 1 }
 
 func goString(text C.licexpr_Text) string {
 	return string(unsafe.Slice((*byte)(unsafe.Pointer(text.data)), text.size))

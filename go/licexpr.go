@@ -5,6 +5,7 @@ package licexpr
 import (
 	"errors"
 	"fmt"
+	"strconv"
 	"strings"
 )
 
@@ -23,13 +24,29 @@ type Table struct {
 	Aliases map[string]string `json:"aliases"`
 }
 
+// A Declaration gives an expression to the files whose names match a pattern. Declarations are
+// numbered from 1.
+type Declaration struct {
+	// Pattern has to match a whole name. "*" matches any run of characters without a "/", and "**" any
+	// run at all. A "**/" at the start or after a "/" may also match nothing.
+	Pattern string `json:"pattern"`
+
+	// Expression is one line, with no tag or comment marks.
+	Expression string `json:"license"`
+
+	// An override applies whatever a header says. Any other declaration is a fallback, which only
+	// applies to a header that has no license line.
+	Override bool `json:"override"`
+}
+
 // A Release is what all of the files need together.
 type Release struct {
 	// Expression is the terms joined with AND, in SPDX's syntax.
 	Expression string
 	Terms      []Term
 
-	// Unknowns has every use of a name that the table lacks, even in a term that was absorbed.
+	// Unknowns has every use of a name that the table lacks, even in a term that was absorbed. Those in
+	// headers come first, and then those in declarations.
 	Unknowns []Unknown
 
 	// Account has one entry for each file, in the order given.
@@ -48,28 +65,48 @@ type Term struct {
 	Files      []string
 }
 
-// A Place is a position in a header. Lines and columns count from 1, and a column counts bytes.
+// A Place is a position in a header or a declaration. Lines and columns count from 1, and a column
+// counts bytes. A declaration has no lines, so there Line is 0, and File is like "declaration 2".
 type Place struct {
 	File         string
 	Line, Column int
 }
 
-func (p Place) String() string { return fmt.Sprintf("%s:%d:%d", p.File, p.Line, p.Column) }
+// The number has no field of its own, since callers write Place{file, line, column}.
+const declarationLabel = "declaration "
 
-// An Unknown is a name that the table lacks, as the header spells it.
+// Declaration returns the number of the declaration that the place is in, or 0 if it's in a file.
+func (p Place) Declaration() int {
+	digits, isLabeled := strings.CutPrefix(p.File, declarationLabel)
+	number, err := strconv.Atoi(digits)
+	if p.Line != 0 || !isLabeled || err != nil {
+		return 0
+	}
+	return number
+}
+
+func (p Place) String() string {
+	if p.Declaration() != 0 {
+		return fmt.Sprintf("%s, column %d", p.File, p.Column)
+	}
+	return fmt.Sprintf("%s:%d:%d", p.File, p.Line, p.Column)
+}
+
+// An Unknown is a name that the table lacks, as it's spelled.
 type Unknown struct {
 	Name  string
 	Place Place
 }
 
-// A Mistake is something that's wrong with a header.
+// A Mistake is something that's wrong with a header or a declaration.
 type Mistake struct {
 	Code    string // A name for the kind of mistake, such as "no_license".
 	Message string
 	Place   Place
 }
 
-// Mistakes is the error for headers that can't be read. It's in the order of the files.
+// Mistakes is the error for bad declarations, or else for headers that can't be read. It's in the
+// order that they were given.
 type Mistakes []Mistake
 
 func (mistakes Mistakes) Error() string {
@@ -88,5 +125,10 @@ var (
 // Normalize combines the files' license lines. If any header has a mistake, or has no license line,
 // there's no release and the error is a Mistakes. Any number of goroutines may call it at once.
 func Normalize(files []File, table Table) (*Release, error) {
-	return normalize(files, table)
+	return normalize(files, table, nil)
+}
+
+// NormalizeWith is Normalize with declarations. Every one is checked, even if it matches no file.
+func NormalizeWith(files []File, table Table, declarations []Declaration) (*Release, error) {
+	return normalize(files, table, declarations)
 }

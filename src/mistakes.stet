@@ -1,4 +1,4 @@
-// What can be wrong with a header.
+// What can be wrong with a header or a declaration.
 
 import ./tokens { Place }
 
@@ -23,6 +23,7 @@ pub table MistakeKind  | explanation: Str {
   or_later             | "write \"or later\" as a plus, or use an -or-later identifier"
   too_deep             | "parentheses are nested too deeply"
   too_intricate        | "the choices are too intricate to work out which terms this file needs"
+  bad_pattern          | "a pattern can't be empty, or have three stars in a row"
 }
 
 // `found` is the text at that place, in printable ASCII. It's empty if something is missing there.
