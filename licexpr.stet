@@ -4,11 +4,12 @@ import ./src/declarations { Declaration, Rule, read_rules }
 import ./src/expression {
   Expression, License, has_no_and_in_choice, holds, is_drawn_from, join, mentions,
 }
-import ./src/header { Reading, flags_all_in, is_flag_in, is_spelled_in }
+import ./src/header { flags_all_in, is_flag_in, is_spelled_in }
 import ./src/identifiers { Index, Table, TableProblem }
 import ./src/lines { license_lines }
 import ./src/mistakes { Mistake }
 import ./src/parser { Unknown }
+import ./src/rulings { Origin, Ruling, ruling_for, unused_rules }
 import ./src/terms { are_responsible }
 import ./src/tokens { Place }
 
@@ -26,10 +27,13 @@ pub data Release {
 
   // One entry for each file, in the order given.
   account: List<Entry>,
+
+  // The positions, in rising order, of the declarations that applied to no file.
+  unused: List<Size>,
 }
 
 // The expression that applies to a file, simplified and written as a release's is.
-pub data Entry { expression: Text }
+pub data Entry { expression: Text, origin: Origin }
 
 // A license or a choice that the release needs. `files` has the positions, in rising order, of the
 // headers that can't be satisfied without it.
@@ -57,23 +61,33 @@ Problem is Shown {
 // Results refer to a file or a declaration by its position in its list.
 export fn normalize(files: [File], identifiers: Table, declared: [Declaration] = []) -> Release
     fails Problem {
-  // The claims of `summarize` apply, to a reading of every header by the caller's own table.
+  // The claims of `summarize` apply, to a ruling of every header by the caller's own table.
   claim if Index.new(identifiers) fails { fails :bad_table(_) }
   claim if Index.new(identifiers) returns index {
-    if summarize(read_all(files, index), read_rules(declared, index)) returns release {
+    if summarize(
+      rulings_for(files, read_rules(declared, index), index),
+      read_rules(declared, index),
+    ) returns release {
       succeeds and result == release
     }
   }
 
   claim if Index.new(identifiers) returns index {
-    if summarize(read_all(files, index), read_rules(declared, index)) fails problem {
+    if summarize(
+      rulings_for(files, read_rules(declared, index), index),
+      read_rules(declared, index),
+    ) fails problem {
       fails reported and reported == problem
     }
   }
 
   // With a good table, readable headers that have no AND inside a choice always give an expression.
   claim if files.size > 0 and Index.new(identifiers) returns index {
-    if every reading in read_all(files, index) { is_ordinary(reading) } { succeeds }
+    if every ruling in rulings_for(files, read_rules(declared, index), index) {
+      is_ordinary(ruling)
+    } {
+      succeeds
+    }
   }
 
   // No license is written unless a header spells it, with that same exception or with none.
@@ -106,42 +120,46 @@ export fn normalize(files: [File], identifiers: Table, declared: [Declaration] =
 
   index = Index.new(identifiers) catch e { fail :bad_table(e) }
   rules = read_rules(declared, index) catch e { fail :bad_declarations(e.mistakes) }
-  readings = read_all(files, index)
+  rulings = rulings_for(files, rules, index)
   prove every at, file in files {
-    if readings[at].mistakes.is_empty() {
-      flags_all_in(readings[at].unknowns, license_lines(file.header, at, index), identifiers)
+    if rulings[at].mistakes.is_empty() {
+      flags_all_in(rulings[at].unknowns, license_lines(file.header, at, index), identifiers)
     }
   }
 
-  summarize(readings, rules)
+  summarize(rulings, rules)
 }
 
-fn read_all(files: [File], index: Index) -> List<Reading> {
+fn rulings_for(files: [File], rules: [Rule], index: Index) -> List<Ruling> {
   claim result.size == files.size
-  claim every at, file in files { result[at] == header.read(file.header, at, index) }
-
-  List.filled_by(files.size, at => header.read(files[at].header, at, index))
-}
-
-fn summarize(readings: [Reading], rules: [Rule]) -> Release fails Problem {
-  // No file is left out, and no mistake or flag is lost.
-  claim fails
-    == (readings.is_empty()
-      or readings.any(reading => not reading.mistakes.is_empty())
-      or (terms.combine(readings.map(reading => reading.expression)) fails))
-  claim if readings.any(reading => not reading.mistakes.is_empty()) {
-    fails :bad_headers(reported) and reported == readings.flat_map(reading => reading.mistakes)
+  claim every at, file in files {
+    result[at] == ruling_for(file.name, header.read(file.header, at, index), rules)
   }
 
-  claim if readings.size > 0 and every reading in readings { is_ordinary(reading) } { succeeds }
+  List.filled_by(files.size, at => {
+    ruling_for(files[at].name, header.read(files[at].header, at, index), rules)
+  })
+}
+
+fn summarize(rulings: [Ruling], rules: [Rule]) -> Release fails Problem {
+  // No file is left out, and no mistake or flag is lost.
+  claim fails
+    == (rulings.is_empty()
+      or rulings.any(ruling => not ruling.mistakes.is_empty())
+      or (terms.combine(rulings.map(ruling => ruling.expression)) fails))
+  claim if rulings.any(ruling => not ruling.mistakes.is_empty()) {
+    fails :bad_headers(reported) and reported == rulings.flat_map(ruling => ruling.mistakes)
+  }
+
+  claim if rulings.size > 0 and every ruling in rulings { is_ordinary(ruling) } { succeeds }
   claim if succeeds {
-    result.unknowns == readings.flat_map(reading => reading.unknowns)
+    result.unknowns == rulings.flat_map(ruling => ruling.unknowns)
   }
 
   claim if succeeds {
     any written: Expression {
       result.expression == written.spdx()
-        and stands_for(written, readings.map(reading => reading.expression))
+        and stands_for(written, rulings.map(ruling => ruling.expression))
     }
   }
 
@@ -150,20 +168,20 @@ fn summarize(readings: [Reading], rules: [Rule]) -> Release fails Problem {
     any parts: List<Expression> {
       parts.size == result.terms.size
         and result.expression == join(:all, parts).spdx()
-        and stands_for(join(:all, parts), readings.map(reading => reading.expression))
+        and stands_for(join(:all, parts), rulings.map(ruling => ruling.expression))
         and every at, term in result.terms {
           term.expression == parts[at].spdx()
-            and are_responsible(term.files, parts[at], readings.map(reading => reading.expression))
+            and are_responsible(term.files, parts[at], rulings.map(ruling => ruling.expression))
         }
     }
   }
 
-  if readings.is_empty() { fail :no_headers }
-  if readings.any(reading => not reading.mistakes.is_empty()) {
-    fail :bad_headers(readings.flat_map(reading => reading.mistakes))
+  if rulings.is_empty() { fail :no_headers }
+  if rulings.any(ruling => not ruling.mistakes.is_empty()) {
+    fail :bad_headers(rulings.flat_map(ruling => ruling.mistakes))
   }
 
-  expressions = readings.map(reading => reading.expression)
+  expressions = rulings.map(ruling => ruling.expression)
   combined = terms.combine(expressions) catch e {
     place = Place { source: :file(e.file), line: 1, column: 1 }
     fail :bad_headers([Mistake { kind: :too_intricate, place }])
@@ -178,14 +196,17 @@ fn summarize(readings: [Reading], rules: [Rule]) -> Release fails Problem {
       expression: term.expression.spdx(),
       files: term.files,
     }),
-    unknowns: readings.flat_map(reading => reading.unknowns)
+    unknowns: rulings.flat_map(ruling => ruling.unknowns)
       + rules.flat_map(rule => rule.parsed.unknowns),
-    account: combined.simplified.map(own => Entry { expression: own.spdx() }),
+    account: List.filled_by(rulings.size, at => {
+      Entry { expression: combined.simplified[at].spdx(), origin: rulings[at].origin }
+    }),
+    unused: unused_rules(rules, rulings),
   }
 }
 
-spec fn is_ordinary(reading: Reading) -> Bool {
-  reading.mistakes.is_empty() and has_no_and_in_choice(reading.expression)
+spec fn is_ordinary(ruling: Ruling) -> Bool {
+  ruling.mistakes.is_empty() and has_no_and_in_choice(ruling.expression)
 }
 
 // Whether `whole` is satisfied by the same sets of licenses as all of the headers, and has only

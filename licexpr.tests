@@ -20,10 +20,14 @@ test "a release has one expression, and the files behind each term" {
     ],
     unknowns: [],
     account: [
-      Entry { expression: "Apache-2.0 OR MIT" },
-      Entry { expression: "GPL-2.0-or-later WITH Classpath-exception-2.0 AND (Apache-2.0 OR MIT)" },
-      Entry { expression: "A OR Apache-2.0 OR MIT" },
+      Entry { expression: "Apache-2.0 OR MIT", origin: :header },
+      Entry {
+        expression: "GPL-2.0-or-later WITH Classpath-exception-2.0 AND (Apache-2.0 OR MIT)",
+        origin: :header,
+      },
+      Entry { expression: "A OR Apache-2.0 OR MIT", origin: :header },
     ],
+    unused: [],
   }
 }
 

@@ -10,7 +10,14 @@ import ./tokens { Place }
 
 // What a header says. The expression joins all of its license lines with AND, and is only the
 // whole story if there are no mistakes.
-pub data Reading { expression: Expression, unknowns: List<Unknown>, mistakes: List<Mistake> }
+pub data Reading {
+  expression: Expression,
+  unknowns: List<Unknown>,
+  mistakes: List<Mistake>,
+
+  // A line counts even if it's wrong or misplaced. Without one, the only mistake is `no_license`.
+  has_license_line: Bool,
+}
 
 pub fn read(header: [u8], file: Size, index: Index) -> Reading {
   spec all_lines = license_lines(header, file, index)
@@ -66,7 +73,12 @@ pub fn read(header: [u8], file: Size, index: Index) -> Reading {
     })
   }
 
-  Reading { expression: join(:all, expressions), unknowns, mistakes }
+  Reading {
+    expression: join(:all, expressions),
+    unknowns,
+    mistakes,
+    has_license_line: not found.is_empty(),
+  }
 }
 
 // Whether one of the lines spells this license, with just this exception or with none.

@@ -2,13 +2,17 @@
 
 import ../licexpr { File, Problem, Release, mistake_code, normalize }
 import ../src/declarations { Declaration }
-import ../src/identifiers { Table }
+import ../src/identifiers { Alias, Table }
 import ../src/mistakes { Mistake }
 import ../src/tokens { Place }
 import ./demo { demo_table }
 
 fn fallback(pattern: Str, expression: Str) -> Declaration {
   Declaration { pattern: pattern.bytes, expression: expression.bytes }
+}
+
+fn override(pattern: Str, expression: Str) -> Declaration {
+  Declaration { ..fallback(pattern, expression), is_override: true }
 }
 
 // In the header, TAG stands for SPDX's tag.
@@ -45,6 +49,21 @@ fn mistakes_of(files: [File], declared: [Declaration]) -> List<Text> {
 
 fn flags_of(release: Release) -> List<Text> {
   release.unknowns.map(flag => "{flag.name} in {shown_place(flag.place)}")
+}
+
+fn account_of(release: Release) -> List<Text> {
+  release.account.map(entry => match entry.origin {
+    :header => entry.expression
+    :fallback(at) => "{entry.expression} by {at + 1}"
+    :overridden(overridden) => {
+      gave = match overridden.header {
+        :expression(text) => text
+        :mistakes(mistakes) => shown_mistakes(mistakes).join(", ")
+      }
+
+      "{entry.expression} by {overridden.declaration + 1}, over {gave}"
+    }
+  })
 }
 
 test "all bad declarations are reported, and no header's mistakes" {
@@ -88,4 +107,67 @@ test "a declaration's unknown names are flagged even if it matches no file" {
     "Bar in declaration 1:9",
     "Baz in declaration 1:18",
   ]
+}
+
+test "a file with no license line gets the last fallback that matches it" {
+  files = [
+    file("a.c", "// TAG MIT OR ISC"),
+    file("logo.png"),
+    file("./vendor/x/b.c", "// Copyright Ann"),
+    file("vendor/c.c", "// TAG ISC"),
+  ]
+  declared = [fallback("**", "Expat"), fallback("vendor/**", "GPL-2+ with Classpath exception")]
+  gpl = "GPL-2.0-or-later WITH Classpath-exception-2.0"
+  release = release_of(files, declared)
+  expect release.expression == "{gpl} AND ISC AND MIT"
+  expect release.terms.map(term => term.files) == [[2], [3], [1]]
+  expect account_of(release) == ["ISC OR MIT", "MIT by 1", "{gpl} by 2", "ISC"]
+  expect release.unused == []
+
+  swapped = release_of(files, declared.reversed())
+  expect swapped.expression == "ISC AND MIT"
+  expect swapped.unused == [0]
+}
+
+test "a fallback hides no mistake in a header" {
+  (header, mistake) = each(
+    ("// TAG MIT OR", "expected_license in files[0] 1:35"),
+    ("// By Ann. License: ISC", "misplaced_tag in files[0] 1:12"),
+    ("// SPDX-License-Identifier ISC", "missing_colon in files[0] 1:4"),
+  )
+  expect mistakes_of([file("a.c", header)], [fallback("**", "MIT")]) == [mistake]
+}
+
+expect mistakes_of([file("a.c")], [fallback("*.png", "MIT")]) == ["no_license in files[0] 1:1"]
+
+test "an override applies whatever a header says, and the account has what that was" {
+  files = [
+    file("old/a.c", "// TAG GPL-2.0\n// License: see COPYING"),
+    file("old/b.c", "// TAG Zlib OR Expat"),
+    file("old/c.c"),
+    file("old/x/d.c"),
+  ]
+  release = release_of(files, [override("old/*", "GPL-2.0"), fallback("**", "MIT")])
+  expect release.expression == "GPL-2.0-only AND MIT"
+  expect release.unknowns == []
+  expect account_of(release) == [
+    "GPL-2.0-only by 1, over expected_operator in files[0] 2:17",
+    "GPL-2.0-only by 1, over MIT OR Zlib",
+    "GPL-2.0-only by 1, over no_license in files[2] 1:1",
+    "MIT by 2",
+  ]
+}
+
+test "a declaration's unknown name is flagged once, however many files it applies to" {
+  files = [file("a.c"), file("b.c"), file("c.c"), file("d.c", "// TAG Foo")]
+  release = release_of(files, [fallback("**", "MIT or Zlib")])
+  expect release.expression == "Foo AND (MIT OR Zlib)"
+  expect flags_of(release) == ["Foo in files[3] 1:29", "Zlib in declaration 1:8"]
+}
+
+test "a declaration may use an alias that has an operator" {
+  var entries = demo_table()
+  entries.aliases.push(Alias { old: "GPL-2.0 or later", current: "GPL-2.0-or-later" })
+  release = normalize([file("a.c")], entries, [fallback("a.c", " gpl-2.0 OR later, and Expat ")])
+  expect release.expression == "GPL-2.0-or-later AND MIT"
 }
