@@ -12,6 +12,10 @@ static licexpr_MistakeList *bad_headers_of(licexpr_Problem *problem) { return &p
 static licexpr_MistakeList *bad_declarations_of(licexpr_Problem *problem) { return &problem->bad_declarations; }
 static int64_t file_of(licexpr_Source source) { return source.file; }
 static int64_t declaration_of(licexpr_Source source) { return source.declaration; }
+static int64_t fallback_of(licexpr_Origin *origin) { return origin->fallback; }
+static licexpr_Overridden *overridden_of(licexpr_Origin *origin) { return &origin->overridden; }
+static licexpr_Text expression_of(licexpr_Outcome *outcome) { return outcome->expression; }
+static licexpr_MistakeList *mistakes_of(licexpr_Outcome *outcome) { return &outcome->mistakes; }
 */
 import "C"
 
@@ -60,7 +64,7 @@ func normalize(files []File, table Table, declarations []Declaration) (*Release,
 	if result.kind != C.licexpr_ReleaseOrProblem_ok {
 		return nil, c.problem(C.problem_of(&result))
 	}
-	return c.release(C.release_of(&result)), nil
+	return c.release(C.release_of(&result))
 }
 
 // stopped explains a call that ran out of memory or stack, or met a bug.
@@ -137,7 +141,7 @@ func (c *call) table(table Table) (out C.licexpr_Table, err error) {
 	return out, err
 }
 
-func (c *call) release(from *C.licexpr_Release) *Release {
+func (c *call) release(from *C.licexpr_Release) (*Release, error) {
 	release := &Release{Expression: goString(from.expression)}
 	for _, term := range unsafe.Slice(from.terms.data, from.terms.size) {
 		names := make([]string, term.files.size)
@@ -149,10 +153,39 @@ func (c *call) release(from *C.licexpr_Release) *Release {
 	for _, unknown := range unsafe.Slice(from.unknowns.data, from.unknowns.size) {
 		release.Unknowns = append(release.Unknowns, Unknown{goString(unknown.name), c.place(unknown.place)})
 	}
-	for i, entry := range unsafe.Slice(from.account.data, from.account.size) {
-		release.Account = append(release.Account, Entry{c.files[i].Name, goString(entry.expression)})
+	entries := unsafe.Slice(from.account.data, from.account.size)
+	for i := range entries {
+		entry, err := c.entry(c.files[i].Name, &entries[i])
+		if err != nil {
+			return nil, err
+		}
+		release.Account = append(release.Account, entry)
 	}
-	return release
+	for _, position := range unsafe.Slice(from.unused.data, from.unused.size) {
+		release.Unused = append(release.Unused, numberOf(position))
+	}
+	return release, nil
+}
+
+func (c *call) entry(file string, from *C.licexpr_Entry) (entry Entry, err error) {
+	entry = Entry{File: file, Expression: goString(from.expression)}
+	switch from.origin.kind {
+	case C.licexpr_Origin_fallback:
+		entry.Declaration = numberOf(C.fallback_of(&from.origin))
+	case C.licexpr_Origin_overridden:
+		overridden := C.overridden_of(&from.origin)
+		entry.Declaration = numberOf(overridden.declaration)
+		entry.Overridden, err = c.outcome(&overridden.header)
+	}
+	return entry, err
+}
+
+func (c *call) outcome(from *C.licexpr_Outcome) (*Outcome, error) {
+	if from.kind == C.licexpr_Outcome_expression {
+		return &Outcome{Expression: goString(C.expression_of(from))}, nil
+	}
+	mistakes, err := c.mistakes(C.mistakes_of(from))
+	return &Outcome{Mistakes: mistakes}, err
 }
 
 func (c *call) problem(problem *C.licexpr_Problem) error {
@@ -166,25 +199,33 @@ func (c *call) problem(problem *C.licexpr_Problem) error {
 		}
 		return fmt.Errorf("%w: %s", ErrBadTable, goString(message))
 	case C.licexpr_Problem_bad_declarations:
-		return c.mistakes(C.bad_declarations_of(problem))
+		return c.asError(C.bad_declarations_of(problem))
 	case C.licexpr_Problem_bad_headers:
-		return c.mistakes(C.bad_headers_of(problem))
+		return c.asError(C.bad_headers_of(problem))
 	}
 	panic("licexpr: the library has a kind of problem that this package doesn't know")
 }
 
-func (c *call) mistakes(list *C.licexpr_MistakeList) error {
+func (c *call) asError(list *C.licexpr_MistakeList) error {
+	mistakes, err := c.mistakes(list)
+	if err != nil {
+		return err
+	}
+	return mistakes
+}
+
+func (c *call) mistakes(list *C.licexpr_MistakeList) (Mistakes, error) {
 	from := unsafe.Slice(list.data, list.size)
 	mistakes := make(Mistakes, len(from))
 	for i := range from {
 		var code, message C.licexpr_Text
 		if C.licexpr_try_mistake_code(c.heap, &from[i], &code) != C.licexpr_RETURNED ||
 			C.licexpr_try_mistake_message(c.heap, &from[i], &message) != C.licexpr_RETURNED {
-			return stopped()
+			return nil, stopped()
 		}
 		mistakes[i] = Mistake{goString(code), goString(message), c.place(from[i].place)}
 	}
-	return mistakes
+	return mistakes, nil
 }
 
 func (c *call) place(place C.licexpr_Place) Place {

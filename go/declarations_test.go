@@ -26,3 +26,30 @@ func TestNoFileIsTakenForADeclaration(t *testing.T) {
 	expectEqual(t, release.Unknowns[0].Place.Declaration(), 0)
 	expectEqual(t, release.Unknowns[1].Place.Declaration(), 1)
 }
+
+func TestAccount(t *testing.T) {
+	release, err := NormalizeWith([]File{
+		{"a.c", []byte("// License: MIT OR Apache-2.0")},
+		{"./logo.png", nil},
+		{"old\xff/a.c", []byte("// License: Zlib OR Expat OR MIT")},
+		{"old\xff/b.c", []byte("// License: MIT OR\n\n// License: (MIT")},
+	}, table, []Declaration{
+		fallback("*.png", "Apache-2.0"),
+		{Pattern: "old\xff/*", Expression: "GPL-2+", Override: true},
+		fallback("**", "Expat"),
+		{Pattern: "*.h", Expression: "Apache-2.0", Override: true},
+	})
+
+	expectEqual(t, err, nil)
+	expectEqual(t, release.Expression, "GPL-2.0-or-later AND MIT")
+	expectEqual(t, release.Account, []Entry{
+		{"a.c", "Apache-2.0 OR MIT", 0, nil},
+		{"./logo.png", "MIT", 3, nil},
+		{"old\xff/a.c", "GPL-2.0-or-later", 2, &Outcome{Expression: "MIT OR Zlib"}},
+		{"old\xff/b.c", "GPL-2.0-or-later", 2, &Outcome{Mistakes: Mistakes{
+			{"expected_license", "expected a license", Place{"old\xff/b.c", 1, 19}},
+			{"unclosed_parenthesis", `this parenthesis is never closed, at "("`, Place{"old\xff/b.c", 3, 13}},
+		}}},
+	})
+	expectEqual(t, release.Unused, []int{1, 4})
+}

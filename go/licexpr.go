@@ -51,12 +51,27 @@ type Release struct {
 
 	// Account has one entry for each file, in the order given.
 	Account []Entry
+
+	// Unused has the numbers, in rising order, of the declarations that applied to no file.
+	Unused []int
 }
 
 // An Entry says what applies to a file.
 type Entry struct {
 	File       string
 	Expression string // It's simplified and written as a release's is.
+
+	// Declaration is the number of the one that supplied the expression, or 0 if the header did.
+	Declaration int
+
+	// Overridden is what the header gave, and is nil unless an override applied.
+	Overridden *Outcome
+}
+
+// An Outcome is what a header gave: its simplified expression, or else all of its mistakes.
+type Outcome struct {
+	Expression string
+	Mistakes   Mistakes
 }
 
 // A Term is a license or a choice, and the files that can't be used without it.

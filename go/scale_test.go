@@ -26,13 +26,13 @@ func filesSaying(expressions ...string) []File {
 }
 
 // No call here should take more than a few seconds, so the time limit allows for a slow machine.
-func mustNormalize(t *testing.T, files []File) (release *Release) {
+func mustNormalize(t *testing.T, files []File, declarations ...Declaration) (release *Release) {
 	t.Helper()
 	var err error
 	done := make(chan struct{})
 	go func() {
 		defer close(done)
-		release, err = Normalize(files, table)
+		release, err = NormalizeWith(files, table, declarations)
 	}()
 
 	select {
@@ -180,4 +180,32 @@ func TestManyRepeats(t *testing.T) {
 func TestManyWrappedLines(t *testing.T) {
 	header := "C SPDX-License-Identifier: MIT" + strings.Repeat("\nC or MIT with Own\nC exception", 50_000)
 	expectEqual(t, mustNormalize(t, []File{{"a", []byte(header)}}).Expression, "MIT OR MIT WITH Own")
+}
+
+func TestManyDeclarations(t *testing.T) {
+	files := make([]File, 100_000)
+	for i := range files {
+		files[i].Name = fmt.Sprintf("vendor/p%d/%d.c", i%200+1, i)
+	}
+
+	for _, pattern := range []string{"vendor/p%d/**", "**/p%d/*.c"} {
+		declarations := make([]Declaration, 200)
+		for i := range declarations {
+			declarations[i] = fallback(fmt.Sprintf(pattern, i+1), "MIT")
+		}
+
+		release := mustNormalize(t, files, declarations...)
+		expectEqual(t, release.Expression, "MIT")
+		for i, file := range files {
+			if entry := release.Account[i]; entry != (Entry{file.Name, "MIT", i%200 + 1, nil}) {
+				t.Fatalf("got %+v for %s", entry, file.Name)
+			}
+		}
+	}
+}
+
+func TestPatternWithManyStars(t *testing.T) {
+	files := []File{{strings.Repeat("a", 20_000), nil}}
+	release := mustNormalize(t, files, fallback("**", "MIT"), fallback(strings.Repeat("*a", 3_000)+"b", "Foo"))
+	expectEqual(t, release.Unused, []int{2})
 }
