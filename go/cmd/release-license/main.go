@@ -1,6 +1,6 @@
 // Release-license prints the license expression of a set of source files.
 //
-//	release-license -table table.json FILE...
+//	release-license -table table.json [-declare declarations.json] [-files] FILE...
 //
 // It exits with 0 if all is well, 1 if there's no expression, 2 if it's used wrongly, and 3 if the
 // expression was printed but some identifiers are unknown.
@@ -26,18 +26,20 @@ func run(args []string, stdout, stderr io.Writer) int {
 	flags := flag.NewFlagSet("release-license", flag.ContinueOnError)
 	flags.SetOutput(stderr)
 	tablePath := flags.String("table", "", "a JSON `file` of licenses, exceptions and aliases")
+	declarePath := flags.String("declare", "", "a JSON `file` that declares licenses for patterns of names")
+	listFiles := flags.Bool("files", false, "end the report with what applies to each file")
 	lines := flags.Int("lines", 30, "a header ends at the first blank line after this many lines")
 	if flags.Parse(args) != nil {
 		return 2
 	}
 	if *tablePath == "" || flags.NArg() == 0 || *lines < 0 {
-		fmt.Fprintln(stderr, "usage: release-license -table table.json [-lines N] FILE...")
+		fmt.Fprintln(stderr, "usage: release-license -table table.json [-declare declarations.json] [-files] [-lines N] FILE...")
 		return 2
 	}
 
-	release, err := releaseOf(flags.Args(), *tablePath, *lines)
+	release, err := releaseOf(flags.Args(), *tablePath, *declarePath, *lines)
 	if err == nil {
-		_, err = io.WriteString(stdout, report(release))
+		_, err = io.WriteString(stdout, report(release, *listFiles))
 	}
 	if err != nil {
 		fmt.Fprintln(stderr, err)
@@ -47,16 +49,24 @@ func run(args []string, stdout, stderr io.Writer) int {
 	for _, unknown := range release.Unknowns {
 		fmt.Fprintf(stderr, "%v: unknown identifier %q\n", unknown.Place, unknown.Name)
 	}
+	noteDeclarations(stderr, release)
 	if len(release.Unknowns) > 0 {
 		return 3
 	}
 	return 0
 }
 
-func releaseOf(paths []string, tablePath string, lines int) (*licexpr.Release, error) {
+func releaseOf(paths []string, tablePath, declarePath string, lines int) (*licexpr.Release, error) {
 	table, err := readTable(tablePath)
 	if err != nil {
 		return nil, err
+	}
+
+	var declarations []licexpr.Declaration
+	if declarePath != "" {
+		if err := readJSON(declarePath, "declarations", &declarations); err != nil {
+			return nil, err
+		}
 	}
 
 	files := make([]licexpr.File, len(paths))
@@ -67,41 +77,62 @@ func releaseOf(paths []string, tablePath string, lines int) (*licexpr.Release, e
 		}
 		files[i] = licexpr.File{Name: path, Header: headerOf(source, lines)}
 	}
-	return licexpr.Normalize(files, table)
+	return licexpr.NormalizeWith(files, table, declarations)
 }
 
 func readTable(path string) (table licexpr.Table, err error) {
+	err = readJSON(path, "table", &table)
+	return table, err
+}
+
+// readJSON refuses a file if decoding would drop any part of it.
+func readJSON(path, noun string, into any) error {
 	text, err := os.ReadFile(path)
 	if err != nil {
-		return table, err
+		return err
 	}
 
 	decoder := json.NewDecoder(bytes.NewReader(text))
 	decoder.DisallowUnknownFields()
-	if err := decoder.Decode(&table); err != nil {
-		return table, fmt.Errorf("%s: %w", path, err)
+	if err := decoder.Decode(into); err != nil {
+		return fmt.Errorf("%s: %w", path, err)
 	}
 	if !json.Valid(text) {
-		return table, fmt.Errorf("%s: there's more text after the table", path)
+		return fmt.Errorf("%s: there's more text after the %s", path, noun)
 	}
-	if err := checkKeys(text); err != nil {
-		return table, fmt.Errorf("%s: %w", path, err)
+	if err := checkKeys(text, false); err != nil {
+		return fmt.Errorf("%s: %w", path, err)
 	}
-	return table, nil
+	return nil
 }
 
 // checkKeys refuses an object that gives a key two values, since decoding keeps only the last.
-func checkKeys(value json.RawMessage) error {
+func checkKeys(value json.RawMessage, ignoreCase bool) error {
+	var items []json.RawMessage
+	if json.Unmarshal(value, &items) == nil {
+		// An object in a list is a declaration, where "License" is decoded as "license" is.
+		for _, item := range items {
+			if err := checkKeys(item, true); err != nil {
+				return err
+			}
+		}
+		return nil
+	}
+
 	decoder := json.NewDecoder(bytes.NewReader(value))
 	if token, err := decoder.Token(); token != json.Delim('{') {
 		return err
 	}
 
-	members := map[json.Token]json.RawMessage{}
+	members := map[string]json.RawMessage{}
 	for decoder.More() {
-		key, err := decoder.Token()
+		token, err := decoder.Token()
 		if err != nil {
 			return err
+		}
+		key := token.(string)
+		if ignoreCase {
+			key = strings.ToLower(key)
 		}
 		var member json.RawMessage
 		if err := decoder.Decode(&member); err != nil {
@@ -111,7 +142,7 @@ func checkKeys(value json.RawMessage) error {
 			return fmt.Errorf("the key %q has two values", key)
 		}
 		members[key] = member
-		if err := checkKeys(member); err != nil {
+		if err := checkKeys(member, false); err != nil {
 			return err
 		}
 	}
@@ -130,7 +161,7 @@ func headerOf(source []byte, lines int) []byte {
 	return header
 }
 
-func report(release *licexpr.Release) string {
+func report(release *licexpr.Release, listFiles bool) string {
 	var text strings.Builder
 	fmt.Fprintln(&text, release.Expression)
 	for _, term := range release.Terms {
@@ -139,5 +170,39 @@ func report(release *licexpr.Release) string {
 			fmt.Fprintf(&text, "  %s\n", file)
 		}
 	}
+	if listFiles {
+		fmt.Fprintln(&text)
+		for _, entry := range release.Account {
+			fmt.Fprintf(&text, "%s: %s", entry.File, entry.Expression)
+			if entry.Declaration != 0 {
+				fmt.Fprintf(&text, " (declaration %d)", entry.Declaration)
+			}
+			fmt.Fprintln(&text)
+		}
+	}
 	return text.String()
+}
+
+func noteDeclarations(stderr io.Writer, release *licexpr.Release) {
+	for _, entry := range release.Account {
+		if entry.Overridden != nil {
+			fmt.Fprintf(stderr, "%s: overridden by declaration %d; its header gave %s\n",
+				entry.File, entry.Declaration, describe(entry.Overridden))
+		}
+	}
+	for _, number := range release.Unused {
+		fmt.Fprintf(stderr, "declaration %d: unused, since it applied to no file\n", number)
+	}
+}
+
+func describe(outcome *licexpr.Outcome) string {
+	if len(outcome.Mistakes) == 0 {
+		return outcome.Expression
+	}
+
+	texts := make([]string, len(outcome.Mistakes))
+	for i, mistake := range outcome.Mistakes {
+		texts[i] = fmt.Sprintf("%s at %v (%s)", mistake.Code, mistake.Place, mistake.Message)
+	}
+	return strings.Join(texts, "; ")
 }

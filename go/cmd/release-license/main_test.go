@@ -52,7 +52,8 @@ func TestMissingFile(t *testing.T) {
 }
 
 func TestUsage(t *testing.T) {
-	expectRun(t, "good/core.rs", 2, "", "usage: release-license -table table.json [-lines N] FILE...\n")
+	expectRun(t, "good/core.rs", 2, "",
+		"usage: release-license -table table.json [-declare declarations.json] [-files] [-lines N] FILE...\n")
 }
 
 func TestHeaderKeepsAWrappedLine(t *testing.T) {
@@ -87,5 +88,70 @@ func TestNoPartOfATableIsDropped(t *testing.T) {
 		`{"licenses": ["A"]} {"licenses": ["B"]}`:        "there's more text after the table",
 	} {
 		expectBadTable(t, text, message)
+	}
+}
+
+func TestOverridesAreAlwaysNoted(t *testing.T) {
+	args := "-table table.json -declare declarations.json old/a.c old/b.c old/c.c old/x/d.c"
+	report := "GPL-2.0-only AND MIT\n\nGPL-2.0-only\n  old/a.c\n  old/b.c\n  old/c.c\n\nMIT\n  old/x/d.c\n"
+	notes := `old/a.c: overridden by declaration 1; its header gave expected_operator at old/a.c:2:17 (expected AND, OR or WITH, at "COPYING")
+old/b.c: overridden by declaration 1; its header gave MIT OR Zlib
+old/c.c: overridden by declaration 1; its header gave no_license at old/c.c:1:1 (the header has no license line)
+`
+	expectRun(t, args, 0, report, notes)
+	expectRun(t, "-files "+args, 0, report+`
+old/a.c: GPL-2.0-only (declaration 1)
+old/b.c: GPL-2.0-only (declaration 1)
+old/c.c: GPL-2.0-only (declaration 1)
+old/x/d.c: MIT (declaration 2)
+`, notes)
+}
+
+func TestUnusedDeclarationsAndAnAbsorbedFile(t *testing.T) {
+	expectRun(t, "-table table.json -declare declarations.json -files good/index.html good/core.rs", 0,
+		`Apache-2.0 OR MIT
+
+Apache-2.0 OR MIT
+  good/core.rs
+
+good/index.html: Apache-2.0 OR ISC OR MIT
+good/core.rs: Apache-2.0 OR MIT
+`, `declaration 1: unused, since it applied to no file
+declaration 2: unused, since it applied to no file
+`)
+}
+
+func declaring(t *testing.T, text string) (path string) {
+	t.Helper()
+	path = filepath.Join(t.TempDir(), "declarations.json")
+	if err := os.WriteFile(path, []byte(text), 0o600); err != nil {
+		t.Fatal(err)
+	}
+	return path
+}
+
+func TestUnknownIdentifierInADeclaration(t *testing.T) {
+	path := declaring(t, `[{"pattern": "**", "license": "MIT or Zlib"}]`)
+	expectRun(t, "-table table.json -declare "+path+" old/c.c", 3,
+		"MIT OR Zlib\n\nMIT OR Zlib\n  old/c.c\n", "declaration 1, column 8: unknown identifier \"Zlib\"\n")
+}
+
+func TestDeclarationsThatLackAKey(t *testing.T) {
+	path := declaring(t, `[{"license": "MIT"}, {"pattern": "**"}]`)
+	expectRun(t, "-table table.json -declare "+path+" old/a.c", 1, "",
+		`declaration 1, column 1: a pattern can't be empty, or have three stars in a row
+declaration 2, column 1: expected a license
+`)
+}
+
+func TestNoPartOfADeclarationIsDropped(t *testing.T) {
+	for text, message := range map[string]string{
+		`[{"pattern": "**", "license": "MIT", "overide": true}]`:      `json: unknown field "overide"`,
+		`[{}, {"pattern": "**", "license": "MIT", "license": "ISC"}]`: `the key "license" has two values`,
+		`[{"pattern": "**", "override": false, "Override": true}]`:    `the key "override" has two values`,
+		`[] [{"pattern": "**", "license": "MIT"}]`:                    "there's more text after the declarations",
+	} {
+		path := declaring(t, text)
+		expectRun(t, "-table table.json -declare "+path+" good/core.rs", 1, "", path+": "+message+"\n")
 	}
 }
