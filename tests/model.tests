@@ -3,6 +3,7 @@
 
 import random
 import ../licexpr { File, Problem, Release, normalize }
+import ../src/declarations { Declaration }
 import ../src/identifiers { Alias, Table }
 import ../src/tokens { Source }
 
@@ -171,6 +172,12 @@ fn unknowns_in(headers: [Text]) -> List<(Text, Source, Int, Int)> {
   found
 }
 
+fn flags_of(release: Release) -> List<(Text, Source, Int, Int)> {
+  release.unknowns.map(
+    use => (use.name, use.place.source, Int(use.place.line), Int(use.place.column))
+  )
+}
+
 fn release_of(headers: [Text]) -> Release {
   normalize(headers.map(header => File { header: header.bytes }), entries)
 }
@@ -227,9 +234,7 @@ test "the account has each file as a release of that file alone would be written
 
 test "just the unknown names are flagged, each at its place" (seed: Int) {
   for project in random_projects(seed) {
-    flagged = release_of(project.headers).unknowns
-      .map(use => (use.name, use.place.source, Int(use.place.line), Int(use.place.column)))
-    expect flagged == unknowns_in(project.headers)
+    expect flags_of(release_of(project.headers)) == unknowns_in(project.headers)
   }
 }
 
@@ -311,4 +316,130 @@ test "prose before the tag doesn't change what an expression means, whatever its
       expect not is_misread(header, phrase.truth)
     }
   }
+}
+
+const file_names: List<Text> = ["a.c", "./x/a.c", "x/b.h", "x/y/a.c"]
+
+// Each pattern, and the positions of the names that it matches.
+const patterns: List<(Text, List<Int>)> = [
+  ("**", [0, 1, 2, 3]),
+  ("**/*.c", [0, 1, 3]),
+  ("x/*", [1, 2]),
+  ("./x/**/a.c", [1, 3]),
+  ("a.c", [0]),
+  ("*.h", []),
+]
+
+data Declared { declaration: Declaration, matched: List<Int>, phrase: Phrase }
+data Drawn { header: Text, phrase: Phrase, mistakes: List<Text> = [] }
+
+fn random_declaration(edit rng: random.Rng) -> Declared {
+  (pattern, matched) = patterns[rng.below(patterns.size)]
+  phrase = random_phrase(edit rng, 0, 1)
+  declaration = Declaration {
+    pattern: pattern.bytes,
+    expression: phrase.text.bytes,
+    is_override: rng.below(3) == 0,
+  }
+
+  Declared { declaration, matched, phrase }
+}
+
+fn random_file(edit rng: random.Rng) -> Drawn {
+  phrase = random_phrase(edit rng, 0, 1)
+  header = as_header(phrase.text, edit rng)
+  match rng.below(10) {
+    0..=3 => Drawn { header: "// Copyright Ann", phrase, mistakes: ["no_license"] }
+    4 => Drawn {
+      header: "{header}\n// By Ann. License: MIT\n// License: MIT or",
+      phrase,
+      mistakes: ["misplaced_tag", "expected_license"],
+    }
+    else => Drawn { header, phrase }
+  }
+}
+
+// The position of the declaration that applies to a file.
+fn supplier(file: Int, drawn: Drawn, declared: [Declared]) -> Size? {
+  var last_override: Size? = none, last_fallback: Size? = none
+  for at, one in declared {
+    if not one.matched.has(file) { continue }
+    if one.declaration.is_override { last_override = at } else { last_fallback = at }
+  }
+
+  if last_override is none and drawn.mistakes == ["no_license"] {
+    last_fallback
+  } else {
+    last_override
+  }
+}
+
+test "a release is made of what applies to each file, and accounts for it" (seed: Int) {
+  var rng = random.new(seed)
+  for _ in 0..5 {
+    drawn = List.filled_by(file_names.size, _ => random_file(edit rng))
+    declared = List.filled_by(rng.below(6), _ => random_declaration(edit rng))
+    files = List.filled_by(drawn.size, at => File {
+      name: file_names[at].bytes,
+      header: drawn[at].header.bytes,
+    })
+
+    suppliers = List.filled_by(drawn.size, at => supplier(at, drawn[at], declared))
+
+    var stops = List<(Source, Text)>()
+    for at, file in drawn {
+      if suppliers[at] is none {
+        stops.append(file.mistakes.map(code => (Source.file(at), code)))
+      }
+    }
+
+    release = normalize(
+      files,
+      entries,
+      declared.map(one => one.declaration),
+    ) catch :bad_headers(found) {
+      expect not stops.is_empty()
+      expect found.map(mistake => (mistake.place.source, "{mistake.kind.name}")) == stops
+      continue
+    }
+
+    expect stops == []
+    check_account(release, drawn, declared, suppliers)
+  }
+}
+
+fn check_account(release: Release, drawn: [Drawn], declared: [Declared], suppliers: [Size?]) {
+  var forged = List<Text>(), kept_headers = List<Text>()
+  expect release.account.map(entry => entry.origin.declaration()) == suppliers
+  for at, entry in release.account {
+    applied = suppliers[at].map(position => declared[position])
+    phrase = applied?.phrase else drawn[at].phrase
+    forged.push("License: {phrase.text}")
+    kept_headers.push(if applied is none { drawn[at].header } else { "" })
+    expect truth_of(entry.expression) == phrase.truth
+    expect (entry.origin is :overridden(_)) == (applied?.declaration.is_override == true)
+
+    :overridden(overridden) = entry.origin else continue
+    match overridden.header {
+      :expression(text) => expect text == release_of([drawn[at].header]).expression
+      :mistakes(found) => expect found.map(mistake => "{mistake.kind.name}") == drawn[at].mistakes
+    }
+  }
+
+  // Declaring a license comes to the same as writing it in the headers.
+  expect release.terms == release_of(forged).terms
+  expect truth_of(release.expression)
+    == joined_truth(true, release.account.map(entry => truth_of(entry.expression)))
+
+  var flags = unknowns_in(kept_headers), unused = List<Size>()
+  for at, one in declared {
+    for (name, _, line, column) in unknowns_in([one.phrase.text]) {
+      flags.push((name, :declaration(at), line, column))
+    }
+
+    if not suppliers.has(at) { unused.push(at) }
+  }
+
+  expect flags_of(release) == flags
+  expect release.unused == unused
 }
