@@ -4,12 +4,13 @@ import ./src/declarations { Declaration, Rule, read_rules }
 import ./src/expression {
   Expression, License, has_no_and_in_choice, holds, is_drawn_from, join, mentions,
 }
-import ./src/header { flags_all_in, is_flag_in, is_spelled_in }
+import ./src/header { flags_all_in, is_flag_in, more_flags_lose_none }
 import ./src/identifiers { Index, Table, TableProblem }
 import ./src/lines { license_lines }
 import ./src/mistakes { Mistake }
 import ./src/parser { Unknown }
-import ./src/rulings { Origin, Ruling, ruling_for, unused_rules }
+import ./src/rulings { Origin, Ruling, is_spelled_by, ruling_for, unused_rules }
+import ./src/simplify { simplify }
 import ./src/terms { are_responsible }
 import ./src/tokens { Place }
 
@@ -36,7 +37,7 @@ pub data Release {
 pub data Entry { expression: Text, origin: Origin }
 
 // A license or a choice that the release needs. `files` has the positions, in rising order, of the
-// headers that can't be satisfied without it.
+// files that can't be satisfied without it.
 pub data Term { expression: Text, files: List<Size> }
 
 // An empty expression would say that a release needs no license, so having no headers is a problem.
@@ -61,59 +62,79 @@ Problem is Shown {
 // Results refer to a file or a declaration by its position in its list.
 export fn normalize(files: [File], identifiers: Table, declared: [Declaration] = []) -> Release
     fails Problem {
-  // The claims of `summarize` apply, to a ruling of every header by the caller's own table.
+  // A bad table comes first, and then bad declarations.
   claim if Index.new(identifiers) fails { fails :bad_table(_) }
-  claim if Index.new(identifiers) returns index {
-    if summarize(
-      rulings_for(files, read_rules(declared, index), index),
-      read_rules(declared, index),
-    ) returns release {
+  claim if Index.new(identifiers) returns index and read_rules(declared, index) fails bad {
+    fails :bad_declarations(reported) and reported == bad.mistakes
+  }
+
+  // Otherwise the claims of `summarize` apply, to a ruling on every file by the caller's own table
+  // and declarations.
+  claim if Index.new(identifiers) returns index and read_rules(declared, index) returns rules {
+    if summarize(rulings_for(files, rules, index), rules) returns release {
       succeeds and result == release
     }
   }
 
-  claim if Index.new(identifiers) returns index {
-    if summarize(
-      rulings_for(files, read_rules(declared, index), index),
-      read_rules(declared, index),
-    ) fails problem {
+  claim if Index.new(identifiers) returns index and read_rules(declared, index) returns rules {
+    if summarize(rulings_for(files, rules, index), rules) fails problem {
       fails reported and reported == problem
     }
   }
 
-  // With a good table, readable headers that have no AND inside a choice always give an expression.
-  claim if files.size > 0 and Index.new(identifiers) returns index {
-    if every ruling in rulings_for(files, read_rules(declared, index), index) {
-      is_ordinary(ruling)
-    } {
+  // There's always an expression if what applies is readable and has no AND inside a choice.
+  claim if Index.new(identifiers) returns index and read_rules(declared, index) returns rules {
+    if files.size > 0 and every ruling in rulings_for(files, rules, index) { is_ordinary(ruling) } {
       succeeds
     }
   }
 
-  // No license is written unless a header spells it, with that same exception or with none.
-  claim if succeeds and Index.new(identifiers) returns index {
+  claim if succeeds { result.account.size == files.size }
+
+  // No license is written unless what applies to some file spells it, with that same exception or
+  // with none.
+  claim if succeeds
+      and Index.new(identifiers) returns index
+      and read_rules(declared, index) returns rules {
     any written: Expression {
       result.expression == written.spdx() and every license: License {
         if mentions(written, license) {
           any at, file in files {
-            is_spelled_in(license, license_lines(file.header, at, index), identifiers)
+            is_spelled_by(
+              license,
+              result.account[at].origin,
+              license_lines(file.header, at, index),
+              rules,
+              identifiers,
+            )
           }
         }
       }
     }
   }
 
-  // Just the names that the table doesn't have are flagged.
+  // Just the names that the table doesn't have are flagged, in every declaration and in every
+  // header that isn't overridden.
   claim if succeeds and Index.new(identifiers) returns index {
     every at, file in files {
-      flags_all_in(result.unknowns, license_lines(file.header, at, index), identifiers)
+      result.account[at].origin is :overridden(_)
+        or flags_all_in(result.unknowns, license_lines(file.header, at, index), identifiers)
     }
   }
 
-  claim if succeeds and Index.new(identifiers) returns index {
+  claim if succeeds
+      and Index.new(identifiers) returns index
+      and read_rules(declared, index) returns rules {
+    every rule in rules { flags_all_in(result.unknowns, [rule.line], identifiers) }
+  }
+
+  claim if succeeds
+      and Index.new(identifiers) returns index
+      and read_rules(declared, index) returns rules {
     every flag in result.unknowns {
-      any at, file in files {
-        is_flag_in(flag, license_lines(file.header, at, index), identifiers)
+      (any rule in rules { is_flag_in(flag, [rule.line], identifiers) }) or any at, file in files {
+        result.account[at].origin is :header
+          and is_flag_in(flag, license_lines(file.header, at, index), identifiers)
       }
     }
   }
@@ -121,24 +142,45 @@ export fn normalize(files: [File], identifiers: Table, declared: [Declaration] =
   index = Index.new(identifiers) catch e { fail :bad_table(e) }
   rules = read_rules(declared, index) catch e { fail :bad_declarations(e.mistakes) }
   rulings = rulings_for(files, rules, index)
-  prove every at, file in files {
-    if rulings[at].mistakes.is_empty() {
-      flags_all_in(rulings[at].unknowns, license_lines(file.header, at, index), identifiers)
-    }
+  release = summarize(rulings, rules)
+
+  prove every rule in rules { flags_all_in(release.unknowns, [rule.line], identifiers) } by {
+    more_flags_lose_none(rule.parsed.unknowns, release.unknowns, [rule.line], identifiers)
   }
 
-  summarize(rulings, rules)
+  prove every at, file in files {
+    if rulings[at].origin is not :overridden(_) {
+      flags_all_in(release.unknowns, license_lines(file.header, at, index), identifiers)
+    }
+  } by {
+    more_flags_lose_none(
+      rulings[at].unknowns,
+      release.unknowns,
+      license_lines(file.header, at, index),
+      identifiers,
+    )
+  }
+
+  release
 }
 
 fn rulings_for(files: [File], rules: [Rule], index: Index) -> List<Ruling> {
+  proved require every rule in rules { rule.is_faithful(index.entries) }
   claim result.size == files.size
+  claim every at, file in files { result[at] == read_file(file, at, rules, index) }
   claim every at, file in files {
-    result[at] == ruling_for(file.name, header.read(file.header, at, index), rules)
+    result[at].is_faithful(license_lines(file.header, at, index), rules, index.entries)
   }
 
-  List.filled_by(files.size, at => {
-    ruling_for(files[at].name, header.read(files[at].header, at, index), rules)
-  })
+  List.filled_by(files.size, at => read_file(files[at], at, rules, index))
+}
+
+fn read_file(file: File, at: Size, rules: [Rule], index: Index) -> Ruling {
+  proved require every rule in rules { rule.is_faithful(index.entries) }
+  claim result == ruling_for(file.name, header.read(file.header, at, index), rules)
+  claim result.is_faithful(license_lines(file.header, at, index), rules, index.entries)
+
+  ruling_for(file.name, header.read(file.header, at, index), rules)
 }
 
 fn summarize(rulings: [Ruling], rules: [Rule]) -> Release fails Problem {
@@ -153,7 +195,8 @@ fn summarize(rulings: [Ruling], rules: [Rule]) -> Release fails Problem {
 
   claim if rulings.size > 0 and every ruling in rulings { is_ordinary(ruling) } { succeeds }
   claim if succeeds {
-    result.unknowns == rulings.flat_map(ruling => ruling.unknowns)
+    result.unknowns
+      == rulings.flat_map(ruling => ruling.unknowns) + rules.flat_map(rule => rule.parsed.unknowns)
   }
 
   claim if succeeds {
@@ -176,6 +219,25 @@ fn summarize(rulings: [Ruling], rules: [Rule]) -> Release fails Problem {
     }
   }
 
+  // The account has each file once, with what applies to it.
+  claim if succeeds {
+    result.account.size == rulings.size and every at, entry in result.account {
+      entry.origin == rulings[at].origin
+        and entry.expression == simplify(rulings[at].expression).spdx()
+    }
+  }
+
+  claim if succeeds { result.unused == unused_rules(rules, rulings) }
+
+  // The account's expressions together mean what the release's does.
+  claim if succeeds {
+    any written: Expression {
+      result.expression == written.spdx() and any own: List<Expression> {
+        is_account_of(result.account, own) and means_all(written, own)
+      }
+    }
+  }
+
   if rulings.is_empty() { fail :no_headers }
   if rulings.any(ruling => not ruling.mistakes.is_empty()) {
     fail :bad_headers(rulings.flat_map(ruling => ruling.mistakes))
@@ -188,7 +250,12 @@ fn summarize(rulings: [Ruling], rules: [Rule]) -> Release fails Problem {
   }
 
   whole = join(:all, combined.terms.map(term => term.expression))
+  account = List.filled_by(rulings.size, at => {
+    Entry { expression: combined.simplified[at].spdx(), origin: rulings[at].origin }
+  })
+
   prove stands_for(whole, expressions)
+  prove is_account_of(account, combined.simplified) and means_all(whole, combined.simplified)
 
   Release {
     expression: whole.spdx(),
@@ -198,11 +265,13 @@ fn summarize(rulings: [Ruling], rules: [Rule]) -> Release fails Problem {
     }),
     unknowns: rulings.flat_map(ruling => ruling.unknowns)
       + rules.flat_map(rule => rule.parsed.unknowns),
-    account: List.filled_by(rulings.size, at => {
-      Entry { expression: combined.simplified[at].spdx(), origin: rulings[at].origin }
-    }),
+    account,
     unused: unused_rules(rules, rulings),
   }
+}
+
+spec fn is_account_of(account: [Entry], own: [Expression]) -> Bool {
+  account.size == own.size and every at, entry in account { entry.expression == own[at].spdx() }
 }
 
 spec fn is_ordinary(ruling: Ruling) -> Bool {
@@ -212,8 +281,12 @@ spec fn is_ordinary(ruling: Ruling) -> Bool {
 // Whether `whole` is satisfied by the same sets of licenses as all of the headers, and has only
 // their licenses.
 spec fn stands_for(whole: Expression, headers: [Expression]) -> Bool {
-  is_drawn_from(whole, headers) and every chosen: SpecSet<License> {
-    holds(whole, chosen) == every each_header in headers { holds(each_header, chosen) }
+  is_drawn_from(whole, headers) and means_all(whole, headers)
+}
+
+spec fn means_all(whole: Expression, parts: [Expression]) -> Bool {
+  every chosen: SpecSet<License> {
+    holds(whole, chosen) == every part in parts { holds(part, chosen) }
   }
 }
 

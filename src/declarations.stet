@@ -1,7 +1,9 @@
 // Reads the licenses that a caller declares for files.
 
 import ./aliases { with_whole_aliases }
-import ./identifiers { Index }
+import ./expression { License, mentions }
+import ./header { flags_all_in, is_flag_in, is_spelled_in }
+import ./identifiers { Index, Table }
 import ./lines { Line, parse_line }
 import ./mistakes { Mistake }
 import ./parser { Parsed }
@@ -13,13 +15,42 @@ import ./tokens { Place }
 pub data Declaration { pattern: List<u8>, expression: List<u8>, is_override: Bool = false }
 
 // A declaration that has been read.
-pub data Rule { pattern: Pattern, parsed: Parsed, is_override: Bool }
+pub data Rule { pattern: Pattern, line: ProofOnly<Line>, parsed: Parsed, is_override: Bool }
 
 pub data BadDeclarations { mistakes: List<Mistake> }
 
 pub fn read_rules(declarations: [Declaration], index: Index) -> List<Rule> fails BadDeclarations {
+  // Every declaration is checked, and no mistake is lost.
+  claim succeeds
+    == every at, declaration in declarations { read_rule(declaration, at, index) succeeds }
+  claim every at, declaration in declarations {
+    if read_rule(declaration, at, index) fails mistake { fails bad and bad.mistakes.has(mistake) }
+  }
+
+  claim if succeeds {
+    result.size == declarations.size
+      and every at, declaration in declarations { result[at] == read_rule(declaration, at, index) }
+  }
+
+  claim if succeeds {
+    every rule in result { rule.is_faithful(index.entries) }
+  }
+
   var rules = List<Rule>(), mistakes = List<Mistake>()
   for at, declaration in declarations {
+    invariant mistakes.is_empty()
+      == every done in 0..at { read_rule(declarations[done], done, index) succeeds }
+    invariant every done in 0..at {
+      if read_rule(declarations[done], done, index) fails mistake { mistakes.has(mistake) }
+    }
+
+    invariant if mistakes.is_empty() {
+      rules.size == at
+        and every done in 0..at { rules[done] == read_rule(declarations[done], done, index) }
+    }
+
+    invariant every rule in rules { rule.is_faithful(index.entries) }
+
     rule = read_rule(declaration, at, index) catch e {
       mistakes.push(e)
       continue
@@ -33,11 +64,24 @@ pub fn read_rules(declarations: [Declaration], index: Index) -> List<Rule> fails
 }
 
 fn read_rule(declaration: Declaration, at: Size, index: Index) -> Rule fails Mistake {
+  claim succeeds
+    == (Pattern.parse(declaration.pattern) is not none
+      and (parse_line(declared_line(declaration, at, index), index) succeeds))
+  claim if succeeds {
+    Pattern.parse(declaration.pattern) == result.pattern
+      and result.line == declared_line(declaration, at, index)
+      and result.parsed == parse_line(result.line, index)
+      and result.is_override == declaration.is_override
+  }
+
+  claim if succeeds { result.is_faithful(index.entries) }
+
   pattern = Pattern.parse(declaration.pattern)
     else fail Mistake { kind: :bad_pattern, place: start_of(at) }
 
-  parsed = parse_line(declared_line(declaration, at, index), index)
-  Rule { pattern, parsed, is_override: declaration.is_override }
+  line = declared_line(declaration, at, index)
+  parsed = parse_line(line, index)
+  Rule { pattern, line: proof_only(line), parsed, is_override: declaration.is_override }
 }
 
 // The declaration's expression, in the form that a header's license lines have.
@@ -47,3 +91,13 @@ fn declared_line(declaration: Declaration, at: Size, index: Index) -> Line {
 }
 
 fn start_of(at: Size) -> Place { Place { source: :declaration(at), line: 1, column: 1 } }
+
+// Whether its line spells each license in its expression, and its flags are of just that line's
+// unknown names.
+pub spec fn Rule.is_faithful(self, entries: Table) -> Bool {
+  flags_all_in(@parsed.unknowns, [@line], entries)
+    and (every flag in @parsed.unknowns { is_flag_in(flag, [@line], entries) })
+    and every license: License {
+      if mentions(@parsed.expression, license) { is_spelled_in(license, [@line], entries) }
+    }
+}

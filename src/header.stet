@@ -22,6 +22,9 @@ pub data Reading {
 pub fn read(header: [u8], file: Size, index: Index) -> Reading {
   spec all_lines = license_lines(header, file, index)
 
+  claim result.has_license_line == (all_lines.size > 0)
+  claim result.has_license_line or (result.mistakes is [only] and only.kind is :no_license)
+
   // No license line is passed over, and a header has to have one.
   claim result.mistakes.is_empty()
     == (all_lines.size > 0 and every line in all_lines { parse_line(line, index) succeeds })
@@ -83,6 +86,8 @@ pub fn read(header: [u8], file: Size, index: Index) -> Reading {
 
 // Whether one of the lines spells this license, with just this exception or with none.
 pub spec fn is_spelled_in(license: License, found: [Line], entries: Table) -> Bool {
+  opaque
+
   any line in found {
     line is :expression(spelled, _) and is_spelled(license, spelled, entries)
   }
@@ -90,6 +95,8 @@ pub spec fn is_spelled_in(license: License, found: [Line], entries: Table) -> Bo
 
 // Whether the flag has the spelling and the place of an unknown name in one of the lines.
 pub spec fn is_flag_in(flag: Unknown, found: [Line], entries: Table) -> Bool {
+  opaque
+
   any line in found {
     line is :expression(spelled, _) and is_flag_of(flag, spelled, entries)
   }
@@ -97,7 +104,19 @@ pub spec fn is_flag_in(flag: Unknown, found: [Line], entries: Table) -> Bool {
 
 // Whether every unknown name in the lines has a flag.
 pub spec fn flags_all_in(flags: [Unknown], found: [Line], entries: Table) -> Bool {
+  opaque
+
   every line in found {
     if line is :expression(spelled, _) { flags_all(flags, spelled, spelled.size, entries) }
   }
+}
+
+pub proof fn more_flags_lose_none(
+  fewer: [Unknown],
+  more: [Unknown],
+  found: [Line],
+  entries: Table,
+) {
+  require flags_all_in(fewer, found, entries), every flag in fewer { more.has(flag) }
+  claim flags_all_in(more, found, entries)
 }

@@ -1,8 +1,10 @@
 // Decides what applies to each file: an override, its header or a fallback.
 
 import ./declarations { Rule }
-import ./expression { Expression }
-import ./header { Reading }
+import ./expression { Expression, License, mentions }
+import ./header { Reading, flags_all_in, is_flag_in, is_spelled_in }
+import ./identifiers { Table }
+import ./lines { Line }
 import ./mistakes { Mistake }
 import ./parser { Unknown }
 import ./simplify { simplify }
@@ -24,6 +26,30 @@ pub data Overridden { declaration: Size, header: Outcome }
 pub type Outcome = expression(Text) | mistakes(List<Mistake>)
 
 pub fn ruling_for(name: [u8], take own: Reading, rules: [Rule]) -> Ruling {
+  // Each origin has conditions that rule out the others.
+  claim match result.origin {
+    :overridden(overridden) => is_last_match(overridden.declaration, rules, name, true)
+    :fallback(at) => none_match(rules, name, true)
+      and not own.has_license_line
+      and is_last_match(at, rules, name, false)
+    :header =>
+      none_match(rules, name, true) and (own.has_license_line or none_match(rules, name, false))
+  }
+
+  claim if result.origin.declaration() is some(at) {
+    at < rules.size
+      and result == Ruling { origin: result.origin, expression: rules[at].parsed.expression }
+  } else {
+    says_all_of(result, own)
+  }
+
+  // What a license line says, right or wrong, either applies or is reported as overridden.
+  claim if result.origin is :overridden(overridden) {
+    overridden.header == outcome_of(own)
+  } else {
+    says_all_of(result, own) or not own.has_license_line
+  }
+
   if last_match(rules, name, is_override: true) is some(at) {
     origin: Origin = :overridden(Overridden { declaration: at, header: outcome_of(own) })
     return Ruling { origin, expression: rules[at].parsed.expression }
@@ -42,10 +68,21 @@ pub fn ruling_for(name: [u8], take own: Reading, rules: [Rule]) -> Ruling {
 }
 
 fn last_match(rules: [Rule], name: [u8], is_override: Bool) -> Size? {
+  claim if result is some(at) {
+    is_last_match(at, rules, name, is_override)
+  } else {
+    none_match(rules, name, is_override)
+  }
+
   rules.find_last_where(rule => rule.is_override == is_override and rule.pattern.matches(name))
 }
 
 fn outcome_of(own: Reading) -> Outcome {
+  claim match result {
+    :expression(text) => own.mistakes.is_empty() and text == simplify(own.expression).spdx()
+    :mistakes(found) => not found.is_empty() and found == own.mistakes
+  }
+
   if own.mistakes.is_empty() {
     :expression(simplify(own.expression).spdx())
   } else {
@@ -63,6 +100,11 @@ pub fn Origin.declaration(self) -> Size? {
 
 // The positions, in rising order, of the declarations that applied to no file.
 pub fn unused_rules(rules: [Rule], rulings: [Ruling]) -> List<Size> {
+  claim every at: Size {
+    result.has(at)
+      == (at < rules.size and every ruling in rulings { ruling.origin.declaration() != at })
+  }
+
   used = Set.of(rulings.filter_map(ruling => ruling.origin.declaration()))
   var unused = List<Size>()
   for at in 0..rules.size {
@@ -70,4 +112,53 @@ pub fn unused_rules(rules: [Rule], rulings: [Ruling]) -> List<Size> {
   }
 
   unused
+}
+
+// Whether each of its licenses is spelled at its origin, and its flags are of just the unknown
+// names in the header's own lines, unless those are overridden.
+pub spec fn Ruling.is_faithful(self, own_lines: [Line], rules: [Rule], entries: Table) -> Bool {
+  (every flag in @unknowns { @origin is :header and is_flag_in(flag, own_lines, entries) })
+    and (@origin is :overridden(_)
+      or not @mistakes.is_empty()
+      or flags_all_in(@unknowns, own_lines, entries))
+    and every license: License {
+      if mentions(@expression, license) {
+        is_spelled_by(license, @origin, own_lines, rules, entries)
+      }
+    }
+}
+
+// Whether the license is spelled where a file's expression came from.
+pub spec fn is_spelled_by(
+  license: License,
+  origin: Origin,
+  own_lines: [Line],
+  rules: [Rule],
+  entries: Table,
+) -> Bool {
+  match origin {
+    :header => is_spelled_in(license, own_lines, entries)
+    :fallback(at) | :overridden(Overridden { declaration: at, .. }) =>
+      rules.get(at) is some(rule) and is_spelled_in(license, [rule.line], entries)
+  }
+}
+
+spec fn says_all_of(ruling: Ruling, own: Reading) -> Bool {
+  ruling.expression == own.expression
+    and ruling.unknowns == own.unknowns
+    and ruling.mistakes == own.mistakes
+}
+
+spec fn is_last_match(at: Int, rules: [Rule], name: [u8], is_override: Bool) -> Bool {
+  0 <= at < rules.size
+    and is_match(rules[at], name, is_override)
+    and every later in at + 1..rules.size { not is_match(rules[later], name, is_override) }
+}
+
+spec fn none_match(rules: [Rule], name: [u8], is_override: Bool) -> Bool {
+  every rule in rules { not is_match(rule, name, is_override) }
+}
+
+spec fn is_match(rule: Rule, name: [u8], is_override: Bool) -> Bool {
+  rule.is_override == is_override and rule.pattern.describes(name)
 }
