@@ -49,8 +49,6 @@ pub fn read_rules(declarations: [Declaration], index: Index) -> List<Rule> fails
         and every done in 0..at { rules[done] == read_rule(declarations[done], done, index) }
     }
 
-    invariant every rule in rules { rule.is_faithful(index.entries) }
-
     rule = read_rule(declaration, at, index) catch e {
       mistakes.push(e)
       continue

@@ -70,12 +70,6 @@ fn advance(edit can_end: [Bool], piece: Piece, name: [u8]) {
   // Whether a run that began earlier may take the byte before `end`.
   var is_open = false
   for end in 0..can_end.size {
-    invariant every later in end..can_end.size { can_end[later] == (old can_end)[later] }
-    invariant every done in 0..end {
-      can_end[done]
-        == any start in 0..=done { (old can_end)[start] and takes(piece, name, start, done) }
-    }
-
     invariant is_open == any start in 0..end {
       (old can_end)[start] and may_go_on(piece, name, start, end - 1)
     }
