@@ -85,9 +85,13 @@ fn joins_names(written: [Token], first: Role, after_comma: Symbol, index: Index)
 
 // The size in tokens and the meaning of each known name in this role that the tokens begin with.
 fn leading_names(written: [Token], role: Role, index: Index) -> List<(Int, Meaning)> {
-  var found = List<(Int, Meaning)>()
-  for size in 1..=max(alias_size(written, index), 1) {
-    meaning = index.look_up(tokens.name_of(written[..size])) else continue
+  var found = List<(Int, Meaning)>(), name = ""
+  for size in 1..=written.size {
+    if size > 1 { name.add(" ") }
+    name.add(written[size - 1].text)
+    if size > 1 and not index.begins_alias(name) { break }
+
+    meaning = index.look_up(name) else continue
     if (meaning is :exception(_)) != (role is :exception) { continue }
 
     found.push((size, meaning))
