@@ -1,6 +1,8 @@
 # Notes
 
 ## Open questions
+- **Should the command look past a header before a fallback applies?** A license line below the header's
+  end (30 lines, by default) used to give `no_license`. Now a fallback that matches takes that file.
 - **Is the pattern `./` empty?** A leading `./` is ignored, so it's taken to be, and is a `bad_pattern`.
 - **Does an alias have two meanings if only an unusual reading makes it an expression?** Beside
   `MIT or Foo` and `Foo or Bar`, the alias `MIT or Foo or Bar` is `MIT` or the second one, though a header
