@@ -1,12 +1,11 @@
 # Notes
 
 ## Open questions
-- **Should the command look past a header before a fallback applies?** A license line below the header's
-  end (30 lines, by default) used to give `no_license`. Now a fallback that matches takes that file.
-- **Is the pattern `./` empty?** A leading `./` is ignored, so it's taken to be, and is a `bad_pattern`.
-- **Does an alias have two meanings if only an unusual reading makes it an expression?** Beside
-  `MIT or Foo` and `Foo or Bar`, the alias `MIT or Foo or Bar` is `MIT` or the second one, though a header
-  is read from the left. It's refused, so that adding an alias can never make a bad table good.
+- **Should an operator after a pointer be a mistake?** All that follows a pointer is prose, so
+  `MIT (see LICENSE) or ISC` gives `MIT`, and `GPL-2.0 (see COPYING) with Classpath exception` gives
+  `GPL-2.0-only`, with no word about the rest.
+- **Should an "or" after a pointer be an `unclear_choice`?** The prose between the two license lines then
+  begins with "see". So `MIT, see LICENSE`, a line `or`, and a license line for `ISC` give `ISC AND MIT`.
 
 ## Rules that must always hold
 What applies to a file is the last override that matches it, or else its header, or else, if the
@@ -31,6 +30,9 @@ header's only mistake is `no_license`, the last fallback that matches it.
 11. An override is never silent: I'm told the file, the declaration and what the header gave.
 12. Every file is in the account once, and the account's expressions together are satisfied by exactly
     the same sets of licenses as the release's.
+13. A header that gives an expression when pointers aren't looked for gives the same one when they are,
+    with the same flags.
+14. A pointer never stands in for a license. A license line that only says where to look is a mistake.
 
 ## Other rules
 - A term is one of the parts that the release's expression joins with AND: a license, or a choice. A
@@ -44,6 +46,7 @@ header's only mistake is `no_license`, the last fallback that matches it.
 - A declaration is unused if it applied to no file, even if it matched some.
 - A name that's passed twice is two files, and is in the account twice.
 - A name is matched byte for byte, as it's given. `a//b`, `a/../b` and `a\b` aren't tidied.
+- The pattern `./` is empty, and so is a `bad_pattern`.
 - The search for whether a file needs a term stops after a million steps, and the file gets the
   mistake `too_intricate`, at line 1, even if a declaration applies to it. Only a choice with an AND
   inside it takes a search.
@@ -63,7 +66,15 @@ header's only mistake is `no_license`, the last fallback that matches it.
   - It's a comment that follows an unknown name, and its first operator brings a known one.
   - It goes on from the expression up to another tag, as in `or SPDX-License-Identifier: ISC`.
   - What was taken to be its mark may be part of a name, as in `Modified BSD`.
-- A `License:` line that holds prose is a mistake, even if the header has an SPDX line too.
+- A pointer's comma or `(` may begin the comment's next line. Its `see` can't come after a blank line, or
+  in code. `see.`, `see-also` and `see:COPYING` are other words.
+- No line after a pointer is an `unclear_wrap`. But if such a line would finish an alias that has the
+  `, see` in it, there's no pointer, and the license line is a mistake.
+- Tags count in a pointer's prose as they do in any other. SPDX's begins another license line, even on
+  the same line, and a `License:` may be a `misplaced_tag`.
+- An expression is never wrapped onto a line that has a tag, though its pointer may be.
+- A `License:` line that holds prose with no pointer before it is a mistake, even if the header has an
+  SPDX line too.
 - Each `License:` that's a `misplaced_tag` is reported, at the start of that word. It has to be a whole
   word, as in `X-License:` but not `Sublicense:` or `my_license:`. The known name may be an exception,
   and may have opening parentheses before it, or a full stop or a colon after it. `MIT.txt` isn't one.
@@ -84,9 +95,9 @@ header's only mistake is `no_license`, the last fallback that matches it.
 - An alias may be several words, but an unknown name of several words is a mistake. An alias can't
   stand for another alias.
 - An alias with a comma or an operator has two meanings if it reads as an expression of listed names
-  and any of the table's other aliases, whatever it stands for. An exception's alias also has two if it
-  reads that way after WITH, as `Classpath or MIT` does, but not if it's just another one and the word
-  "exception".
+  and any of the table's other aliases, whatever it stands for. Any reading counts, and not just the one
+  from the left. An exception's alias also has two if it reads that way after WITH, as `Classpath or MIT`
+  does, but not if it's just another one and the word "exception".
 - In the table, an alias has single spaces, and needs none around a comma.
 - Unknown identifiers are the same only if their case is too. `LicenseRef-…`, `NONE` and
   `NOASSERTION` are unknown unless the table lists them.
