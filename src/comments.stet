@@ -136,6 +136,24 @@ pub fn Passage.up_to(self, size: Size) -> Passage {
   Passage { ..self, text: @text.first_items(size) }
 }
 
+// The rest of the passage, from a place that's in it.
+pub fn Passage.starting_at(self, place: Place) -> Passage {
+  Passage { ..self, text: @text[place.column - @place.column..], place }
+}
+
+// The place just after the passage.
+pub fn Passage.end(self) -> Place { Place { ..@place, column: @place.column + @text.size } }
+
+// Whether the passage has text both before and at the place.
+pub fn Passage.surrounds(self, place: Place) -> Bool {
+  @place.is_before(place) and place.is_before(@end())
+}
+
+// The position of the passage that the place is in.
+pub fn passage_at(found: [Passage], place: Place) -> Size {
+  found.partition_point(passage => not place.is_before(passage.place)) - 1
+}
+
 fn Passage.starts_with_word(self) -> Bool { @text.first() is some(first) and word_start.has(first) }
 
 fn Passage.without_mark(self, size: Size) -> Passage {

@@ -1,10 +1,11 @@
 // Finds the license lines in a file's header, and where each one's expression ends.
 
 import ./aliases { with_whole_aliases }
-import ./comments { Passage }
+import ./comments { Passage, passage_at }
 import ./identifiers { Index }
 import ./mistakes { Mistake }
 import ./parser { Parsed }
+import ./pointers { pointer_in }
 import ./prose { is_alternatively, misplaced_tags, mistake_at_tag, offers_choice }
 import ./spelling { has_licenses_of }
 import ./tags { lacks_colon, plain_tags, tag_in }
@@ -28,11 +29,13 @@ pub fn parse_line(line: Line, index: Index) -> Parsed fails Mistake {
   }
 }
 
-// The text after a license line's tag, as positions in the header's passages.
+// The text after a license line.
 type Gap {
-  // The first passage after the tag's own, and the first after any that the expression was wrapped
-  // onto.
-  start: Size,
+  // The end of the tag's own passage, or the start of a pointer that's in it.
+  line_end: Place,
+  pointer: Place?,
+
+  // The position of the passage that has the pointer, or else of the first after the expression.
   prose_start: Size,
 
   // The license line's own comment mark, which may be empty.
@@ -41,45 +44,73 @@ type Gap {
 
 pub fn license_lines(header: [u8], file: Size, index: Index) -> List<Line> {
   var found = List<Line>(), last_gap: Gap? = none
-  written = comments.passages(header, file)
-  passages = without_own_marks(written)
-  for at, passage in passages {
+  var written = comments.passages(header, file)
+  marks = written.map(passage => own_mark(passage))
+  var passages = without_own_marks(written, marks), at = 0
+  while at < passages.size {
+    passage = passages[at]
     if lacks_colon(passage.text) {
       found.push(:unreadable(Mistake { kind: :missing_colon, place: passage.place }))
+    } else if last_gap?.pointer is some(pointer) and passage.surrounds(pointer) {
+      // From its pointer on, a passage is read like any other prose, so it may have more tags.
+      passages[at] = passage.starting_at(pointer)
+      written[at] = passages[at]
+      continue
     } else if tag_in(passage.text) is some(tag) {
       lead_in = written[at].up_to(written[at].text.size - passage.text.size + tag.start)
       refuse_misplaced_tags(edit found, lead_in, index)
 
       is_choice = last_gap is some(gap)
-        and is_unclear_choice(found[found.size - 1], gap, written[gap.start..at] + [lead_in], index)
+        and is_unclear_choice(found[found.size - 1], gap, written[..at], lead_in, index)
       if is_choice {
         found.push(:unreadable(mistake_at_tag(passage, tag, :unclear_choice)))
       }
 
       // A license line gives one mistake at most, but an unclear wrap is that of a later line.
-      (line, size) = whole_line(passages[at..], written[at..], tag.end, index)
-      if not is_choice or line is :unreadable(_) { found.push(line) }
-      last_gap = Gap { start: at + 1, prose_start: at + size, mark: lead_in.lead() }
+      whole = whole_line(passages[at..], written[at..], tag.end, marks[at] else [], index)
+      if not is_choice or whole.line is :unreadable(_) { found.push(whole.line) }
+      last_gap = Gap {
+        line_end: if whole.size == 0 and whole.pointer is some(end) { end } else { passage.end() },
+        pointer: whole.pointer,
+        prose_start: at + whole.size,
+        mark: mark_before(lead_in, last_gap),
+      }
+
+      if whole.size == 0 { continue }
     } else if at >= (last_gap?.prose_start else 0) {
       refuse_misplaced_tags(edit found, written[at], index)
     }
+
+    at += 1
   }
 
   found
 }
 
+// A tag that follows a pointer in another tag's passage has that one's comment mark.
+fn mark_before(lead_in: Passage, last_gap: Gap?) -> List<u8> {
+  if last_gap is some(gap) and gap.line_end == lead_in.place { gap.mark } else { lead_in.lead() }
+}
+
 // Whether the text between two license lines offers a choice, and has no other mistake. `last` is
 // the last thing that was found, which is the first of those lines or a mistake after it.
-fn is_unclear_choice(last: Line, gap: Gap, between: [Passage], index: Index) -> Bool {
-  is_offered = offers_choice(between[gap.prose_start - gap.start..], gap.mark)
+// `earlier` and `lead_in` are all of the header before the second tag.
+fn is_unclear_choice(
+  last: Line,
+  gap: Gap,
+  earlier: [Passage],
+  lead_in: Passage,
+  index: Index,
+) -> Bool {
+  is_offered = offers_choice(earlier[gap.prose_start..] + [lead_in], gap.mark)
   parsed = parse_line(last, index) catch e {
-    return is_offered and e.place.is_before(between[0].place)
+    return is_offered and not gap.line_end.is_before(e.place)
   }
 
   // A line that only says "or alternatively:" has been read as more of the expression.
   is_offered
     or parsed.unknowns.any(
-      unknown => is_alternatively(unknown.name) and not unknown.place.is_before(between[0].place)
+      unknown => is_alternatively(unknown.name) and gap.line_end.is_before(unknown.place)
     )
 }
 
@@ -89,8 +120,8 @@ fn refuse_misplaced_tags(edit found: List<Line>, passage: Passage, index: Index)
 
 // Whatever leads a line that has SPDX's tag further on is taken to be this header's comment mark,
 // and is stripped from its other lines. No list of marks has every language's.
-fn without_own_marks(take passages: List<Passage>) -> List<Passage> {
-  own_marks = Set.of(passages.filter_map(passage => own_mark(passage)))
+fn without_own_marks(take passages: List<Passage>, marks: [List<u8>?]) -> List<Passage> {
+  own_marks = Set.of(marks.filter_map(mark => mark))
   if own_marks.is_empty() { return passages }
 
   passages.map(passage => {
@@ -106,40 +137,62 @@ fn own_mark(passage: Passage) -> List<u8>? {
   if lead.is_empty() or plain_tags.any(word => lead.starts_with(word)) { none } else { lead }
 }
 
+// `size` counts the passages before the prose, which begins at the pointer if there's one.
+type WholeLine { line: Line, size: Size, pointer: Place? = none }
+
 // Reads from `offset` in the first passage, and goes on to the lines that it was wrapped onto.
 // Stopping too soon could leave behind an exception or a choice, and still parse.
 // `written` has the same passages, with the header's own marks still on.
-// It also returns how many passages it read.
-fn whole_line(passages: [Passage], written: [Passage], offset: Size, index: Index) -> (Line, Size) {
+fn whole_line(
+  passages: [Passage],
+  written: [Passage],
+  offset: Size,
+  mark: [u8],
+  index: Index,
+) -> WholeLine {
   start = Place { ..passages[0].place, column: passages[0].place.column + offset }
-  mark = own_mark(passages[0]) else []
   var all_tokens = tokens.split(passages[0].text[offset..], start), at = 1
+  var unclear: Token? = none
   while at < passages.size {
     passage = passages[at]
     if tag_in(passage.text) is some(tag) {
-      rest = rest_before_tag(all_tokens, passage.up_to(tag.start), mark, index) else break
-      return (unclear_wrap(rest), at)
+      unclear = rest_before_tag(all_tokens, passage.up_to(tag.start), mark, index)
+      break
     }
 
     if written[at] != passage and doubtful_mark(all_tokens, written[at], index) is some(word) {
-      return (unclear_wrap(word), at)
+      unclear = word
+      break
     }
 
     more = passage.tokens()
     if passage.is_code or not continues(all_tokens, more, index) {
-      rest = possible_rest(all_tokens, passages[at..], mark, index) else break
-      return (unclear_wrap(rest), at)
+      unclear = possible_rest(all_tokens, passages[at..], mark, index)
+      break
     }
 
     // Right under the mark "C", "CMIT" may be an unknown name, or the mark and MIT.
     is_glued = passage.place.column == passages[0].place.column and passage.starts_with_mark(mark)
-    if is_glued and not is_known(more.first_items(1), index) { return (unclear_wrap(more[0]), at) }
+    if is_glued and not is_known(more.first_items(1), index) {
+      unclear = more[0]
+      break
+    }
 
     all_tokens.append(more)
     at += 1
   }
 
-  (:expression(with_whole_aliases(all_tokens, index), start), at)
+  // Only now is it known whether a ", see" is inside an alias that was wrapped.
+  if pointer_in(all_tokens, written, index) is some(pointer) {
+    return WholeLine {
+      line: :expression(pointer.expression, start),
+      size: passage_at(written, pointer.place),
+      pointer: pointer.place,
+    }
+  }
+
+  if unclear is some(token) { return WholeLine { line: unclear_wrap(token), size: at } }
+  WholeLine { line: :expression(with_whole_aliases(all_tokens, index), start), size: at }
 }
 
 fn unclear_wrap(token: Token) -> Line {

@@ -171,3 +171,19 @@ test "a declaration may use an alias that has an operator" {
   release = normalize([file("a.c")], entries, [fallback("a.c", " gpl-2.0 OR later, and Expat ")])
   expect release.expression == "GPL-2.0-or-later AND MIT"
 }
+
+test "a line whose \"see\" is no pointer is a mistake, and a fallback doesn't hide it" {
+  (line, code, column) = each(
+    ("(see COPYING)", "expected_operator", 18),
+    ("MIT OR, see COPYING", "expected_license", 19),
+    ("(MIT, see COPYING)", "bad_comma", 19),
+    ("MIT, seen in COPYING", "bad_comma", 18),
+  )
+  expect mistakes_of([file("a.c", "// License: {line}")], [fallback("**", "MIT")])
+    == ["{code} in files[0] 1:{column}"]
+}
+
+test "a declaration takes no pointer" {
+  expect mistakes_of([file("a.c")], [fallback("**", "MIT, see LICENSE")])
+    == ["bad_comma in declaration 1:6"]
+}

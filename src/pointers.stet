@@ -1,0 +1,46 @@
+// Finds the pointer that ends an expression, as in "MIT, see LICENSE" and "MIT (see LICENSE)".
+
+import unicode
+import ./aliases { with_whole_aliases }
+import ./comments { Passage, passage_at }
+import ./identifiers { Index }
+import ./parser
+import ./tokens { Place, Token }
+
+// The place of a pointer's comma or parenthesis, and the expression before it, with whole aliases.
+pub data Pointer { place: Place, expression: List<Token> }
+
+// `all_tokens` begin after a tag, and come from the passages.
+pub fn pointer_in(all_tokens: [Token], passages: [Passage], index: Index) -> Pointer? {
+  if not all_tokens.any(token => is_see(token)) { return none }
+
+  // No expression could go on past the first of these, so a later one needn't be tried.
+  joined = with_whole_aliases(all_tokens, index)
+  at = try first_opening(joined)
+  if is_before_letter(joined[at + 1], passages) { return none }
+
+  _ = parser.parse(joined[..at], joined[at].place, index) catch _ { return none }
+  Pointer { place: joined[at].place, expression: joined[..at] }
+}
+
+// The first comma or parenthesis that's between an operand and "see".
+fn first_opening(joined: [Token]) -> Size? {
+  for at in 1..joined.size - 1 {
+    follows_operand = joined[at - 1].symbol is :word | :close
+    if follows_operand and joined[at].symbol is :comma | :open and is_see(joined[at + 1]) {
+      return at
+    }
+  }
+
+  none
+}
+
+fn is_see(token: Token) -> Bool {
+  token.text.equals_no_case_ascii("see") or token.text.equals_no_case_ascii("see:")
+}
+
+// A token ends at a letter that isn't ASCII, though the word goes on.
+fn is_before_letter(token: Token, passages: [Passage]) -> Bool {
+  rest = passages[passage_at(passages, token.place)].starting_at(token.end())
+  rest.text.decode_char(0) is some((next, _)) and unicode.is_letter(next)
+}

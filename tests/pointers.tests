@@ -1,0 +1,123 @@
+// License lines that end by saying where to look, with the demo's table.
+
+import ../licexpr { File, Release, normalize }
+import ../src/identifiers { Alias }
+import ./demo { answer, answer_by, demo_table }
+
+fn release_of(headers: [Text]) -> Release {
+  normalize(headers.map(header => File { header: header.bytes }), demo_table())
+}
+
+fn flags_in(header: Text) -> List<Text> {
+  release_of([header]).unknowns.map(flag => "{flag.name} {flag.place.line}:{flag.place.column}")
+}
+
+fn answer_with_alias(header: Str) -> Text {
+  var entries = demo_table()
+  entries.aliases.push(Alias { old: "BSD, see LICENSE for details.", current: "BSD-3-Clause" })
+  answer_by(entries, header)
+}
+
+test "an expression ends where a pointer begins" {
+  release = release_of([
+    "# License: Expat, see LICENSE for details.",
+    "/* SPDX-License-Identifier: ISC OR MIT (See docs/terms.html#2) */",
+    "// License: ISC,SEE: COPYING",
+  ])
+  expect release.expression == "ISC AND MIT"
+  expect release.unknowns == []
+  expect release.account.map(entry => entry.expression) == ["MIT", "ISC OR MIT", "ISC"]
+  expect release.account.all(entry => entry.origin is :header)
+}
+
+test "a pointer may follow commas, an exception or a group" {
+  line = "Expat or Apache License 2.0, and GPL-2+ with Classpath exception, see COPYING"
+  expect answer("# License: {line}")
+    == "GPL-2.0-or-later WITH Classpath-exception-2.0 AND (Apache-2.0 OR MIT)"
+  expect answer("# License: (MIT or ISC){each("(see", " \t( \tsee:", " , see")}") == "ISC OR MIT"
+}
+
+test "an unknown name is flagged before a pointer, and not in one" {
+  expect answer(":license: BSD, see LICENSE for details.") == "BSD, flagging BSD"
+  expect flags_in(":license: BSD, see LICENSE for details.") == ["BSD 1:11"]
+  expect answer(`" License: Vim (see :help license)`) == "Vim, flagging Vim"
+  expect flags_in(`" License: Vim (see :help license)`) == ["Vim 1:12"]
+}
+
+test "an alias wins over a pointer just where all of it is spelled, however it's wrapped" {
+  gap = each(" ", "\n# ")
+  (line, meant) = each(
+    ("BSD, see LICENSE for details.", "BSD-3-Clause"),
+    ("BSD , see LICENSE for details. or MIT, see COPYING", "BSD-3-Clause OR MIT"),
+    ("BSD, see LICENSE for details", "BSD, flagging BSD"),
+    ("BSD, see LICENSE for", "BSD, flagging BSD"),
+  )
+  expect answer_with_alias(":license: {line.replace(" ", gap)}") == meant
+}
+
+test "an expression and its pointer may be wrapped" {
+  expect answer("// License: MIT or\n// ISC,\n// see the LICENSE and\n// NOTICE files.")
+    == "ISC OR MIT"
+  expect answer("// License: MIT (see the file\n// LICENSE)") == "MIT"
+  expect answer("// License: MIT{each(" (\n//", "\n// ,", "\n// (", "\n// ,\n//")} see it") == "MIT"
+}
+
+test "all that follows a pointer is prose" {
+  rest = each(
+    "“COPYING” ©))",
+    " LICENSE) or ISC",
+    " LICENSE\n// with Classpath exception",
+    " LICENSE\n// ISC",
+    " LICENSE\nOR ISC",
+    " LICENSE and\nint x;",
+  )
+  expect answer("// License: MIT (see{rest}") == "MIT"
+}
+
+test "a pointer has the whole word, in the same comment" {
+  word = each("seen", "see.", "see-also", "see:COPYING", "see::", "Seeüber")
+  expect answer("// License: MIT, {word} it") == "bad_comma 1:18"
+  expect answer("// License: MIT,\n{each("", "//\n// ")}see LICENSE") == "bad_comma 1:17"
+  expect answer("// License: MIT see LICENSE") == "expected_operator 1:17"
+  expect answer("// License: MIT; see LICENSE") == "bad_character 1:16"
+}
+
+test "there's no pointer unless it comes straight after a complete expression" {
+  expect answer("// License: , see COPYING") == "expected_license 1:13"
+  expect answer("// License: see LICENSE, see COPYING") == "expected_operator 1:17"
+  expect answer("// License: MIT, (see COPYING)") == "bad_comma 1:18"
+  expect answer("// License: MIT with (see COPYING)") == "expected_exception 1:22"
+  expect answer("// License: MIT or later, see COPYING") == "or_later 1:20"
+  expect answer("// License: (MIT, see COPYING\nor ISC)") == "unclear_wrap 2:1"
+  expect answer("// License: MIT or (see){each("", ", see it")}") == "MIT OR see, flagging see"
+}
+
+test "a pointer is part of the prose between two license lines" {
+  expect answer("// License: MIT, see LICENSE.\n// License: ISC") == "ISC AND MIT"
+  expect answer("// License: MIT, see LICENSE. Alternatively:\n// License: ISC")
+    == "unclear_choice 2:4"
+  expect answer("// TAG MIT\n// or Expat, see LICENSE\n// TAG ISC") == "ISC AND MIT"
+  expect answer("// TAG MIT, see LICENSE\n// or\n// TAG ISC") == "ISC AND MIT"
+
+  wrapped = each("or Expat (see it, or alternatively", "or alternatively, see below")
+  expect answer("// TAG MIT\n// {wrapped}\n// TAG ISC") == "unclear_choice 3:4"
+}
+
+test "a known license after a License: in a pointer is located" {
+  expect answer("// TAG MIT, see it. License: ISC") == "misplaced_tag 1:42"
+  expect answer("// TAG MIT,\n// see License: ISC") == "misplaced_tag 2:8"
+  expect answer("// TAG MIT or\n// MIT, see it, and\n// X-License: ISC") == "misplaced_tag 3:6"
+  expect answer("// TAG MIT, see alternatively License: ISC\n// TAG ISC") == "misplaced_tag 1:52"
+  expect answer("// TAG MIT, see the license: MIT.txt") == "MIT"
+}
+
+test "SPDX's tag begins another license line, even after a pointer" {
+  expect answer("// {each("TAG", "License:")} MIT, see it. TAG ISC (see it)") == "ISC AND MIT"
+  expect answer("// License: MIT, see it. Alternatively, TAG ISC") == "unclear_choice 1:41"
+  expect answer("C TAG MIT, see it. TAG ISC\nCWITH Own") == "unclear_wrap 2:2"
+  expect answer("C TAG MIT, see it. TAG ISC\nC\nC or\nC TAG MIT") == "unclear_choice 4:3"
+}
+
+test "a pointer doesn't hide a tag that has no colon" {
+  expect answer("// TAG MIT or\n// SPDX-License-Identifier (see it)") == "missing_colon 2:4"
+}
