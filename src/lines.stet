@@ -10,7 +10,9 @@ import ./prose { is_alternatively, misplaced_tags, mistake_at_tag, offers_choice
 import ./spelling { has_licenses_of }
 import ./tags { lacks_colon, plain_tags, tag_in }
 import ./tokens { Place, Token }
-import ./wraps { continues, doubtful_mark, is_known, possible_rest, rest_before_tag }
+import ./wraps {
+  continues, doubtful_mark, is_known, may_be_in_alias, possible_rest, rest_before_tag,
+}
 
 // An expression has its tokens, including any that were wrapped, and the place where it should
 // start.
@@ -73,7 +75,7 @@ pub fn license_lines(header: [u8], file: Size, index: Index) -> List<Line> {
         line_end: if whole.size == 0 and whole.pointer is some(end) { end } else { passage.end() },
         pointer: whole.pointer,
         prose_start: at + whole.size,
-        mark: mark_before(lead_in, last_gap),
+        mark: marks[at] else mark_before(lead_in, last_gap),
       }
 
       if whole.size == 0 { continue }
@@ -152,22 +154,28 @@ fn whole_line(
 ) -> WholeLine {
   start = Place { ..passages[0].place, column: passages[0].place.column + offset }
   var all_tokens = tokens.split(passages[0].text[offset..], start), at = 1
-  var unclear: Token? = none
+
+  // `next` has the tokens of a comment's line that the expression didn't go on to.
+  var unclear: Token? = none, next = List<Token>()
   while at < passages.size {
     passage = passages[at]
     if tag_in(passage.text) is some(tag) {
-      unclear = rest_before_tag(all_tokens, passage.up_to(tag.start), mark, index)
+      lead_in = passage.up_to(tag.start)
+      unclear = rest_before_tag(all_tokens, lead_in, mark, index)
+      if not passage.is_code { next = lead_in.without_odd_mark(mark).tokens() }
       break
     }
 
     if written[at] != passage and doubtful_mark(all_tokens, written[at], index) is some(word) {
       unclear = word
+      if not written[at].is_code { next = written[at].tokens() }
       break
     }
 
     more = passage.tokens()
     if passage.is_code or not continues(all_tokens, more, index) {
       unclear = possible_rest(all_tokens, passages[at..], mark, index)
+      if not passage.is_code { next = more }
       break
     }
 
@@ -175,6 +183,7 @@ fn whole_line(
     is_glued = passage.place.column == passages[0].place.column and passage.starts_with_mark(mark)
     if is_glued and not is_known(more.first_items(1), index) {
       unclear = more[0]
+      next = more
       break
     }
 
@@ -183,7 +192,15 @@ fn whole_line(
   }
 
   // Only now is it known whether a ", see" is inside an alias that was wrapped.
-  if pointer_in(all_tokens, written, index) is some(pointer) {
+  if pointer_in(all_tokens, next, written, index) is some(pointer)
+      and not may_be_in_alias(
+        all_tokens,
+        pointer.expression.size,
+        passages[at..],
+        written[at..],
+        mark,
+        index,
+      ) {
     return WholeLine {
       line: :expression(pointer.expression, start),
       size: passage_at(written, pointer.place),

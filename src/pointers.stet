@@ -10,12 +10,13 @@ import ./tokens { Place, Token }
 // The place of a pointer's comma or parenthesis, and the expression before it, with whole aliases.
 pub data Pointer { place: Place, expression: List<Token> }
 
-// `all_tokens` begin after a tag, and come from the passages.
-pub fn pointer_in(all_tokens: [Token], passages: [Passage], index: Index) -> Pointer? {
-  if not all_tokens.any(token => is_see(token)) { return none }
+// `own` has the tokens of a license line and its wraps. The pointer may be in the `next` line's
+// too, but the expression may not. All of them come from the passages.
+pub fn pointer_in(own: [Token], next: [Token], passages: [Passage], index: Index) -> Pointer? {
+  if not own.any(is_see) and not next.any(is_see) { return none }
 
   // No expression could go on past the first of these, so a later one needn't be tried.
-  joined = with_whole_aliases(all_tokens, index)
+  joined = with_whole_aliases(own + next.first_items(2), index)
   at = try first_opening(joined)
   if is_before_letter(joined[at + 1], passages) { return none }
 

@@ -78,6 +78,28 @@ pub fn possible_rest(before: [Token], passages: [Passage], mark: [u8], index: In
     else misjoined_rest(before, passages[0], index)
 }
 
+// Whether the token at this position would be inside an alias, if what seems to be code or prose
+// had its marks put right. `written` has the same passages, with the header's own marks still on.
+pub fn may_be_in_alias(
+  before: [Token],
+  at: Size,
+  passages: [Passage],
+  written: [Passage],
+  mark: [u8],
+  index: Index,
+) -> Bool {
+  var all_tokens = copy before
+  for row, passage in passages.first_items(index.longest_name) {
+    readings = [written[row].tokens(), passage.without_odd_mark(mark).tokens()]
+    rest = readings.first_where(
+      more => not more.is_empty() and continues_name(all_tokens, more, index)
+    ) else break
+    all_tokens.extend(rest)
+  }
+
+  all_tokens.size > before.size and with_whole_aliases(all_tokens, index).get(at)?.symbol == :word
+}
+
 // A rest that adds a known name, and has no comment mark or has any one word in place of one.
 fn known_rest(before: [Token], passage: Passage, index: Index) -> Token? {
   for reading in [passage, passage.without_lead()] {

@@ -18,6 +18,7 @@ const entries = Table {
     Alias { old: "Apache License, Version 2.0 or later", current: "Apache-2.0+" },
     Alias { old: "Apache-2.0 or any later version", current: "Apache-2.0+" },
     Alias { old: "Expat with no credit", current: "MIT-0" },
+    Alias { old: "Expat, see the waiver", current: "MIT-0" },
     Alias { old: "Class and Library Path", current: "Classpath-exception-2.0" },
     Alias { old: "GPL-2", current: "GPL-2.0-only" },
     Alias { old: "Classpath", current: "Classpath-exception-2.0" },
@@ -29,7 +30,7 @@ const entries = Table {
 // Each row has the ways to spell one license, and begins with the one that a release has to use.
 const spellings: List<List<Text>> = [
   ["MIT", "mit", "Expat"],
-  ["MIT-0", "MIT No Attribution", "Expat WITH no credit"],
+  ["MIT-0", "MIT No Attribution", "Expat WITH no credit", "Expat, See the waiver"],
   ["Apache-2.0", "Apache License 2.0", "APACHE license 2.0", "Apache License , version 2.0"],
   [
     "Apache-2.0+",
@@ -114,11 +115,24 @@ const styles: List<(Text, Text, Text)> = [
   ("%> ", "\n%> ", ""),
 ]
 
+// In half of the lines, this is nothing. Its words may begin an alias, but never finish one.
+fn random_pointer(edit rng: random.Rng) -> Text {
+  if rng.below(2) == 0 { return "" }
+
+  words: List<Text> = [
+    "the", "LICENSE.", "or", "and", "with", "MIT-0", "Classpath", "exception", "(", ")", ", see",
+    "a/b#©",
+  ]
+  one_of(edit rng, [",", ", ", " , ", "(", " (", " ( "])
+    + one_of(edit rng, ["see", "See", "SEE:"])
+    + List.filled_by(rng.below(6), _ => " {one_of(edit rng, words)}").join("")
+}
+
 // Any gap between two words may become a line break.
 fn as_header(phrase: Str, edit rng: random.Rng) -> Text {
   (opener, line_break, closer) = styles[rng.below(styles.size)]
   var text = "{opener}Copyright Ann{line_break}SPDX-License-Identifier:"
-  for at, word in phrase.words().list() {
+  for at, word in "{phrase}{random_pointer(edit rng)}".words().list() {
     text.add(if at > 0 and rng.below(3) == 0 { line_break } else { " " })
     text.add(word)
   }

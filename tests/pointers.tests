@@ -121,3 +121,35 @@ test "SPDX's tag begins another license line, even after a pointer" {
 test "a pointer doesn't hide a tag that has no colon" {
   expect answer("// TAG MIT or\n// SPDX-License-Identifier (see it)") == "missing_colon 2:4"
 }
+
+test "a pointer may begin the comment's next line" {
+  expect answer("// License: Vim\n// (see LICENSE or MIT)") == "Vim, flagging Vim"
+  expect answer("// License: MIT\n, see LICENSE or ISC") == "unclear_wrap 2:1"
+}
+
+test "a pointer may be wrapped onto a line that has a tag, though an expression may not" {
+  mark = each("//", "C")
+  expect answer("{mark} TAG MIT,\n{mark} see it. TAG ISC") == "ISC AND MIT"
+  expect answer("{mark} TAG MIT\n{mark} , see it. TAG ISC") == "ISC AND MIT"
+  expect answer("// TAG MIT\n// (see it, or alternatively TAG ISC") == "unclear_choice 2:30"
+  expect answer("C TAG MIT\nC , see it. TAG ISC\nC\nC or\nC TAG MIT") == "unclear_choice 5:3"
+  expect answer("// TAG MIT,\nsee it. TAG ISC") == "bad_comma 1:33"
+  expect answer("// TAG MIT\n// or Expat, see it. TAG ISC") == "unclear_wrap 2:4"
+}
+
+test "a pointer's word isn't taken for a comment mark" {
+  expect answer("// {each("See below.", "S. Ode,")} TAG MIT,\n// see LICENSE") == "MIT"
+}
+
+test "an alias isn't cut at its \", see\" when its rest has lost its comment mark" {
+  expect answer_with_alias("# License: BSD, see LICENSE\nfor{each(" ", "\n")}details.")
+    == "unclear_wrap 2:1"
+  expect answer_with_alias("# License: BSD,\n# see LICENSE for details. TAG MIT")
+    == "unclear_wrap 2:3"
+  expect answer_with_alias("# License: BSD, see LICENSE\nfor x in y:") == "BSD, flagging BSD"
+}
+
+test "an alias isn't cut at its \", see\" when a word of it is taken for a comment mark" {
+  expect answer_with_alias("# For Ann. TAG BSD, see LICENSE\n# for details.") == "unclear_wrap 2:3"
+  expect answer_with_alias("# See it. TAG BSD,\n# see LICENSE for details.") == "unclear_wrap 2:3"
+}
