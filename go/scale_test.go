@@ -172,6 +172,15 @@ func TestLongLines(t *testing.T) {
 	}
 }
 
+func TestManyPointers(t *testing.T) {
+	for _, filler := range []string{
+		", see it", " (see", "\n// , see it", "\n// License: MIT (see it)", " SPDX-License-Identifier: MIT, see it",
+	} {
+		header := "// License: MIT, see it" + strings.Repeat(filler, 100_000)
+		expectEqual(t, mustNormalize(t, []File{{"a", []byte(header)}}).Expression, "MIT")
+	}
+}
+
 func TestManyRepeats(t *testing.T) {
 	release := mustNormalize(t, filesSaying(strings.Repeat("MIT OR ", 200_000)+"MIT"))
 	expectEqual(t, release.Expression, "MIT")

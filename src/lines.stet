@@ -5,7 +5,7 @@ import ./comments { Passage, passage_at }
 import ./identifiers { Index }
 import ./mistakes { Mistake }
 import ./parser { Parsed }
-import ./pointers { pointer_in }
+import ./pointers { Pointer, pointer_before_tag, pointer_in }
 import ./prose { is_alternatively, misplaced_tags, mistake_at_tag, offers_choice }
 import ./spelling { has_licenses_of }
 import ./tags { lacks_colon, plain_tags, tag_in }
@@ -153,10 +153,11 @@ fn whole_line(
   index: Index,
 ) -> WholeLine {
   start = Place { ..passages[0].place, column: passages[0].place.column + offset }
-  var all_tokens = tokens.split(passages[0].text[offset..], start), at = 1
+  first = passages[0].starting_at(start)
+  if pointer_before_tag(first, index) is some(pointer) { return ended_by(pointer, start, written) }
 
   // `next` has the tokens of a comment's line that the expression didn't go on to.
-  var unclear: Token? = none, next = List<Token>()
+  var all_tokens = first.tokens(), at = 1, unclear: Token? = none, next = List<Token>()
   while at < passages.size {
     passage = passages[at]
     if tag_in(passage.text) is some(tag) {
@@ -201,15 +202,19 @@ fn whole_line(
         mark,
         index,
       ) {
-    return WholeLine {
-      line: :expression(pointer.expression, start),
-      size: passage_at(written, pointer.place),
-      pointer: pointer.place,
-    }
+    return ended_by(pointer, start, written)
   }
 
   if unclear is some(token) { return WholeLine { line: unclear_wrap(token), size: at } }
   WholeLine { line: :expression(with_whole_aliases(all_tokens, index), start), size: at }
+}
+
+fn ended_by(pointer: Pointer, start: Place, written: [Passage]) -> WholeLine {
+  WholeLine {
+    line: :expression(pointer.expression, start),
+    size: passage_at(written, pointer.place),
+    pointer: pointer.place,
+  }
 }
 
 fn unclear_wrap(token: Token) -> Line {

@@ -5,6 +5,7 @@ import ./aliases { with_whole_aliases }
 import ./comments { Passage, passage_at }
 import ./identifiers { Index }
 import ./parser
+import ./tags { spdx_tag_in }
 import ./tokens { Place, Token }
 
 // The place of a pointer's comma or parenthesis, and the expression before it, with whole aliases.
@@ -22,6 +23,20 @@ pub fn pointer_in(own: [Token], next: [Token], passages: [Passage], index: Index
 
   _ = parser.parse(joined[..at], joined[at].place, index) catch _ { return none }
   Pointer { place: joined[at].place, expression: joined[..at] }
+}
+
+// A pointer that comes before another of SPDX's tags in the same passage. `rest` begins after a
+// tag. One long line may have many of these, so this reads no further than an alias could go.
+pub fn pointer_before_tag(rest: Passage, index: Index) -> Pointer? {
+  tag = try spdx_tag_in(rest.text)
+  count = rest.up_to(tag.start).tokens().size
+  reach = count + index.longest_name + 1
+  nearby = tokens.split(rest.text, rest.place, reach)
+
+  // Near the passage's end, an alias may be wrapped.
+  if nearby.size < reach { return none }
+  pointer = try pointer_in(nearby, [], [rest], index)
+  if pointer.expression.size < count { pointer } else { none }
 }
 
 // The first comma or parenthesis that's between an operand and "see".

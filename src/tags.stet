@@ -14,12 +14,10 @@ pub const plain_tags: List<Text> = ["license", "licence"]
 pub fn tag_in(text: [u8]) -> Tag? {
   if not text.has(':') { return none }
 
-  lower = text.lower_ascii()
-  spdx = spdx_tags.filter_map(tag => find_tag(lower, tag)).min_by(tag => tag.start)
-  plain = plain_tags.filter_map(tag => skip_tag(lower, 0, tag)).first() else return spdx
+  plain = plain_tags.filter_map(tag => skip_tag(text, 0, tag)).first() else return spdx_tag_in(text)
 
   // Some headers have both, as in "License: SPDX-License-Identifier: MIT".
-  both = spdx_tags.filter_map(tag => skip_tag(lower, lower.skip(plain, blank), tag)).first()
+  both = spdx_tags.filter_map(tag => skip_tag(text, text.skip(plain, blank), tag)).first()
   Tag { start: 0, end: both else plain }
 }
 
@@ -44,19 +42,25 @@ pub fn lacks_colon(text: [u8]) -> Bool {
     and spdx_tags.all(tag => skip_tag(text.lower_ascii(), 0, tag) is none)
 }
 
-// Finds the first use of the tag that has a colon.
-fn find_tag(text: [u8], tag: Str) -> Tag? {
+// One long line may have many tags, so this reads no further than the first.
+pub fn spdx_tag_in(text: [u8]) -> Tag? {
   var from = 0
   loop {
-    at = from + try text[from..].find_bytes(tag)
-    if skip_tag(text, at, tag) is some(end) { return Tag { start: at, end } }
-    from = at + tag.size
+    colon = from + try text[from..].find(':')
+    before = text[..colon].trim_end_chars(blank)
+    for tag in spdx_tags {
+      if before.last_items(tag.size).equals_no_case_ascii(tag) {
+        return Tag { start: before.size - tag.size, end: colon + 1 }
+      }
+    }
+
+    from = colon + 1
   }
 }
 
 // Returns the position after the tag and its colon, if they're at this position.
 fn skip_tag(text: [u8], at: Size, tag: Str) -> Size? {
-  if not text[at..].starts_with(tag) { return none }
+  if not text[at..].first_items(tag.size).equals_no_case_ascii(tag) { return none }
   colon = text.skip(at + tag.size, blank)
   if text.get(colon) == ':' { colon + 1 } else { none }
 }

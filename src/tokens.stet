@@ -20,10 +20,10 @@ pub const word_part = ascii_set_where(c => word_start.has(c) or c is '.' | '-' |
 // The punctuation that a word may have in it, and so takes with it at the end of a sentence.
 pub const sentence_end = ascii_set(".:")
 
-// `start` is the place of the text's first byte.
-pub fn split(text: [u8], start: Place) -> List<Token> {
+// `start` is the place of the text's first byte. With a `count`, only that many tokens are read.
+pub fn split(text: [u8], start: Place, count: Int? = none) -> List<Token> {
   var tokens = List<Token>(), at = text.skip(0, blank)
-  while at < text.size {
+  while at < text.size and count != tokens.size {
     end = token_end(text, at)
     spelling = printable(text[at..end])
     place = Place { ..start, column: start.column + at }

@@ -153,3 +153,13 @@ test "an alias isn't cut at its \", see\" when a word of it is taken for a comme
   expect answer_with_alias("# For Ann. TAG BSD, see LICENSE\n# for details.") == "unclear_wrap 2:3"
   expect answer_with_alias("# See it. TAG BSD,\n# see LICENSE for details.") == "unclear_wrap 2:3"
 }
+
+test "the length of a line doesn't change how a tag after \", see\" is read" {
+  more = " or ISC".repeat(each(0..40))
+  header = "// TAG MIT, see TAG Expat{more}\n// or Apache-2.0"
+  expect answer(header) == "MIT"
+
+  var entries = demo_table()
+  entries.aliases.push(Alias { old: "MIT, see SPDX-License-Identifier: Expat", current: "ISC" })
+  expect answer_by(entries, header) == "Apache-2.0 OR ISC"
+}
