@@ -12,6 +12,7 @@ import ./mistakes { Mistake, MistakeKind }
 import ./spelling {
   adds_no_license, are_flags_of, has_licenses_of, has_symbol, is_spelled_at, keeps_licenses,
   name_at, name_end, names_exception, names_license, spaced, starts_license, has_license_at,
+  breaks_off, ends_operand,
 }
 import ./tokens { Place, Symbol, Token, name_of, sentence_end }
 
@@ -37,6 +38,10 @@ pub fn parse(tokens: [Token], start: Place, index: Index) -> Parsed fails Mistak
   claim if succeeds { has_licenses_of(result.expression, tokens, index.entries) }
   claim if succeeds {
     are_flags_of(result.unknowns, tokens, tokens.size, index.entries)
+  }
+
+  claim if succeeds {
+    every at in 0..tokens.size { not breaks_off(tokens, at) }
   }
 
   var parser = Parser { index, tokens, end: tokens.last()?.end() else start }
@@ -223,7 +228,7 @@ fn mistake_at(token: Token, kind: MistakeKind) -> Mistake {
 }
 
 spec fn Parser.is_between_licenses(self) -> Bool {
-  not has_symbol(@tokens, @at - 1, :word) and not has_symbol(@tokens, @at - 1, :with_)
+  not ends_operand(@tokens, @at - 1) and not has_symbol(@tokens, @at - 1, :with_)
 }
 
 // Whether the parts have the licenses in the tokens that were passed since `before`.
@@ -242,6 +247,7 @@ spec fn Parser.follows(self, before: Parser) -> Bool {
     and identical(@index, before.index)
     and before.at <= @at <= @tokens.size
     and (@has_flagged() or not before.has_flagged())
+    and every passed in before.at..@at { not breaks_off(@tokens, passed) }
 }
 
 spec fn Parser.has_flagged(self) -> Bool { are_flags_of(@unknowns, @tokens, @at, @index.entries) }

@@ -5,6 +5,7 @@ import ./aliases { with_whole_aliases }
 import ./comments { Passage, passage_at }
 import ./identifiers { Index }
 import ./parser
+import ./spelling { breaks_off }
 import ./tags { spdx_tag_in }
 import ./tokens { Place, Token }
 
@@ -16,12 +17,9 @@ pub data Pointer { place: Place, expression: List<Token> }
 pub fn pointer_in(own: [Token], next: [Token], passages: [Passage], index: Index) -> Pointer? {
   if not own.any(is_see) and not next.any(is_see) { return none }
 
-  // No expression could go on past the first of these, so a later one needn't be tried.
   joined = with_whole_aliases(own + next.first_items(2), index)
-  at = try first_opening(joined)
+  at = try pointer_start(joined, index)
   if is_before_letter(joined[at + 1], passages) { return none }
-
-  _ = parser.parse(joined[..at], joined[at].place, index) catch _ { return none }
   Pointer { place: joined[at].place, expression: joined[..at] }
 }
 
@@ -39,8 +37,31 @@ pub fn pointer_before_tag(rest: Passage, index: Index) -> Pointer? {
   if pointer.expression.size < count { pointer } else { none }
 }
 
+fn pointer_start(joined: [Token], index: Index) -> Size? {
+  claim if result is some(at) {
+    at + 1 < joined.size and joined[at].symbol is :comma | :open and is_see(joined[at + 1])
+  }
+
+  // A pointer never stands in for a license.
+  claim if result is some(at) {
+    at > 0 and (parser.parse(joined[..at], joined[at].place, index) succeeds)
+  }
+
+  // What's an expression as it stands is never cut short.
+  claim every start: Place {
+    if parser.parse(joined, start, index) succeeds { result is none }
+  }
+
+  // No expression could go on past the first of these, so a later one needn't be tried.
+  at = try first_opening(joined)
+  _ = parser.parse(joined[..at], joined[at].place, index) catch _ { return none }
+  at
+}
+
 // The first comma or parenthesis that's between an operand and "see".
 fn first_opening(joined: [Token]) -> Size? {
+  claim if result is some(at) { breaks_off(joined, at) }
+
   for at in 1..joined.size - 1 {
     follows_operand = joined[at - 1].symbol is :word | :close
     if follows_operand and joined[at].symbol is :comma | :open and is_see(joined[at + 1]) {
@@ -52,7 +73,8 @@ fn first_opening(joined: [Token]) -> Size? {
 }
 
 fn is_see(token: Token) -> Bool {
-  token.text.equals_no_case_ascii("see") or token.text.equals_no_case_ascii("see:")
+  token.symbol is :word
+    and (token.text.equals_no_case_ascii("see") or token.text.equals_no_case_ascii("see:"))
 }
 
 // A token ends at a letter that isn't ASCII, though the word goes on.

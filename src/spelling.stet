@@ -131,6 +131,20 @@ pub spec fn starts_license(tokens: [Token], at: Int) -> Bool {
   starts_name(tokens, at) and not has_symbol(tokens, at - 1, :with_)
 }
 
+// Whether no expression could have this comma or opening parenthesis: it follows an operand, and
+// isn't a comma before AND or OR.
+pub spec fn breaks_off(tokens: [Token], at: Int) -> Bool {
+  ends_operand(tokens, at - 1)
+    and (has_symbol(tokens, at, :open)
+      or (has_symbol(tokens, at, :comma)
+        and not has_symbol(tokens, at + 1, :and_)
+        and not has_symbol(tokens, at + 1, :or_)))
+}
+
+pub spec fn ends_operand(tokens: [Token], at: Int) -> Bool {
+  has_symbol(tokens, at, :word) or has_symbol(tokens, at, :close)
+}
+
 spec fn starts_name(tokens: [Token], at: Int) -> Bool {
   has_symbol(tokens, at, :word) and not has_symbol(tokens, at - 1, :word)
 }
