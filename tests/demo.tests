@@ -2,6 +2,7 @@
 
 import random
 import ../licexpr { File, Problem, mistake_code, normalize }
+import ../src/declarations { Declaration }
 import ../src/identifiers { Alias, Table }
 
 pub fn demo_table() -> Table {
@@ -24,10 +25,9 @@ pub fn demo_table() -> Table {
 }
 
 // Gives the expression and any names that are flagged, or else each mistake with its line and
-// column. In the header, TAG stands for SPDX's tag.
-pub fn answer_by(entries: Table, header: Str) -> Text {
-  text = header.replace("TAG", "SPDX-License-Identifier:")
-  release = normalize([File { header: text.bytes }], entries) catch Problem(problem) {
+// column.
+pub fn answer_for(header: [u8], entries: Table, declared: [Declaration]) -> Text {
+  release = normalize([File { header }], entries, declared) catch Problem(problem) {
     :bad_headers(mistakes) = problem else return problem.text()
     return mistakes
       .map(mistake => "{mistake_code(mistake)} {mistake.place.line}:{mistake.place.column}")
@@ -37,6 +37,15 @@ pub fn answer_by(entries: Table, header: Str) -> Text {
   release.expression + release.unknowns.map(unknown => ", flagging {unknown.name}").join("")
 }
 
+// In a test's header, TAG stands for SPDX's tag.
+pub fn tagged(header: Str) -> Text { header.replace("TAG", "SPDX-License-Identifier:") }
+
+pub fn answer_by(entries: Table, header: Str) -> Text { answer_for(tagged(header), entries, []) }
+
 pub fn answer(header: Str) -> Text { answer_by(demo_table(), header) }
+
+pub fn answer_with_fallback(header: [u8]) -> Text {
+  answer_for(header, demo_table(), [Declaration { pattern: "**".bytes, expression: "MIT".bytes }])
+}
 
 pub fn one_of(edit rng: random.Rng, texts: [Text]) -> Text { texts[rng.below(texts.size)] }

@@ -2,7 +2,7 @@
 
 import ../licexpr { File, Release, normalize }
 import ../src/identifiers { Alias }
-import ./demo { answer, answer_by, demo_table }
+import ./demo { answer, answer_by, answer_with_fallback, demo_table, tagged }
 
 fn release_of(headers: [Text]) -> Release {
   normalize(headers.map(header => File { header: header.bytes }), demo_table())
@@ -162,4 +162,35 @@ test "the length of a line doesn't change how a tag after \", see\" is read" {
   var entries = demo_table()
   entries.aliases.push(Alias { old: "MIT, see SPDX-License-Identifier: Expat", current: "ISC" })
   expect answer_by(entries, header) == "Apache-2.0 OR ISC"
+}
+
+test "an exception, a license or a choice after a pointer is refused, even with a fallback" {
+  (header, place) = each(
+    ("// License: GPL-2.0 (see COPYING) with Classpath exception", "1:35"),
+    ("// License: MIT (see LICENSE-MIT) or Apache-2.0 (see LICENSE-APACHE)", "1:35"),
+    ("// License: MIT (see LICENSE) AND Zlib", "1:31"),
+    ("// License: GPL-2.0 (see COPYING) or later", "1:35"),
+    ("// License: GPL-2.0, see COPYING, with Odd exception", "1:35"),
+    ("// License: GPL-2.0 (see COPYING)\n// WITH Odd-exception", "2:4"),
+    ("// License: GPL-2.0, see the file\n// COPYING, with the Classpath exception", "2:13"),
+    ("// License: MIT\n// (see LICENSE) or ISC", "2:18"),
+    ("// License: MIT\n// (\n// see LICENSE) or ISC", "3:17"),
+    ("// License: MIT, see LICENSE\n// or\n// License: ISC", "2:4"),
+    ("// TAG MIT (see LICENSE)\n// or TAG ISC", "2:4"),
+  )
+  expect answer(header) == "misplaced_pointer {place}"
+  expect answer_with_fallback(tagged(header)) == "misplaced_pointer {place}"
+}
+
+test "other prose after a pointer may have the words and, or and with" {
+  rest = each(
+    ", see the LICENSE and\n// NOTICE files.",
+    " (see the MIT license text)",
+    " (see LICENSE)\n// Use and copy it,\n// with or without changes.",
+    " (see LICENSE)\n//\n// With thanks to Ann.",
+    " (see LICENSE, or\n// NOTICE)",
+    " (see LICENSE and MIT.txt)",
+    ", see the copyright and license: below",
+  )
+  expect answer("// License: MIT{rest}") == "MIT"
 }
