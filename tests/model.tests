@@ -115,29 +115,60 @@ const styles: List<(Text, Text, Text)> = [
   ("%> ", "\n%> ", ""),
 ]
 
-// In half of the lines, this is nothing. Its words may begin an alias, but never finish one.
-fn random_pointer(edit rng: random.Rng) -> Text {
-  if rng.below(2) == 0 { return "" }
-
-  words: List<Text> = [
-    "the", "LICENSE.", "or", "and", "with", "MIT-0", "Classpath", "exception", "(", ")", ", see",
-    "a/b#©",
-  ]
-  one_of(edit rng, [",", ", ", " , ", "(", " (", " ( "])
-    + one_of(edit rng, ["see", "See", "SEE:"])
-    + List.filled_by(rng.below(6), _ => " {one_of(edit rng, words)}").join("")
-}
-
 // Any gap between two words may become a line break.
-fn as_header(phrase: Str, edit rng: random.Rng) -> Text {
-  (opener, line_break, closer) = styles[rng.below(styles.size)]
-  var text = "{opener}Copyright Ann{line_break}SPDX-License-Identifier:"
-  for at, word in "{phrase}{random_pointer(edit rng)}".words().list() {
-    text.add(if at > 0 and rng.below(3) == 0 { line_break } else { " " })
-    text.add(word)
+fn with_breaks(text: Str, edit rng: random.Rng) -> Text {
+  var broken = ""
+  for c in text.chars {
+    broken.push_char(if c == ' ' and rng.below(3) == 0 { '\n' } else { c })
   }
 
-  "{text}{line_break}Redistribution and use are allowed.{closer}\nint main;\n"
+  broken
+}
+
+// Its words may begin an alias, but never finish one. A "^" marks its first misplaced operator.
+fn random_pointer(edit rng: random.Rng) -> Text {
+  choices: List<Text> = [
+    "the", "LICENSE.", "or", "AND", "With", "MIT-0", "Classpath", "exception", "(", ")", ", see",
+    "a/b#©", ",", "—", "Apache License 2.0", "Orçamento", "MIT.txt",
+  ]
+  opener = with_breaks(one_of(edit rng, [",", ", ", " , ", "(", " (", " ( "]), edit rng)
+  prose = List.filled_by(rng.below(8), _ => " {one_of(edit rng, choices)}").join("")
+  var pieces = with_breaks(prose, edit rng).replace("\n", " \n ").split(' ').map(piece => "{piece}")
+  if misplaced_operator(pieces, opener.has('(')) is some(at) { pieces[at] = "^{pieces[at]}" }
+
+  opener + one_of(edit rng, ["see", "See", "SEE:"]) + pieces.join(" ").replace(" \n ", "\n")
+}
+
+// Each piece after a pointer's "see" is a word, a sign or a line break.
+fn misplaced_operator(pieces: [Text], has_parenthesis: Bool) -> Size? {
+  positions = List.filled_by(pieces.size, at => at)
+  matching = positions.find_where(at => {
+    has_parenthesis
+      and pieces[..at + 1].count(piece => piece == ")") > pieces[..at].count(piece => piece == "(")
+  })
+
+  end = matching else pieces.find_where(piece => piece == "," or piece == "\n") else pieces.size
+  positions.find_where(at => {
+    is_first = end < at and not pieces[end..at].join("").bytes.any(byte => byte.is_letter())
+    later = pieces[at + 1..].filter(piece => piece != "\n" and piece != "(")
+    next = later.get(if later.first() == "the" { 1 } else { 0 }) else ""
+    pieces[at] is "or" | "AND" | "With" and (is_first or next is "MIT-0" | "Classpath" | "Apache")
+  })
+}
+
+// Half of these have a pointer, with no misplaced operator.
+fn as_header(phrase: Str, edit rng: random.Rng) -> Text {
+  var pointer = if rng.below(2) == 0 { "" } else { random_pointer(edit rng) }
+  while pointer.has('^') { pointer = random_pointer(edit rng) }
+
+  with_pointer(phrase, pointer, edit rng)
+}
+
+fn with_pointer(phrase: Str, pointer: Str, edit rng: random.Rng) -> Text {
+  (opener, line_break, closer) = styles[rng.below(styles.size)]
+  line = "SPDX-License-Identifier: {with_breaks(phrase, edit rng)}{pointer}"
+  text = "Copyright Ann\n{line}\nRedistribution and use are allowed."
+  "{opener}{text.replace("\n", line_break)}{closer}\nint main;\n"
 }
 
 // Reads only what a release may write: current identifiers, and parentheses around inner groups.
@@ -258,6 +289,25 @@ test "the order of the files doesn't change the expression" (seed: Int) {
     var shuffled = copy project.headers
     rng.shuffle(edit shuffled)
     expect release_of(shuffled).expression == release_of(project.headers).expression
+  }
+}
+
+test "a header is refused just if an operator is misplaced after its pointer" (seed: Int) {
+  var rng = random.new(seed)
+  for _ in 0..20 {
+    phrase = random_phrase(edit rng, 0, 1)
+    pointer = random_pointer(edit rng)
+    (before, after) = with_pointer(phrase.text, pointer, edit rng).cut('^')
+    release = release_of(["{before}{after else ""}"]) catch :bad_headers(found) {
+      rows = before.replace("\r\n", "\n").replace("\r", "\n").split('\n').map(row => Int(row.size))
+      expect after is not none
+      expect found.map(one => ("{one.kind.name}", Int(one.place.line), Int(one.place.column)))
+        == [("misplaced_pointer", rows.size, rows[rows.size - 1] + 1)]
+      continue
+    }
+
+    expect after is none
+    expect truth_of(release.expression) == phrase.truth
   }
 }
 
