@@ -1,11 +1,7 @@
 # Notes
 
 ## Open questions
-- **Should an operator after a pointer be a mistake?** All that follows a pointer is prose, so
-  `MIT (see LICENSE) or ISC` gives `MIT`, and `GPL-2.0 (see COPYING) with Classpath exception` gives
-  `GPL-2.0-only`, with no word about the rest.
-- **Should an "or" after a pointer be an `unclear_choice`?** The prose between the two license lines then
-  begins with "see". So `MIT, see LICENSE`, a line `or`, and a license line for `ISC` give `ISC AND MIT`.
+None.
 
 ## Rules that must always hold
 What applies to a file is the last override that matches it, or else its header, or else, if the
@@ -31,8 +27,9 @@ header's only mistake is `no_license`, the last fallback that matches it.
 12. Every file is in the account once, and the account's expressions together are satisfied by exactly
     the same sets of licenses as the release's.
 13. A header that gives an expression when pointers aren't looked for gives the same one when they are,
-    with the same flags.
+    with the same flags, or else has a `misplaced_pointer`.
 14. A pointer never stands in for a license. A license line that only says where to look is a mistake.
+15. An operator straight after a pointer is never dropped without a word.
 
 ## Other rules
 - A term is one of the parts that the release's expression joins with AND: a license, or a choice. A
@@ -72,7 +69,12 @@ header's only mistake is `no_license`, the last fallback that matches it.
   `, see` in it, there's no pointer, and the license line is a mistake.
 - Tags count in a pointer's prose as they do in any other. SPDX's begins another license line, even on
   the same line, and a `License:` may be a `misplaced_tag`.
-- An expression is never wrapped onto a line that has a tag, though its pointer may be.
+- The search for a `misplaced_pointer` goes on into a comment that comes straight after the pointer's. A
+  closer inside a line comment doesn't stop it, and nor does the `*)` of `(see COPYING*)`. A `License:` in
+  the middle of a line is only a tag to it if that's a `misplaced_tag`, which is reported too.
+- For `misplaced_pointer`, a word is a run of letters, digits and `_`. The known name may be wrapped, and
+  ends as it does for `misplaced_tag`.
+ a line that has a tag, though its pointer may be.
 - A `License:` line that holds prose with no pointer before it is a mistake, even if the header has an
   SPDX line too.
 - Each `License:` that's a `misplaced_tag` is reported, at the start of that word. It has to be a whole
@@ -82,8 +84,8 @@ header's only mistake is `no_license`, the last fallback that matches it.
   first expression to the second tag, even outside a comment. A line that only says "or alternatively"
   counts too. The place is the second tag's start. A mistake that's already in that text stands alone.
 - A line that begins with SPDX's tag and has no colon is a mistake. "Licence" is read as "License".
-- Each license line gives at most one mistake. Unknown identifiers are only reported once there are
-  no mistakes.
+- Each license line gives at most one mistake, and each pointer at most one `misplaced_pointer`. Unknown
+  identifiers are only reported once there are no mistakes.
 - Having no files is an error, and not an empty expression.
 - `(A OR B) WITH X`, a second exception, a listed exception in a license's place and a listed license
   after WITH are all mistakes. Any exception may go with any license.

@@ -175,6 +175,7 @@ func TestLongLines(t *testing.T) {
 func TestManyPointers(t *testing.T) {
 	for _, filler := range []string{
 		", see it", " (see", "\n// , see it", "\n// License: MIT (see it)", " SPDX-License-Identifier: MIT, see it",
+		" and the (", "\n// x or y", " a/*/b",
 	} {
 		header := "// License: MIT, see it" + strings.Repeat(filler, 100_000)
 		expectEqual(t, mustNormalize(t, []File{{"a", []byte(header)}}).Expression, "MIT")

@@ -10,6 +10,10 @@ pub data Passage {
   // It follows the end of a comment, and doesn't begin another.
   is_code: Bool = false,
 
+  // A pointer's prose stops here. That's as for `is_code`, except that no comment ends in
+  // "// see a/*/b" or "(see COPYING*)", and one does at a lone "*)" in a margin of stars.
+  is_past_comment: Bool = false,
+
   // A known mark and a space come before it, so it needs no other mark.
   follows_mark: Bool = false,
 }
@@ -79,7 +83,7 @@ fn split_line(line: [u8], place: Place, edit context: Context) -> List<Passage> 
   closers_from = if is_repeated { margin_end } else { 0 }
   context.margin = copy margin
 
-  var found = List<Passage>(), start = 0
+  var found = List<Passage>(), start = 0, is_in_line_comment = false, follows_stray_closer = false
   while start < line.size {
     (end, next) = find_closer(line, max(start, closers_from)) else (line.size, line.size)
     marked = line[start..end]
@@ -90,6 +94,7 @@ fn split_line(line: [u8], place: Place, edit context: Context) -> List<Passage> 
         text: without_border(marked[text_start..]),
         place: Place { ..place, column: start + text_start + 1 },
         is_code,
+        is_past_comment: (is_code and not follows_stray_closer) or marked.trim() == "*)",
         follows_mark: not marked[..text_start].trim().is_empty()
           and marked[text_start - 1].is_space(),
       })
@@ -98,6 +103,12 @@ fn split_line(line: [u8], place: Place, edit context: Context) -> List<Passage> 
     // Code may open a comment in a way that isn't known here, but not the "}}" after a closer.
     is_tail = is_code and start > 0 and text_start == marked.size
     context.is_closed = next > end or is_line_comment(marked) or is_tail
+    if next > end {
+      is_in_line_comment = is_in_line_comment or is_line_comment(marked)
+      follows_stray_closer =
+        is_in_line_comment or closes_parenthesis(line[start + text_start..next])
+    }
+
     start = line.skip(next, blank)
   }
 
@@ -141,6 +152,8 @@ pub fn Passage.starting_at(self, place: Place) -> Passage {
   Passage { ..self, text: @text[place.column - @place.column..], place }
 }
 
+pub fn Passage.ending_at(self, place: Place) -> Passage { @up_to(place.column - @place.column) }
+
 // The place just after the passage.
 pub fn Passage.end(self) -> Place { Place { ..@place, column: @place.column + @text.size } }
 
@@ -156,7 +169,7 @@ pub fn passage_at(found: [Passage], place: Place) -> Size {
 
 fn Passage.starts_with_word(self) -> Bool { @text.first() is some(first) and word_start.has(first) }
 
-fn Passage.without_mark(self, size: Size) -> Passage {
+pub fn Passage.without_mark(self, size: Size) -> Passage {
   start = size + skip_marks(@text[size..])
   Passage { text: @text[start..], place: Place { ..@place, column: @place.column + start } }
 }
@@ -192,6 +205,11 @@ fn find_closer(line: [u8], from: Size) -> (Size, Size)? {
   }
 
   none
+}
+
+// Whether the text ends with a ")" that matches a "(" of its own.
+fn closes_parenthesis(text: [u8]) -> Bool {
+  text.ends_with(")") and text.count(byte => byte == '(') >= text.count(byte => byte == ')')
 }
 
 fn skip_marks(text: [u8]) -> Size {

@@ -4,6 +4,7 @@ import ./aliases { with_whole_aliases }
 import ./comments { Passage, passage_at }
 import ./identifiers { Index }
 import ./mistakes { Mistake }
+import ./operators { misplaced_operator }
 import ./parser { Parsed }
 import ./pointers { Pointer, pointer_before_tag, pointer_in }
 import ./prose { is_alternatively, misplaced_tags, mistake_at_tag, offers_choice }
@@ -71,12 +72,17 @@ pub fn license_lines(header: [u8], file: Size, index: Index) -> List<Line> {
       // A license line gives one mistake at most, but an unclear wrap is that of a later line.
       whole = whole_line(passages[at..], written[at..], tag.end, marks[at] else [], index)
       if not is_choice or whole.line is :unreadable(_) { found.push(whole.line) }
-      last_gap = Gap {
-        line_end: if whole.size == 0 and whole.pointer is some(end) { end } else { passage.end() },
-        pointer: whole.pointer,
-        prose_start: at + whole.size,
-        mark: marks[at] else mark_before(lead_in, last_gap),
+
+      mark = marks[at] else mark_before(lead_in, last_gap)
+      if whole.pointer is some(pointer)
+          and misplaced_operator(pointer, passages[at..], written[at..], mark, index)
+            is some(mistake) {
+        found.push(:unreadable(mistake))
       }
+
+      pointer = whole.pointer?.place
+      line_end = if whole.size == 0 and pointer is some(end) { end } else { passage.end() }
+      last_gap = Gap { line_end, pointer, prose_start: at + whole.size, mark }
 
       if whole.size == 0 { continue }
     } else if at >= (last_gap?.prose_start else 0) {
@@ -140,7 +146,7 @@ fn own_mark(passage: Passage) -> List<u8>? {
 }
 
 // `size` counts the passages before the prose, which begins at the pointer if there's one.
-type WholeLine { line: Line, size: Size, pointer: Place? = none }
+type WholeLine { line: Line, size: Size, pointer: Pointer? = none }
 
 // Reads from `offset` in the first passage, and goes on to the lines that it was wrapped onto.
 // Stopping too soon could leave behind an exception or a choice, and still parse.
@@ -176,7 +182,7 @@ fn whole_line(
     more = passage.tokens()
     if passage.is_code or not continues(all_tokens, more, index) {
       unclear = possible_rest(all_tokens, passages[at..], mark, index)
-      if not passage.is_code { next = more }
+      if not passage.is_code { next = with_word_below(more, passages[at + 1..]) }
       break
     }
 
@@ -209,11 +215,23 @@ fn whole_line(
   WholeLine { line: :expression(with_whole_aliases(all_tokens, index), start), size: at }
 }
 
+// A pointer's parenthesis may have a line to itself.
+fn with_word_below(take line: List<Token>, later: [Passage]) -> List<Token> {
+  if line is [only]
+      and only.symbol is :open
+      and later.first() is some(below)
+      and not below.is_code {
+    line.append(tokens.split(below.text, below.place, 1))
+  }
+
+  line
+}
+
 fn ended_by(pointer: Pointer, start: Place, written: [Passage]) -> WholeLine {
   WholeLine {
     line: :expression(pointer.expression, start),
     size: passage_at(written, pointer.place),
-    pointer: pointer.place,
+    pointer,
   }
 }
 

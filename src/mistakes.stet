@@ -6,6 +6,7 @@ pub table MistakeKind  | explanation: Str {
   no_license           | "the header has no license line"
   missing_colon        | "expected a colon after SPDX-License-Identifier"
   misplaced_tag        | "this license isn't read in the middle of a line, so give it a line of its own"
+  misplaced_pointer    | "nothing after a pointer is read as part of the license, so put the pointer last"
   unclear_wrap         | "this may be more of the license line above, so join the two, or put a blank line between them"
   unclear_choice       | "the text before this license line may offer a choice, so write one line with OR"
   bad_character        | "this character can't be in a license expression"

@@ -9,8 +9,15 @@ import ./spelling { breaks_off }
 import ./tags { spdx_tag_in }
 import ./tokens { Place, Token }
 
-// The place of a pointer's comma or parenthesis, and the expression before it, with whole aliases.
-pub data Pointer { place: Place, expression: List<Token> }
+pub data Pointer {
+  // The place of its comma or parenthesis.
+  place: Place,
+  has_parenthesis: Bool,
+  see_end: Place,
+
+  // What comes before it, with whole aliases.
+  expression: List<Token>,
+}
 
 // `own` has the tokens of a license line and its wraps. The pointer may be in the `next` line's
 // too, but the expression may not. All of them come from the passages.
@@ -20,7 +27,12 @@ pub fn pointer_in(own: [Token], next: [Token], passages: [Passage], index: Index
   joined = with_whole_aliases(own + next.first_items(2), index)
   at = try pointer_start(joined, index)
   if is_before_letter(joined[at + 1], passages) { return none }
-  Pointer { place: joined[at].place, expression: joined[..at] }
+  Pointer {
+    place: joined[at].place,
+    has_parenthesis: joined[at].symbol is :open,
+    see_end: joined[at + 1].end(),
+    expression: joined[..at],
+  }
 }
 
 // A pointer that comes before another of SPDX's tags in the same passage. `rest` begins after a

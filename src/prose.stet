@@ -7,7 +7,7 @@ import ./mistakes { Mistake, MistakeKind }
 import ./tags { Tag, plain_tags_in }
 import ./tokens { Place, blank, respaced, sentence_end, word_part, word_start }
 
-const before_name = ascii_set_where(c => blank.has(c) or c == '(')
+pub const before_name = ascii_set_where(c => blank.has(c) or c == '(')
 
 // Each "License:" that has a known name after it. It may only tell the file's history, so it's
 // refused and not read.
@@ -26,7 +26,7 @@ pub fn mistake_at_tag(passage: Passage, tag: Tag, kind: MistakeKind) -> Mistake 
 }
 
 // One long line may have many tags, so this reads no further than a name could go.
-fn starts_with_known_name(text: [u8], index: Index) -> Bool {
+pub fn starts_with_known_name(text: [u8], index: Index) -> Bool {
   var end = 0
   for _ in 0..index.longest_name {
     end = text.skip(end, blank) + 1
@@ -69,10 +69,19 @@ pub fn is_alternatively(word: Str) -> Bool {
 
 // The words are in lower case, and have no punctuation.
 fn words_in(text: [u8]) -> List<Text> {
-  var bare = ""
-  for c in text.utf8_lossy().chars {
-    bare.push_char(if unicode.is_letter(c) or c.is_digit() or c == '_' { c } else { ' ' })
+  word_spans(text).map(((start, end)) => text[start..end].utf8_lossy().lower_ascii())
+}
+
+// Where each word starts and ends.
+pub fn word_spans(text: [u8]) -> List<(Size, Size)> {
+  var spans = List<(Size, Size)>(), at = 0
+  while at < text.size {
+    start = at
+    while text.decode_char(at) is some((c, size)) and is_in_word(c) { at += size }
+    if at > start { spans.push((start, at)) } else { at += 1 }
   }
 
-  bare.words().map(word => word.lower_ascii())
+  spans
 }
+
+fn is_in_word(c: Char) -> Bool { unicode.is_letter(c) or c.is_digit() or c == '_' }

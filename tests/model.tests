@@ -149,7 +149,8 @@ fn misplaced_operator(pieces: [Text], has_parenthesis: Bool) -> Size? {
 
   end = matching else pieces.find_where(piece => piece == "," or piece == "\n") else pieces.size
   positions.find_where(at => {
-    is_first = end < at and not pieces[end..at].join("").bytes.any(byte => byte.is_letter())
+    is_first = end < at
+      and not pieces[end..at].join("").bytes.any(byte => byte.is_letter() or byte.is_digit())
     later = pieces[at + 1..].filter(piece => piece != "\n" and piece != "(")
     next = later.get(if later.first() == "the" { 1 } else { 0 }) else ""
     pieces[at] is "or" | "AND" | "With" and (is_first or next is "MIT-0" | "Classpath" | "Apache")

@@ -62,15 +62,8 @@ test "an expression and its pointer may be wrapped" {
   expect answer("// License: MIT{each(" (\n//", "\n// ,", "\n// (", "\n// ,\n//")} see it") == "MIT"
 }
 
-test "all that follows a pointer is prose" {
-  rest = each(
-    "“COPYING” ©))",
-    " LICENSE) or ISC",
-    " LICENSE\n// with Classpath exception",
-    " LICENSE\n// ISC",
-    " LICENSE\nOR ISC",
-    " LICENSE and\nint x;",
-  )
+test "what follows a pointer is prose, or code" {
+  rest = each("“COPYING” ©))", " LICENSE\n// ISC", " LICENSE\nOR ISC", " LICENSE and\nint x;")
   expect answer("// License: MIT (see{rest}") == "MIT"
 }
 
@@ -97,16 +90,17 @@ test "a pointer is part of the prose between two license lines" {
   expect answer("// License: MIT, see LICENSE. Alternatively:\n// License: ISC")
     == "unclear_choice 2:4"
   expect answer("// TAG MIT\n// or Expat, see LICENSE\n// TAG ISC") == "ISC AND MIT"
-  expect answer("// TAG MIT, see LICENSE\n// or\n// TAG ISC") == "ISC AND MIT"
+  expect answer("// TAG MIT, see LICENSE\n// or\n// TAG ISC") == "misplaced_pointer 2:4"
 
-  wrapped = each("or Expat (see it, or alternatively", "or alternatively, see below")
+  wrapped = each("or Expat (see it or alternatively", "or alternatively, see below")
   expect answer("// TAG MIT\n// {wrapped}\n// TAG ISC") == "unclear_choice 3:4"
 }
 
 test "a known license after a License: in a pointer is located" {
   expect answer("// TAG MIT, see it. License: ISC") == "misplaced_tag 1:42"
   expect answer("// TAG MIT,\n// see License: ISC") == "misplaced_tag 2:8"
-  expect answer("// TAG MIT or\n// MIT, see it, and\n// X-License: ISC") == "misplaced_tag 3:6"
+  expect answer("// TAG MIT or\n// MIT, see it, and\n// X-License: ISC")
+    == "misplaced_pointer 2:17, misplaced_tag 3:6"
   expect answer("// TAG MIT, see alternatively License: ISC\n// TAG ISC") == "misplaced_tag 1:52"
   expect answer("// TAG MIT, see the license: MIT.txt") == "MIT"
 }
@@ -123,7 +117,8 @@ test "a pointer doesn't hide a tag that has no colon" {
 }
 
 test "a pointer may begin the comment's next line" {
-  expect answer("// License: Vim\n// (see LICENSE or MIT)") == "Vim, flagging Vim"
+  expect answer("// License: Vim\n// (see LICENSE or NOTICE)") == "Vim, flagging Vim"
+  expect answer("// License: Vim\n// (see LICENSE or MIT)") == "misplaced_pointer 2:17"
   expect answer("// License: MIT\n, see LICENSE or ISC") == "unclear_wrap 2:1"
 }
 
@@ -131,7 +126,8 @@ test "a pointer may be wrapped onto a line that has a tag, though an expression 
   mark = each("//", "C")
   expect answer("{mark} TAG MIT,\n{mark} see it. TAG ISC") == "ISC AND MIT"
   expect answer("{mark} TAG MIT\n{mark} , see it. TAG ISC") == "ISC AND MIT"
-  expect answer("// TAG MIT\n// (see it, or alternatively TAG ISC") == "unclear_choice 2:30"
+  expect answer("// TAG MIT\n// (see it or alternatively TAG ISC") == "unclear_choice 2:29"
+  expect answer("// TAG MIT\n// (see it, or alternatively TAG ISC") == "misplaced_pointer 2:13"
   expect answer("C TAG MIT\nC , see it. TAG ISC\nC\nC or\nC TAG MIT") == "unclear_choice 5:3"
   expect answer("// TAG MIT,\nsee it. TAG ISC") == "bad_comma 1:33"
   expect answer("// TAG MIT\n// or Expat, see it. TAG ISC") == "unclear_wrap 2:4"
@@ -177,6 +173,8 @@ test "an exception, a license or a choice after a pointer is refused, even with 
     ("// License: MIT\n// (\n// see LICENSE) or ISC", "3:17"),
     ("// License: MIT, see LICENSE\n// or\n// License: ISC", "2:4"),
     ("// TAG MIT (see LICENSE)\n// or TAG ISC", "2:4"),
+    ("// License: MIT (see LICENSE) or ISC", "1:31"),
+    ("// License: MIT (see LICENSE\n// with Classpath exception", "2:4"),
   )
   expect answer(header) == "misplaced_pointer {place}"
   expect answer_with_fallback(tagged(header)) == "misplaced_pointer {place}"
@@ -193,4 +191,37 @@ test "other prose after a pointer may have the words and, or and with" {
     ", see the copyright and license: below",
   )
   expect answer("// License: MIT{rest}") == "MIT"
+}
+
+test "an operator after a pointer is refused before a tag, and the search stops at that tag" {
+  expect answer("// License: MIT, see it or (TAG ISC") == "misplaced_pointer 1:25"
+  expect answer("C TAG MIT, see it or\nC {each("TAG", "License:")} ISC") == "misplaced_pointer 1:40"
+  expect answer("C TAG MIT, see it\nC License: ISC or MIT") == "MIT"
+  expect answer("// License: MIT, see it or License: ISC")
+    == "misplaced_pointer 1:25, misplaced_tag 1:28"
+  expect answer("// License: MIT, see it. License: ISC or MIT") == "misplaced_tag 1:26"
+  expect answer("// License: MIT (see the license: it) or Foo") == "misplaced_pointer 1:39"
+}
+
+test "the search for an operator stops just where the comment really ends" {
+  expect answer("/* License: MIT (see it) */{each(" ", "\n")}or ISC") == "MIT"
+  expect answer("(* License: MIT (see it) *) or ISC") == "MIT"
+  expect answer("(*\n * License: MIT (see it)\n *)\nwith x do") == "MIT"
+  expect answer("/* License: MIT (see it) */\n/* or Foo */") == "misplaced_pointer 2:4"
+  expect answer("/* License: MIT (see COPYING*) or Foo */") == "misplaced_pointer 1:32"
+  expect answer("// License: MIT (see a/*/b) or Foo") == "misplaced_pointer 1:29"
+}
+
+test "a guess at a comment mark hides no operator after a pointer" {
+  expect answer("C TAG Apache-2.0, see it\nCWITH Odd") == "misplaced_pointer 2:2"
+  expect answer("A file. TAG MIT (see it)\nand Foo") == "misplaced_pointer 2:1"
+  expect answer("// ISC code. TAG MIT, see it or\n// ISC") == "misplaced_pointer 1:51"
+  expect answer("// F. Ode, TAG MIT (see it)\n// For Ann.") == "MIT"
+}
+
+test "an alias after a pointer's operator may begin with \"The\"" {
+  var entries = demo_table()
+  entries.aliases.push(Alias { old: "The Consortium License", current: "ISC" })
+  expect answer_by(entries, "# License: MIT, see it or the Consortium license")
+    == "misplaced_pointer 1:24"
 }
