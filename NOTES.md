@@ -30,6 +30,7 @@ header's only mistake is `no_license`, the last fallback that matches it.
     with the same flags, or else has a `misplaced_pointer`.
 14. A pointer never stands in for a license. A license line that only says where to look is a mistake.
 15. An operator straight after a pointer is never dropped without a word.
+16. No kind of space lets a fallback or another license line hide a license.
 
 ## Other rules
 - A term is one of the parts that the release's expression joins with AND: a license, or a choice. A
@@ -84,6 +85,8 @@ header's only mistake is `no_license`, the last fallback that matches it.
   first expression to the second tag, even outside a comment. A line that only says "or alternatively"
   counts too. The place is the second tag's start. A mistake that's already in that text stands alone.
 - A line that begins with SPDX's tag and has no colon is a mistake. "Licence" is read as "License".
+- A tag may have spaces before its colon, even at the end of a line. There ` ::` is a border, and no colon.
+- An odd space only counts as a plain one if it's in UTF-8, and not in a pattern, a file's name or the table.
 - Each license line gives at most one mistake, and each pointer at most one `misplaced_pointer`. Unknown
   identifiers are only reported once there are no mistakes.
 - Having no files is an error, and not an empty expression.

@@ -1,11 +1,15 @@
 // Strips comment marks. The file's language isn't known, so this knows the marks of most of them.
 
+import ./tags { awaits_colon }
 import ./tokens { Place, Token, blank, word_part, word_start }
 
 // A line, or the part of one up to the end of a comment, without the marks around it.
 pub data Passage {
   text: [u8],
   place: Place,
+
+  // The text as it was first found, with any border on its right.
+  bordered: [u8] = [],
 
   // It follows the end of a comment, and doesn't begin another.
   is_code: Bool = false,
@@ -93,6 +97,7 @@ fn split_line(line: [u8], place: Place, edit context: Context) -> List<Passage> 
       found.push(Passage {
         text: without_border(marked[text_start..]),
         place: Place { ..place, column: start + text_start + 1 },
+        bordered: marked[text_start..],
         is_code,
         is_past_comment: (is_code and not follows_stray_closer) or marked.trim() == "*)",
         follows_mark: not marked[..text_start].trim().is_empty()
@@ -131,6 +136,12 @@ pub fn Passage.lead(self) -> List<u8> {
 
 // The passage as it would be if its lead were a comment mark.
 pub fn Passage.without_lead(self) -> Passage { @without_mark(@lead_size()) }
+
+// The same, for a whole passage. In "C License :", only this shows that the colon is no border.
+pub fn Passage.without_own_mark(self) -> Passage {
+  rest = @without_lead()
+  Passage { ..rest, text: without_border(@bordered[@text.size - rest.text.size..]) }
+}
 
 // Removes a lead of signs, or else `own_mark`, even if that's joined to a word as in "CWITH".
 pub fn Passage.without_odd_mark(self, own_mark: [u8]) -> Passage {
@@ -229,9 +240,12 @@ fn word_mark_size(text: [u8]) -> Size? {
 }
 
 // Removes the right side of a box that's drawn around a comment. Marks that touch the last word
-// stay, so that "GPL-2.*" is a mistake and not a license.
+// stay, so that "GPL-2.*" is a mistake and not a license. So does the colon of "License :".
 fn without_border(text: [u8]) -> [u8] {
   last_word_end = (text.find_last_where(byte => not marks.has(byte)) else return []) + 1
-  gap = text[last_word_end..].find_where(byte => byte.is_space()) else return text
-  text[..last_word_end + gap]
+  next = text.skip(last_word_end, blank)
+  has_tag_colon = text.skip(next, ":") == next + 1 and awaits_colon(text[..last_word_end])
+  end = if has_tag_colon { next + 1 } else { last_word_end }
+  gap = text[end..].find_where(byte => byte.is_space()) else return text
+  text[..end + gap]
 }

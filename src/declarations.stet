@@ -85,7 +85,8 @@ fn read_rule(declaration: Declaration, at: Size, index: Index) -> Rule fails Mis
 // The declaration's expression, in the form that a header's license lines have.
 fn declared_line(declaration: Declaration, at: Size, index: Index) -> Line {
   start = start_of(at)
-  :expression(with_whole_aliases(tokens.split(declaration.expression, start), index), start)
+  written = tokens.split(tokens.with_plain_spaces(declaration.expression), start)
+  :expression(with_whole_aliases(written, index), start)
 }
 
 fn start_of(at: Size) -> Place { Place { source: :declaration(at), line: 1, column: 1 } }

@@ -99,7 +99,7 @@ test "a star that touches a parenthesis closes a comment, so the expression is r
 }
 
 test "what may be the rest of an expression, behind another mark or none, is a mistake" {
-  (first, next) = each(("! ", "\nZ     "), ("# ", "\n"), ("# ", "\n#\u{a0}"), ("#* ", "\n"))
+  (first, next) = each(("! ", "\nZ     "), ("# ", "\n"), ("# ", "\n#\u{200b}"), ("#* ", "\n"))
   rest = each("WITH X", "with Classpath exception", "or (B and C)", ", and Apache")
   expect mistakes_in("{first}License: A{next}{rest}") == [(:unclear_wrap, 2, next.size)]
   expect mistakes_in("{first}License: A with X{next}exception or B")

@@ -47,7 +47,8 @@ type Gap {
 
 pub fn license_lines(header: [u8], file: Size, index: Index) -> List<Line> {
   var found = List<Line>(), last_gap: Gap? = none
-  var written = comments.passages(header, file)
+  text = tokens.with_plain_spaces(header)
+  var written = comments.passages(text, file)
   marks = written.map(passage => own_mark(passage))
   var passages = without_own_marks(written, marks), at = 0
   while at < passages.size {
@@ -60,7 +61,7 @@ pub fn license_lines(header: [u8], file: Size, index: Index) -> List<Line> {
       written[at] = passages[at]
       continue
     } else if tag_in(passage.text) is some(tag) {
-      lead_in = written[at].up_to(written[at].text.size - passage.text.size + tag.start)
+      lead_in = written[at].ending_at(passage.up_to(tag.start).end())
       refuse_misplaced_tags(edit found, lead_in, index)
 
       is_choice = last_gap is some(gap)
@@ -134,7 +135,7 @@ fn without_own_marks(take passages: List<Passage>, marks: [List<u8>?]) -> List<P
 
   passages.map(passage => {
     is_marked = own_marks.has(passage.lead()) and tag_in(passage.text) is none
-    if is_marked { passage.without_lead() } else { passage }
+    if is_marked { passage.without_own_mark() } else { passage }
   })
 }
 

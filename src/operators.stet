@@ -33,7 +33,7 @@ pub fn misplaced_operator(
     is_stripped = passages[at].place != prose.place
     marked.push(prose)
     unmarked.push(
-      if is_stripped { passages[at].ending_at(end) } else { without_own_mark(prose, mark) }
+      if is_stripped { passages[at].ending_at(end) } else { without_likely_mark(prose, mark) }
     )
     if passages[at].text.is_empty() { break }
   }
@@ -53,7 +53,7 @@ fn next_tag(passage: Passage, index: Index) -> Place? {
 }
 
 // Behind a known mark, no other is glued to a word, so "// For" doesn't have an "or".
-fn without_own_mark(prose: Passage, mark: [u8]) -> Passage {
+fn without_likely_mark(prose: Passage, mark: [u8]) -> Passage {
   is_marked = prose.starts_with_mark(mark) and (not prose.follows_mark or prose.lead() == mark)
   if is_marked { prose.without_mark(mark.size) } else { prose }
 }

@@ -42,6 +42,12 @@ pub fn lacks_colon(text: [u8]) -> Bool {
     and spdx_tags.all(tag => skip_tag(text.lower_ascii(), 0, tag) is none)
 }
 
+// Whether a colon after this text would make it a license line.
+pub fn awaits_colon(text: [u8]) -> Bool {
+  plain_tags.any(tag => text.equals_no_case_ascii(tag))
+    or spdx_tags.any(tag => text.last_items(tag.size).equals_no_case_ascii(tag))
+}
+
 // One long line may have many tags, so this reads no further than the first.
 pub fn spdx_tag_in(text: [u8]) -> Tag? {
   var from = 0

@@ -1,5 +1,7 @@
 // Splits the text of an expression into words and punctuation.
 
+import unicode
+
 // Where something is. Lines and columns count from 1, and a column counts bytes.
 pub data Place { source: Source, line: Size, column: Size }
 
@@ -19,6 +21,22 @@ pub const word_part = ascii_set_where(c => word_start.has(c) or c is '.' | '-' |
 
 // The punctuation that a word may have in it, and so takes with it at the end of a sentence.
 pub const sentence_end = ascii_set(".:")
+
+// Each byte of each of Unicode's space separators becomes a plain space, so that no column moves.
+pub fn with_plain_spaces(text: [u8]) -> List<u8> {
+  var plain = copy text
+  if text.is_ascii() { return plain }
+
+  for at, byte in text {
+    if byte >= 0xc0
+        and text.decode_char(at) is some((c, size))
+        and unicode.category(c) is :space_separator {
+      for inside in at..at + size { plain[inside] = ' ' }
+    }
+  }
+
+  plain
+}
 
 // `start` is the place of the text's first byte. With a `count`, only that many tokens are read.
 pub fn split(text: [u8], start: Place, count: Int? = none) -> List<Token> {

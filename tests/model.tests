@@ -340,6 +340,7 @@ test "no missing, glued or foreign mark changes what a wrapped expression means"
     ("# ", ""),
     ("-- ", "    "),
     ("// ", "//\u{a0}"),
+    ("// ", "//\u{200b}"),
     ("# ", "⍝ "),
     ("C", "C"),
     ("C ", "c"),

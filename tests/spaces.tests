@@ -77,7 +77,10 @@ test "a header says the same with a space before each tag's colon" (seed: Int) {
   var rng = random.new(seed)
   for _ in 0..30 {
     header = random_header(edit rng)
-    spaced = header.replace(":", one_of(edit rng, [" :", "\t :"]))
+    colon = one_of(edit rng, [" :", "\t :"])
+
+    // In the middle of a line, "License:" may be prose. prose.tests draws those with a space.
+    spaced = header.replace(":", colon).replace("Ann. License{colon}", "Ann. License:")
     expect answer_without_columns(spaced) == answer_without_columns(header)
   }
 }
