@@ -1,8 +1,10 @@
 package main
 
 import (
+	"encoding/binary"
 	"os"
 	"path/filepath"
+	"slices"
 	"strings"
 	"testing"
 )
@@ -121,13 +123,17 @@ declaration 2: unused, since it applied to no file
 `)
 }
 
-func declaring(t *testing.T, text string) (path string) {
+func saved(t *testing.T, name string, contents []byte) (path string) {
 	t.Helper()
-	path = filepath.Join(t.TempDir(), "declarations.json")
-	if err := os.WriteFile(path, []byte(text), 0o600); err != nil {
+	path = filepath.Join(t.TempDir(), name)
+	if err := os.WriteFile(path, contents, 0o600); err != nil {
 		t.Fatal(err)
 	}
 	return path
+}
+
+func declaring(t *testing.T, text string) (path string) {
+	return saved(t, "declarations.json", []byte(text))
 }
 
 func TestUnknownIdentifierInADeclaration(t *testing.T) {
@@ -153,5 +159,39 @@ func TestNoPartOfADeclarationIsDropped(t *testing.T) {
 	} {
 		path := declaring(t, text)
 		expectRun(t, "-table table.json -declare "+path+" good/core.rs", 1, "", path+": "+message+"\n")
+	}
+}
+
+// wideForms gives the text in UTF-16 and UTF-32, in both byte orders. It has nothing above U+FFFF.
+func wideForms(text string) (forms [][]byte) {
+	for _, width := range []int{2, 4} {
+		var little, big []byte
+		for _, r := range text {
+			unit := binary.LittleEndian.AppendUint32(nil, uint32(r))[:width]
+			little = append(little, unit...)
+			slices.Reverse(unit)
+			big = append(big, unit...)
+		}
+		forms = append(forms, little, big)
+	}
+	return forms
+}
+
+func TestWideFiles(t *testing.T) {
+	fallback := "-table table.json -declare " + declaring(t, `[{"pattern": "**", "license": "MIT"}]`)
+	override := "-table table.json -declare " + declaring(t, `[{"pattern": "**", "license": "ISC", "override": true}]`)
+	message := "the header is in UTF-16 or UTF-32, so save it as UTF-8"
+	for _, text := range []string{
+		"# SPDX-License-Identifier: GPL-2.0", "\ufeff# SPDX-License-Identifier: GPL-2.0\r\n",
+		"# License: GPL-2.0", "\ufeff# License: GPL-2.0\r\n",
+		// Each Gurmukhi letter has the byte of a line break.
+		"\ufeff# " + strings.Repeat("ਊਠ ", 40) + "\n# License: GPL-2.0",
+	} {
+		for _, form := range wideForms(text) {
+			path := saved(t, "a.ps1", form)
+			expectRun(t, fallback+" "+path, 1, "", path+":1:1: "+message+"\n")
+			expectRun(t, override+" "+path, 0, "ISC\n\nISC\n  "+path+"\n",
+				path+": overridden by declaration 1; its header gave bad_encoding at "+path+":1:1 ("+message+")\n")
+		}
 	}
 }
