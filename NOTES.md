@@ -30,7 +30,7 @@ header's only mistake is `no_license`, the last fallback that matches it.
     with the same flags, or else has a `misplaced_pointer`.
 14. A pointer never stands in for a license. A license line that only says where to look is a mistake.
 15. An operator straight after a pointer is never dropped without a word.
-16. No kind of space lets a fallback or another license line hide a license.
+16. Neither the kind of space nor a wide encoding lets a fallback or another license line hide a license.
 
 ## Other rules
 - A term is one of the parts that the release's expression joins with AND: a license, or a choice. A
@@ -87,6 +87,9 @@ header's only mistake is `no_license`, the last fallback that matches it.
 - A line that begins with SPDX's tag and has no colon is a mistake. "Licence" is read as "License".
 - A tag may have spaces before its colon, even at the end of a line. There ` ::` is a border, and no colon.
 - An odd space only counts as a plain one if it's in UTF-8, and not in a pattern, a file's name or the table.
+- For `bad_encoding`, a wide `License:` counts wherever it's a whole word, and SPDX's tag needs no colon at
+  the start of a wide file's line. A tag may start at any byte, in either order, even in a narrow file that
+  has license lines.
 - Each license line gives at most one mistake, and each pointer at most one `misplaced_pointer`. Unknown
   identifiers are only reported once there are no mistakes.
 - Having no files is an error, and not an empty expression.
@@ -108,7 +111,8 @@ header's only mistake is `no_license`, the last fallback that matches it.
   `NOASSERTION` are unknown unless the table lists them.
 - Operands are written shortest first and then alphabetically, with each inner group in parentheses.
 - The command release-license takes a file's header to be its first 30 lines, and any more up to a
-  blank one. It exits with 3 if it printed an expression but met an unknown identifier.
+  blank one, or all of a file that begins with a wide byte order mark.
+  It exits with 3 if it printed an expression but met an unknown identifier.
   It refuses a file of declarations or a table file that has an unknown key, gives a key two values, or
   has more text at its end.
 - Whenever the command prints an expression, it notes each overridden file and then each unused

@@ -9,7 +9,8 @@ import (
 	"strings"
 )
 
-// A File is the text at the top of a source file, with its comment marks. It needn't be UTF-8.
+// A File is the text at the top of a source file, with its comment marks. It needn't be UTF-8,
+// but a tag in UTF-16 or UTF-32 is the mistake "bad_encoding".
 type File struct {
 	Name   string
 	Header []byte

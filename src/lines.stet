@@ -2,6 +2,7 @@
 
 import ./aliases { with_whole_aliases }
 import ./comments { Passage, passage_at }
+import ./encodings { has_wide_tag }
 import ./identifiers { Index }
 import ./mistakes { Mistake }
 import ./operators { misplaced_operator }
@@ -46,6 +47,11 @@ type Gap {
 }
 
 pub fn license_lines(header: [u8], file: Size, index: Index) -> List<Line> {
+  if has_wide_tag(header) {
+    place = Place { source: :file(file), line: 1, column: 1 }
+    return [:unreadable(Mistake { kind: :bad_encoding, place })]
+  }
+
   var found = List<Line>(), last_gap: Gap? = none
   text = tokens.with_plain_spaces(header)
   var written = comments.passages(text, file)

@@ -4,6 +4,7 @@ import ./tokens { Place }
 
 pub table MistakeKind  | explanation: Str {
   no_license           | "the header has no license line"
+  bad_encoding         | "the header is in UTF-16 or UTF-32, so save it as UTF-8"
   missing_colon        | "expected a colon after SPDX-License-Identifier"
   misplaced_tag        | "this license isn't read in the middle of a line, so give it a line of its own"
   misplaced_pointer    | "nothing after a pointer is read as part of the license, so put the pointer last"

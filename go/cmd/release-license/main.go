@@ -151,6 +151,13 @@ func checkKeys(value json.RawMessage, ignoreCase bool) error {
 
 // headerOf only stops at a blank line, so that it never cuts a wrapped expression in two.
 func headerOf(source []byte, lines int) []byte {
+	// In UTF-16 and UTF-32, bytes that look like a blank line may be parts of letters.
+	for _, mark := range []string{"\xff\xfe", "\xfe\xff", "\x00\x00\xfe\xff"} {
+		if bytes.HasPrefix(source, []byte(mark)) {
+			return source
+		}
+	}
+
 	var header []byte
 	for i, line := range bytes.SplitAfter(source, []byte("\n")) {
 		if i >= lines && len(bytes.TrimSpace(line)) == 0 {
