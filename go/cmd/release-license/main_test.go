@@ -195,3 +195,26 @@ func TestWideFiles(t *testing.T) {
 		}
 	}
 }
+
+func TestTableKeyInTwoCases(t *testing.T) {
+	for text, key := range map[string]string{
+		`{"licenses":["MIT","BSD-3-Clause"],"aliases":{"BSD":"BSD-3-Clause"},"Aliases":{"BSD":"MIT"}}`: "aliases",
+		`{"licenses":["MIT"],"Licenses":["ISC"]}`:                                                      "licenses",
+	} {
+		path := saved(t, "table.json", []byte(text))
+		expectRun(t, "-table "+path+" good/core.rs", 1, "", path+`: the key "`+key+"\" has two values\n")
+	}
+}
+
+func TestAliasInTwoCases(t *testing.T) {
+	table := saved(t, "table.json", []byte(`{"licenses":["MIT","ISC"],"aliases":{"Expat":"MIT","expat":"MIT"}}`))
+	path := saved(t, "a.c", []byte("// License: Expat"))
+	expectRun(t, "-table "+table+" "+path, 0, "MIT\n\nMIT\n  "+path+"\n", "")
+}
+
+func TestOptionGivenTwice(t *testing.T) {
+	args := "-table table.json -declare declarations.json "
+	expectRun(t, args+"-declare declarations.json old/b.c", 2, "", "-declare may only be given once\n")
+	expectRun(t, args+"--declare= old/b.c", 2, "", "-declare may only be given once\n")
+	expectRun(t, args+"-table table.json old/b.c", 2, "", "-table may only be given once\n")
+}
