@@ -2,11 +2,17 @@ package main
 
 import (
 	"encoding/binary"
+	"fmt"
 	"os"
 	"path/filepath"
+	"reflect"
+	"regexp"
 	"slices"
 	"strings"
 	"testing"
+	"unicode"
+
+	"licexpr"
 )
 
 func TestMain(m *testing.M) {
@@ -217,4 +223,47 @@ func TestOptionGivenTwice(t *testing.T) {
 	expectRun(t, args+"-declare declarations.json old/b.c", 2, "", "-declare may only be given once\n")
 	expectRun(t, args+"--declare= old/b.c", 2, "", "-declare may only be given once\n")
 	expectRun(t, args+"-table table.json old/b.c", 2, "", "-table may only be given once\n")
+}
+
+// otherCases changes each letter in turn to each of its other cases. Those of "s" include "ſ".
+func otherCases(key string) (keys []string) {
+	for i, letter := range key {
+		for other := unicode.SimpleFold(letter); other != letter; other = unicode.SimpleFold(other) {
+			keys = append(keys, key[:i]+string(other)+key[i+1:])
+		}
+	}
+	return keys
+}
+
+func TestNoFieldTakesTwoValuesInAnySpelling(t *testing.T) {
+	values := map[reflect.Kind]string{
+		reflect.Slice: `["A"]`, reflect.Map: `{"A": "B"}`, reflect.String: `"A"`, reflect.Bool: "true",
+	}
+	for _, file := range []struct {
+		record       reflect.Type
+		format, args string
+	}{
+		{reflect.TypeFor[licexpr.Table](), "{%q: %s, %q: null}", "-table "},
+		{reflect.TypeFor[licexpr.Declaration](), "[{%q: %s, %q: null}]", "-table table.json -declare "},
+	} {
+		for _, field := range reflect.VisibleFields(file.record) {
+			key := field.Tag.Get("json")
+			for _, other := range otherCases(key) {
+				path := saved(t, "a.json", fmt.Appendf(nil, file.format, key, values[field.Type.Kind()], other))
+				expectRun(t, file.args+path+" good/core.rs", 1, "", fmt.Sprintf("%s: the key %q has two values\n", path, key))
+			}
+		}
+	}
+}
+
+func TestNoOptionTakesTwoFiles(t *testing.T) {
+	var help strings.Builder
+	run([]string{"-help"}, &help, &help)
+	options := regexp.MustCompile(`(?m)^  (-\S+) file$`).FindAllStringSubmatch(help.String(), -1)
+	if len(options) < 2 {
+		t.Fatalf("got %q from:\n%s", options, &help)
+	}
+	for _, option := range options {
+		expectRun(t, fmt.Sprintf("%[1]s a %[1]s b c", option[1]), 2, "", option[1]+" may only be given once\n")
+	}
 }
