@@ -114,6 +114,7 @@ header's only mistake is `no_license`, the last fallback that matches it.
   blank one, or all of a file that begins with a wide byte order mark.
   It exits with 3 if it printed an expression but met an unknown identifier.
   It refuses a file of declarations or a table file that has an unknown key, gives a key two values, or
-  has more text at its end.
+  has more text at its end. A key's case is ignored, unless it's an alias. Giving `-declare` or `-table`
+  twice is wrong use, and exits with 2.
 - Whenever the command prints an expression, it notes each overridden file and then each unused
   declaration on standard error, after any unknown identifiers. Neither changes its exit status.

@@ -22,22 +22,43 @@ func main() {
 	os.Exit(run(os.Args[1:], os.Stdout, os.Stderr))
 }
 
+// A fileOption counts its uses, since a second one would drop the first one's file.
+type fileOption struct {
+	path string
+	uses int
+}
+
+func (option *fileOption) set(path string) error {
+	option.path = path
+	option.uses++
+	return nil
+}
+
 func run(args []string, stdout, stderr io.Writer) int {
 	flags := flag.NewFlagSet("release-license", flag.ContinueOnError)
 	flags.SetOutput(stderr)
-	tablePath := flags.String("table", "", "a JSON `file` of licenses, exceptions and aliases")
-	declarePath := flags.String("declare", "", "a JSON `file` that declares licenses for patterns of names")
+	var table, declare fileOption
+	flags.Func("table", "a JSON `file` of licenses, exceptions and aliases", table.set)
+	flags.Func("declare", "a JSON `file` that declares licenses for patterns of names", declare.set)
 	listFiles := flags.Bool("files", false, "end the report with what applies to each file")
 	lines := flags.Int("lines", 30, "a header ends at the first blank line after this many lines")
 	if flags.Parse(args) != nil {
 		return 2
 	}
-	if *tablePath == "" || flags.NArg() == 0 || *lines < 0 {
+	if table.uses > 1 {
+		fmt.Fprintln(stderr, "-table may only be given once")
+		return 2
+	}
+	if declare.uses > 1 {
+		fmt.Fprintln(stderr, "-declare may only be given once")
+		return 2
+	}
+	if table.path == "" || flags.NArg() == 0 || *lines < 0 {
 		fmt.Fprintln(stderr, "usage: release-license -table table.json [-declare declarations.json] [-files] [-lines N] FILE...")
 		return 2
 	}
 
-	release, err := releaseOf(flags.Args(), *tablePath, *declarePath, *lines)
+	release, err := releaseOf(flags.Args(), table.path, declare.path, *lines)
 	if err == nil {
 		_, err = io.WriteString(stdout, report(release, *listFiles))
 	}
@@ -100,19 +121,19 @@ func readJSON(path, noun string, into any) error {
 	if !json.Valid(text) {
 		return fmt.Errorf("%s: there's more text after the %s", path, noun)
 	}
-	if err := checkKeys(text, false); err != nil {
+	if err := checkKeys(text, true); err != nil {
 		return fmt.Errorf("%s: %w", path, err)
 	}
 	return nil
 }
 
 // checkKeys refuses an object that gives a key two values, since decoding keeps only the last.
+// It ignores the case of a table's keys and a declaration's, as decoding does, but not an alias's.
 func checkKeys(value json.RawMessage, ignoreCase bool) error {
 	var items []json.RawMessage
 	if json.Unmarshal(value, &items) == nil {
-		// An object in a list is a declaration, where "License" is decoded as "license" is.
 		for _, item := range items {
-			if err := checkKeys(item, true); err != nil {
+			if err := checkKeys(item, ignoreCase); err != nil {
 				return err
 			}
 		}
@@ -132,7 +153,7 @@ func checkKeys(value json.RawMessage, ignoreCase bool) error {
 		}
 		key := token.(string)
 		if ignoreCase {
-			key = strings.ToLower(key)
+			key = strings.ToLower(strings.ToUpper(key)) // To the decoder, even "ſ" is "s".
 		}
 		var member json.RawMessage
 		if err := decoder.Decode(&member); err != nil {
