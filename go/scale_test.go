@@ -3,6 +3,7 @@ package licexpr
 import (
 	"errors"
 	"fmt"
+	"slices"
 	"strings"
 	"testing"
 	"time"
@@ -26,7 +27,12 @@ func filesSaying(expressions ...string) []File {
 }
 
 // No call here should take more than a few seconds, so the time limit allows for a slow machine.
-func mustNormalize(t *testing.T, files []File, declarations ...Declaration) (release *Release) {
+func mustNormalize(t *testing.T, files []File, declarations ...Declaration) *Release {
+	t.Helper()
+	return normalizeWithin(t, 40*time.Second, files, table, declarations...)
+}
+
+func normalizeWithin(t *testing.T, limit time.Duration, files []File, table Table, declarations ...Declaration) (release *Release) {
 	t.Helper()
 	var err error
 	done := make(chan struct{})
@@ -37,7 +43,7 @@ func mustNormalize(t *testing.T, files []File, declarations ...Declaration) (rel
 
 	select {
 	case <-done:
-	case <-time.After(40 * time.Second):
+	case <-time.After(limit):
 		t.Fatal("the call has stalled")
 	}
 	if err != nil {
@@ -218,4 +224,21 @@ func TestPatternWithManyStars(t *testing.T) {
 	files := []File{{strings.Repeat("a", 20_000), nil}}
 	release := mustNormalize(t, files, fallback("**", "MIT"), fallback(strings.Repeat("*a", 3_000)+"b", "Foo"))
 	expectEqual(t, release.Unused, []int{2})
+}
+
+func TestLongDeclarationThatManyFilesShare(t *testing.T) {
+	names := Table{Licenses: append(repeated("A%d", 101)[1:], repeated("B%d", 101)[1:]...)}
+	expression := strings.Join(repeated("(A%[1]d OR B%[1]d)", 101)[1:], " AND ")
+	paths := repeated("vendor/%d.c", 100_000)
+	files := make([]File, len(paths))
+	for i, path := range paths {
+		files[i].Name = path
+	}
+
+	release := normalizeWithin(t, 10*time.Second, files, names, fallback("vendor/**", expression))
+	expectEqual(t, len(release.Terms), 100)
+	for _, term := range release.Terms {
+		expectEqual(t, strings.Contains(expression, "("+term.Expression+")"), true)
+		expectEqual(t, slices.Equal(term.Files, paths), true)
+	}
 }
