@@ -242,3 +242,31 @@ func TestLongDeclarationThatManyFilesShare(t *testing.T) {
 		expectEqual(t, slices.Equal(term.Files, paths), true)
 	}
 }
+
+// Simplifying this expression takes about a hundred times as long as reading it.
+func TestSharedExpressionIsOnlyWorkedOutOnce(t *testing.T) {
+	long := strings.Join(repeated("(A%[1]d OR B%[1]d)", 1_000), " AND ")
+	names := Table{Licenses: append(repeated("A%d", 1_000), repeated("B%d", 1_000)...)}
+	for way, shared := range map[string]struct {
+		header   string
+		declared []Declaration
+	}{
+		"header":            {"// License: " + long, nil},
+		"fallback":          {"", []Declaration{{"**", long, false}}},
+		"override":          {"// License: A1", []Declaration{{"**", long, true}}},
+		"overridden header": {"// License: " + long, []Declaration{{"**", "A1", true}}},
+	} {
+		timeFor := func(count int) time.Duration {
+			files := make([]File, count)
+			for i := range files {
+				files[i] = File{fmt.Sprint(i), fmt.Appendf(nil, "// File %d\n%s", i, shared.header)}
+			}
+			start := time.Now()
+			normalizeWithin(t, 40*time.Second, files, names, shared.declared...)
+			return time.Since(start)
+		}
+		if one, many := timeFor(1), timeFor(100); many > 15*one {
+			t.Errorf("%s: one file took %v, and 100 took %v", way, one, many)
+		}
+	}
+}
