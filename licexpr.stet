@@ -1,5 +1,6 @@
 // Reads the license lines in source headers, and writes one simplified expression for a release.
 
+import ./src/cache { Cache }
 import ./src/declarations { Declaration, Rule, read_rules }
 import ./src/expression {
   Expression, License, has_no_and_in_choice, holds, is_drawn_from, join, mentions,
@@ -167,20 +168,26 @@ export fn normalize(files: [File], identifiers: Table, declared: [Declaration] =
 fn rulings_for(files: [File], rules: [Rule], index: Index) -> List<Ruling> {
   proved require every rule in rules { rule.is_faithful(index.entries) }
   claim result.size == files.size
-  claim every at, file in files { result[at] == read_file(file, at, rules, index) }
+  claim every at, file in files {
+    result[at].is_for(file.name, header.read(file.header, at, index), rules)
+  }
+
   claim every at, file in files {
     result[at].is_faithful(license_lines(file.header, at, index), rules, index.entries)
   }
 
-  List.filled_by(files.size, at => read_file(files[at], at, rules, index))
+  var cache = Cache.new(), rulings = List<Ruling>()
+  for at, file in files { rulings.push(read_file(file, at, rules, index, edit cache)) }
+
+  rulings
 }
 
-fn read_file(file: File, at: Size, rules: [Rule], index: Index) -> Ruling {
+fn read_file(file: File, at: Size, rules: [Rule], index: Index, edit cache: Cache) -> Ruling {
   proved require every rule in rules { rule.is_faithful(index.entries) }
-  claim result == ruling_for(file.name, header.read(file.header, at, index), rules)
+  claim result.is_for(file.name, header.read(file.header, at, index), rules)
   claim result.is_faithful(license_lines(file.header, at, index), rules, index.entries)
 
-  ruling_for(file.name, header.read(file.header, at, index), rules)
+  ruling_for(file.name, header.read(file.header, at, index), rules, edit cache)
 }
 
 fn summarize(rulings: [Ruling], rules: [Rule]) -> Release fails Problem {
@@ -251,11 +258,12 @@ fn summarize(rulings: [Ruling], rules: [Rule]) -> Release fails Problem {
 
   whole = join(:all, combined.terms.map(term => term.expression))
   account = List.filled_by(rulings.size, at => {
-    Entry { expression: combined.simplified[at].spdx(), origin: rulings[at].origin }
+    Entry { expression: combined.simplified[at].text.value, origin: rulings[at].origin }
   })
 
   prove stands_for(whole, expressions)
-  prove is_account_of(account, combined.simplified) and means_all(whole, combined.simplified)
+  spec simplified = combined.simplified.map(header => header.expression)
+  prove is_account_of(account, simplified) and means_all(whole, simplified)
 
   Release {
     expression: whole.spdx(),

@@ -66,7 +66,8 @@ test "the expression that's written means what the headers that were read do" {
     originals = List.filled_by(1 + rng.below(5), _ => random_expression(edit rng, 3))
     headers = originals.map(original => concat([as_header(original, edit rng)]))
     release = normalize(headers.map(text => File { header: text }), sample_table())
-    expect truth_table(expression_of(release.expression)) == truth_table(:group(:all, originals))
+    expect truth_table(expression_of(release.expression))
+      == truth_table(:group(:all, Frozen.of(originals)))
     expect release.unknowns.size == originals.sum(original => original.spdx().count("Mystery"))
   }
 }

@@ -10,7 +10,7 @@ const unit_sizes: List<Size> = [2, 4]
 data Encoding { unit_size: Size, is_big_endian: Bool, start: Size }
 
 pub fn has_wide_tag(header: [u8]) -> Bool {
-  header.has(0) and likely_encodings(header).any(encoding => has_tag(header, encoding))
+  header.find(0) is not none and likely_encodings(header).any(encoding => has_tag(header, encoding))
 }
 
 // The ways to read the header that give it the letters "licen", as every tag has. Wide text may

@@ -11,8 +11,8 @@ pub table Joint | word: Str {
 }
 
 // No header has an empty group, but the simplifier makes them on its way: an empty AND is always
-// satisfied, and an empty OR never is.
-pub type Expression = license(License) | group(Joint, List<Expression>)
+// satisfied, and an empty OR never is. Operands are frozen so that many files can share them.
+pub type Expression = license(License) | group(Joint, Frozen<List<Expression>>)
 
 // Whether someone who accepts just the chosen licenses satisfies the expression.
 pub spec fn holds(expression: Expression, chosen: SpecSet<License>) -> Bool {
@@ -164,7 +164,7 @@ pub fn join(joint: Joint, operands: [Expression]) -> Expression {
   }
 
   flat = flatten(joint, operands)
-  if flat.size == 1 { flat[0] } else { :group(joint, flat) }
+  if flat.size == 1 { flat[0] } else { :group(joint, Frozen.of(flat)) }
 }
 
 // Replaces each operand that's a group of this kind with its own operands.

@@ -177,7 +177,7 @@ fn given(whole: Expression, licenses: Set<License>, is_accepted: Bool) -> Expres
 }
 
 fn constant(is_met: Bool) -> Expression {
-  :group(if is_met { Joint.all } else { Joint.any }, [])
+  :group(if is_met { Joint.all } else { Joint.any }, Frozen.of([]))
 }
 
 spec fn is_yes(question: Question) -> Bool { entails(question.premise, question.term) }

@@ -4,11 +4,9 @@ import ./comments { Passage, passage_at }
 import ./identifiers { Index }
 import ./mistakes { Mistake }
 import ./pointers { Pointer }
-import ./prose { before_name, misplaced_tags, starts_with_known_name, word_spans }
+import ./prose { before_name, misplaced_tags, next_word, starts_with_known_name }
 import ./tags { lacks_colon, tag_in }
 import ./tokens { Place }
-
-const operator_words: List<Text> = ["and", "or", "with"]
 
 // Reads from the pointer's "see" up to a blank line, the comment's end or the next tag. `written`
 // has the same passages, with the header's own marks still on. Those and `mark` are only guesses,
@@ -72,12 +70,13 @@ fn first_operator(
 
   closing = if pointer.has_parenthesis { closing_parenthesis(text) } else { none }
   pointer_end = closing else prose[0].text.find_or_end(',')
-  spans = word_spans(text)
-  first_after = spans.find_where(((start, _)) => start > pointer_end)
-  for at, (start, end) in spans {
+  first_after = next_word(text, pointer_end)
+  var at = 0
+  while next_word(text, at) is some((start, end)) {
+    at = end
     word = text[start..end]
-    if not operator_words.any(operator => word.equals_no_case_ascii(operator)) { continue }
-    if first_after == at or brings_license(text[end..], is_before_tag, index) {
+    if tokens.symbol_of(word) is not :and_ | :or_ | :with_ { continue }
+    if first_after == (start, end) or brings_license(text[end..], is_before_tag, index) {
       return Mistake {
         kind: :misplaced_pointer,
         place: place_of(start, prose),

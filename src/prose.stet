@@ -32,7 +32,12 @@ pub fn starts_with_known_name(text: [u8], index: Index) -> Bool {
     end = text.skip(end, blank) + 1
     if end > text.size { break }
     if not ends_name(text[end..]) { continue }
-    if index.look_up(respaced(text[..end].utf8_lossy())) is not none { return true }
+
+    name = respaced(text[..end].utf8_lossy())
+    if index.look_up(name) is not none { return true }
+
+    // Only an alias has several words.
+    if text.get(end) == ' ' and not name.is_empty() and not index.begins_alias(name) { break }
   }
 
   false
@@ -69,19 +74,36 @@ pub fn is_alternatively(word: Str) -> Bool {
 
 // The words are in lower case, and have no punctuation.
 fn words_in(text: [u8]) -> List<Text> {
-  word_spans(text).map(((start, end)) => text[start..end].utf8_lossy().lower_ascii())
-}
-
-// Where each word starts and ends.
-pub fn word_spans(text: [u8]) -> List<(Size, Size)> {
-  var spans = List<(Size, Size)>(), at = 0
-  while at < text.size {
-    start = at
-    while text.decode_char(at) is some((c, size)) and is_in_word(c) { at += size }
-    if at > start { spans.push((start, at)) } else { at += 1 }
+  var words = List<Text>(), at = 0
+  while next_word(text, at) is some((start, end)) {
+    words.push(text[start..end].utf8_lossy().lower_ascii())
+    at = end
   }
 
-  spans
+  words
 }
 
-fn is_in_word(c: Char) -> Bool { unicode.is_letter(c) or c.is_digit() or c == '_' }
+// Where the next run of letters, digits and underscores starts and ends.
+pub fn next_word(text: [u8], from: Size) -> (Size, Size)? {
+  var start = from
+  while start < text.size and letter_size(text, start) == 0 { start += 1 }
+
+  var end = start
+  while end < text.size {
+    size = letter_size(text, end)
+    if size == 0 { break }
+    end += size
+  }
+
+  if end > start { (start, end) } else { none }
+}
+
+// This is 0 unless a letter, a digit or an underscore starts at the position.
+inline fn letter_size(text: [u8], at: Size) -> Size {
+  byte = text[at]
+  if byte < 0x80 {
+    return if word_start.has(byte) or byte == '_' { 1 } else { 0 }
+  }
+
+  if text.decode_char(at) is some((c, size)) and unicode.is_letter(c) { size } else { 0 }
+}

@@ -1,5 +1,6 @@
 // Decides what applies to each file: an override, its header or a fallback.
 
+import ./cache { Cache }
 import ./declarations { Rule }
 import ./expression { Expression, License, mentions }
 import ./header { Reading, flags_all_in, is_flag_in, is_spelled_in }
@@ -25,33 +26,12 @@ pub data Overridden { declaration: Size, header: Outcome }
 // What a header gave: its simplified expression, or else all of its mistakes.
 pub type Outcome = expression(Text) | mistakes(List<Mistake>)
 
-pub fn ruling_for(name: [u8], take own: Reading, rules: [Rule]) -> Ruling {
-  // Each origin has conditions that rule out the others.
-  claim match result.origin {
-    :overridden(overridden) => is_last_match(overridden.declaration, rules, name, true)
-    :fallback(at) => none_match(rules, name, true)
-      and not own.has_license_line
-      and is_last_match(at, rules, name, false)
-    :header =>
-      none_match(rules, name, true) and (own.has_license_line or none_match(rules, name, false))
-  }
-
-  claim if result.origin.declaration() is some(at) {
-    at < rules.size
-      and result == Ruling { origin: result.origin, expression: rules[at].parsed.expression }
-  } else {
-    says_all_of(result, own)
-  }
-
-  // What a license line says, right or wrong, either applies or is reported as overridden.
-  claim if result.origin is :overridden(overridden) {
-    overridden.header == outcome_of(own)
-  } else {
-    says_all_of(result, own) or not own.has_license_line
-  }
+pub fn ruling_for(name: [u8], take own: Reading, rules: [Rule], edit cache: Cache) -> Ruling {
+  claim result.is_for(name, own, rules)
 
   if last_match(rules, name, is_override: true) is some(at) {
-    origin: Origin = :overridden(Overridden { declaration: at, header: outcome_of(own) })
+    origin: Origin =
+      :overridden(Overridden { declaration: at, header: outcome_of(own, edit cache) })
     return Ruling { origin, expression: rules[at].parsed.expression }
   }
 
@@ -67,6 +47,23 @@ pub fn ruling_for(name: [u8], take own: Reading, rules: [Rule]) -> Ruling {
   }
 }
 
+// Each origin has conditions that rule out the others. What a license line says, right or wrong,
+// either applies or is reported as overridden.
+pub spec fn Ruling.is_for(self, name: [u8], own: Reading, rules: [Rule]) -> Bool {
+  match @origin {
+    :overridden(overridden) => is_last_match(overridden.declaration, rules, name, true)
+      and says_just(self, rules[overridden.declaration])
+      and overridden.header.is_of(own)
+    :fallback(at) => none_match(rules, name, true)
+      and not own.has_license_line
+      and is_last_match(at, rules, name, false)
+      and says_just(self, rules[at])
+    :header => none_match(rules, name, true)
+      and (own.has_license_line or none_match(rules, name, false))
+      and says_all_of(self, own)
+  }
+}
+
 fn last_match(rules: [Rule], name: [u8], is_override: Bool) -> Size? {
   claim if result is some(at) {
     is_last_match(at, rules, name, is_override)
@@ -77,14 +74,11 @@ fn last_match(rules: [Rule], name: [u8], is_override: Bool) -> Size? {
   rules.find_last_where(rule => rule.is_override == is_override and rule.pattern.matches(name))
 }
 
-fn outcome_of(own: Reading) -> Outcome {
-  claim match result {
-    :expression(text) => own.mistakes.is_empty() and text == simplify(own.expression).spdx()
-    :mistakes(found) => not found.is_empty() and found == own.mistakes
-  }
+fn outcome_of(own: Reading, edit cache: Cache) -> Outcome {
+  claim result.is_of(own)
 
   if own.mistakes.is_empty() {
-    :expression(simplify(own.expression).spdx())
+    :expression(cache.simplified(own.expression).text.value)
   } else {
     :mistakes(own.mistakes)
   }
@@ -141,6 +135,17 @@ pub spec fn is_spelled_by(
     :fallback(at) | :overridden(Overridden { declaration: at, .. }) =>
       rules.get(at) is some(rule) and is_spelled_in(license, [rule.line], entries)
   }
+}
+
+spec fn Outcome.is_of(self, own: Reading) -> Bool {
+  match self {
+    :expression(text) => own.mistakes.is_empty() and text == simplify(own.expression).spdx()
+    :mistakes(found) => not found.is_empty() and found == own.mistakes
+  }
+}
+
+spec fn says_just(ruling: Ruling, rule: Rule) -> Bool {
+  ruling == Ruling { origin: ruling.origin, expression: rule.parsed.expression }
 }
 
 spec fn says_all_of(ruling: Ruling, own: Reading) -> Bool {

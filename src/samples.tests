@@ -44,7 +44,10 @@ pub fn random_expression(edit rng: random.Rng, depth: Int) -> Expression {
   }
 
   joint: Joint = if rng.below(2) == 0 { :all } else { :any }
-  :group(joint, List.filled_by(2 + rng.below(2), _ => random_expression(edit rng, depth - 1)))
+  :group(
+    joint,
+    Frozen.of(List.filled_by(2 + rng.below(2), _ => random_expression(edit rng, depth - 1))),
+  )
 }
 
 // The model of what an expression means: for each of the 64 sets of sample licenses, a bit that

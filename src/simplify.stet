@@ -111,9 +111,9 @@ fn without_overlap(operand: Expression, sibling: Expression, joint: Joint) -> Ex
     if holds(sibling, chosen) == (joint is :all) { holds(result, chosen) == holds(operand, chosen) }
   }
 
-  if settles(sibling, operand, joint) { return :group(joint, []) }
+  if settles(sibling, operand, joint) { return :group(joint, Frozen.of([])) }
   :group(kind, parts) = operand else return operand
-  :group(kind, parts.map(part => without_overlap(part, sibling, joint)))
+  :group(kind, Frozen.of(parts.map(part => without_overlap(part, sibling, joint))))
 }
 
 // Whether `sibling` joined with `part` means no more than `sibling` does.

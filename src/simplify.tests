@@ -61,9 +61,9 @@ fn with_one_part_removed(whole: Expression) -> List<Expression> {
   :group(joint, parts) = whole else return []
   var found = List<Expression>()
   for at, part in parts {
-    found.push(:group(joint, parts[..at] + parts[at + 1..]))
+    found.push(:group(joint, Frozen.of(parts[..at] + parts[at + 1..])))
     for shorter in with_one_part_removed(part) {
-      found.push(:group(joint, parts[..at] + [shorter] + parts[at + 1..]))
+      found.push(:group(joint, Frozen.of(parts[..at] + [shorter] + parts[at + 1..])))
     }
   }
 

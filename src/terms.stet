@@ -1,5 +1,6 @@
 // Combines the files' expressions, and works out which files are responsible for each term.
 
+import ./cache { Simplified, simplify_all }
 import ./expression {
   Expression, License, demands_of, entails, flatten, has_no_and_in_choice, has_plain_demands, holds,
   holds_joined, is_drawn_from, is_plain, one_demand_is_enough,
@@ -12,7 +13,7 @@ import ./simplify { absorb, simplify, sort_key }
 pub data Term { expression: Expression, files: List<Size> }
 
 // `simplified` has each header's own expression, in the order given.
-pub data Combined { terms: List<Term>, simplified: List<Expression> }
+pub data Combined { terms: List<Term>, simplified: List<Simplified> }
 
 // It took too long to work out whether this file needs one of the terms.
 pub data Undecided { file: Size }
@@ -41,12 +42,17 @@ pub fn combine(headers: [Expression]) -> Combined fails Undecided {
     every term in result.terms { are_responsible(term.files, term.expression, headers) }
   }
 
-  claim if succeeds { result.simplified == headers.map(header => simplify(header)) }
+  claim if succeeds {
+    result.simplified.size == headers.size
+      and every file, header in headers { result.simplified[file].is_of(header) }
+  }
 
   // Most files of a project say the same few things, so the slow steps see each of them only once.
-  simplified = headers.map(header => simplify(header))
-  files_by_demand = group_by_demand(simplified)
+  written = simplify_all(headers)
+  simplified = written.map(header => header.expression)
+  prove every file, header in headers { simplified[file] == simplify(header) }
   files_by_header = group_by_header(simplified)
+  files_by_demand = group_by_demand(files_by_header, proof_only(simplified))
   parts = unabsorbed_parts(files_by_demand.keys())
 
   prove every header in simplified { is_drawn_from(header, headers) }
@@ -65,7 +71,7 @@ pub fn combine(headers: [Expression]) -> Combined fails Undecided {
     terms.push(Term { expression: part, files })
   }
 
-  Combined { terms, simplified }
+  Combined { terms, simplified: written }
 }
 
 pub spec fn all_hold(terms: [Term], chosen: SpecSet<License>) -> Bool {
@@ -102,28 +108,36 @@ spec fn is_listed(sources: Sources, source: Expression, file: Size) -> Bool {
   sources.get(source) is some(files) and files.has(file)
 }
 
+// Whether each header has a file, and only has its own.
+spec fn has_own_files(sources: Sources, headers: [Expression]) -> Bool {
+  every header, files in sources {
+    files.size > 0 and every file in files { file < headers.size and headers[file] == header }
+  }
+}
+
 fn group_by_header(headers: [Expression]) -> Sources {
-  claim has_headers(result, headers)
+  claim has_headers(result, headers) and has_own_files(result, headers)
   claim every header, files in result { all_need(files, header, headers) }
 
   var files_by_header: Sources = Map()
-  for file, header in headers { list_under(edit files_by_header, header, file) }
+  for file, header in headers { list_under(edit files_by_header, header, [file]) }
 
   files_by_header
 }
 
-fn list_under(edit sources: Sources, source: Expression, file: Size) {
-  claim is_listed(sources, source, file)
+fn list_under(edit sources: Sources, source: Expression, files: [Size]) {
+  claim every file in files { is_listed(sources, source, file) }
   claim every other: Expression {
     every owner: Size {
       if is_listed(old sources, other, owner) { is_listed(sources, other, owner) }
     }
   }
 
-  sources.get_or_insert(source, []).push(file)
+  sources.get_or_insert(source, []).extend(files)
 }
 
-fn group_by_demand(headers: [Expression]) -> Sources {
+fn group_by_demand(files_by_header: Sources, headers: ProofOnly<List<Expression>>) -> Sources {
+  proved require has_headers(files_by_header, headers) and has_own_files(files_by_header, headers)
   claim has_demands(result, headers)
   claim every demand, _ in result { is_drawn_from(demand, headers) }
   claim every chosen: SpecSet<License> {
@@ -140,31 +154,8 @@ fn group_by_demand(headers: [Expression]) -> Sources {
   }
 
   var files_by_demand: Sources = Map()
-  for file, header in headers {
-    invariant has_demands(files_by_demand, headers[..file])
-    invariant every demand, _ in files_by_demand { is_drawn_from(demand, headers) }
-    invariant every chosen: SpecSet<License> {
-      (every demand, _ in files_by_demand { holds(demand, chosen) })
-        == holds_joined(:all, headers[..file], chosen)
-    }
-
-    invariant every demand, files in files_by_demand { all_need(files, demand, headers) }
-
-    demands = header.split(:all)
-    for at, demand in demands {
-      invariant has_demands(files_by_demand, headers[..file])
-      invariant every done in demands[..at] { is_listed(files_by_demand, done, file) }
-      invariant every seen, _ in files_by_demand { is_drawn_from(seen, headers) }
-      invariant every chosen: SpecSet<License> {
-        (every seen, _ in files_by_demand { holds(seen, chosen) })
-          == (holds_joined(:all, headers[..file], chosen)
-            and holds_joined(:all, demands[..at], chosen))
-      }
-
-      invariant every seen, files in files_by_demand { all_need(files, seen, headers) }
-
-      list_under(edit files_by_demand, demand, file)
-    }
+  for header, files in files_by_header {
+    for demand in header.split(:all) { list_under(edit files_by_demand, demand, files) }
   }
 
   files_by_demand

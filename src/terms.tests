@@ -36,8 +36,8 @@ test "the terms mean what the headers do, and name the right files" {
   for _ in 0..50 {
     headers = random_headers(edit rng, 1 + rng.below(4))
     terms = combine(headers).terms
-    expect truth_table(:group(:all, terms.map(term => term.expression)))
-      == truth_table(:group(:all, headers))
+    expect truth_table(:group(:all, Frozen.of(terms.map(term => term.expression))))
+      == truth_table(:group(:all, Frozen.of(headers)))
 
     tables = headers.map(header => truth_table(header))
     for term in terms {

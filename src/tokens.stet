@@ -22,16 +22,25 @@ pub const word_part = ascii_set_where(c => word_start.has(c) or c is '.' | '-' |
 // The punctuation that a word may have in it, and so takes with it at the end of a sentence.
 pub const sentence_end = ascii_set(".:")
 
+// The first two bytes of every space separator that isn't ASCII, in UTF-8.
+const space_beginnings: List<[u8; 2]> = [
+  [0xc2, 0xa0],
+  [0xe1, 0x9a],
+  [0xe2, 0x80],
+  [0xe2, 0x81],
+  [0xe3, 0x80],
+]
+
 // Each byte of each of Unicode's space separators becomes a plain space, so that no column moves.
 pub fn with_plain_spaces(text: [u8]) -> List<u8> {
   var plain = copy text
   if text.is_ascii() { return plain }
 
-  for at, byte in text {
-    if byte >= 0xc0
-        and text.decode_char(at) is some((c, size))
-        and unicode.category(c) is :space_separator {
-      for inside in at..at + size { plain[inside] = ' ' }
+  for beginning in space_beginnings {
+    for at in text.find_all_bytes(beginning) {
+      if text.decode_char(at) is some((c, size)) and unicode.category(c) is :space_separator {
+        for inside in at..at + size { plain[inside] = ' ' }
+      }
     }
   }
 
@@ -95,7 +104,7 @@ fn token_end(text: [u8], start: Size) -> Size {
   if is_plus { end + 1 } else { end }
 }
 
-fn symbol_of(token: [u8]) -> Symbol {
+pub fn symbol_of(token: [u8]) -> Symbol {
   if token.equals_no_case_ascii("and") { return :and_ }
   if token.equals_no_case_ascii("or") { return :or_ }
   if token.equals_no_case_ascii("with") { return :with_ }
