@@ -33,5 +33,8 @@ pub fn simplify_all(originals: [Expression]) -> List<Simplified> {
 }
 
 pub spec fn Simplified.is_of(self, original: Expression) -> Bool {
-  @expression == simplify(original) and @text.value == @expression.spdx()
+  (simplify(original) returns _)
+    and @expression == simplify(original)
+    and (@expression.spdx() returns _)
+    and @text.value == @expression.spdx()
 }

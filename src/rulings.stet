@@ -29,6 +29,13 @@ pub type Outcome = expression(Text) | mistakes(List<Mistake>)
 pub fn ruling_for(name: [u8], take own: Reading, rules: [Rule], edit cache: Cache) -> Ruling {
   claim result.is_for(name, own, rules)
 
+  // What a license line says, right or wrong, either applies or is reported as overridden.
+  claim if result.origin is :overridden(overridden) {
+    overridden.header.is_of(own)
+  } else {
+    says_all_of(result, own) or not own.has_license_line
+  }
+
   if last_match(rules, name, is_override: true) is some(at) {
     origin: Origin =
       :overridden(Overridden { declaration: at, header: outcome_of(own, edit cache) })
@@ -47,8 +54,7 @@ pub fn ruling_for(name: [u8], take own: Reading, rules: [Rule], edit cache: Cach
   }
 }
 
-// Each origin has conditions that rule out the others. What a license line says, right or wrong,
-// either applies or is reported as overridden.
+// Each origin has conditions that rule out the others.
 pub spec fn Ruling.is_for(self, name: [u8], own: Reading, rules: [Rule]) -> Bool {
   match @origin {
     :overridden(overridden) => is_last_match(overridden.declaration, rules, name, true)

@@ -99,8 +99,18 @@ spec fn has_headers(sources: Sources, headers: [Expression]) -> Bool {
 
 // Whether each file is listed under all of its demands.
 spec fn has_demands(sources: Sources, headers: [Expression]) -> Bool {
-  every file, header in headers {
-    every demand in demands_of(header) { is_listed(sources, demand, file) }
+  every file, header in headers { has_listed(sources, demands_of(header), file) }
+}
+
+spec fn has_listed(sources: Sources, demands: [Expression], file: Size) -> Bool {
+  every demand in demands { is_listed(sources, demand, file) }
+}
+
+spec fn lists_all_of(sources: Sources, earlier: Sources) -> Bool {
+  every source: Expression {
+    every file: Size {
+      if is_listed(earlier, source, file) { is_listed(sources, source, file) }
+    }
   }
 }
 
@@ -112,6 +122,15 @@ spec fn is_listed(sources: Sources, source: Expression, file: Size) -> Bool {
 spec fn has_own_files(sources: Sources, headers: [Expression]) -> Bool {
   every header, files in sources {
     files.size > 0 and every file in files { file < headers.size and headers[file] == header }
+  }
+}
+
+// Whether each demand has a file, and only has those that make it.
+spec fn has_own_demands(sources: Sources, headers: [Expression]) -> Bool {
+  every demand, files in sources {
+    files.size > 0 and every file in files {
+      file < headers.size and demands_of(headers[file]).has(demand)
+    }
   }
 }
 
@@ -127,11 +146,7 @@ fn group_by_header(headers: [Expression]) -> Sources {
 
 fn list_under(edit sources: Sources, source: Expression, files: [Size]) {
   claim every file in files { is_listed(sources, source, file) }
-  claim every other: Expression {
-    every owner: Size {
-      if is_listed(old sources, other, owner) { is_listed(sources, other, owner) }
-    }
-  }
+  claim lists_all_of(sources, old sources)
 
   sources.get_or_insert(source, []).extend(files)
 }
@@ -155,7 +170,26 @@ fn group_by_demand(files_by_header: Sources, headers: ProofOnly<List<Expression>
 
   var files_by_demand: Sources = Map()
   for header, files in files_by_header {
-    for demand in header.split(:all) { list_under(edit files_by_demand, demand, files) }
+    invariant every file, done in headers {
+      _rest.has(done) or has_listed(files_by_demand, demands_of(done), file)
+    }
+
+    invariant has_own_demands(files_by_demand, headers)
+
+    spec before = files_by_demand
+    demands = header.split(:all)
+    prove demands == demands_of(header)
+    for at, demand in demands {
+      invariant lists_all_of(files_by_demand, before)
+      invariant every file in files { has_listed(files_by_demand, demands[..at], file) }
+      invariant has_own_demands(files_by_demand, headers)
+
+      list_under(edit files_by_demand, demand, files)
+    }
+  }
+
+  prove every demand, files in files_by_demand {
+    files[0] < headers.size and demands_of(headers[files[0]]).has(demand)
   }
 
   files_by_demand
