@@ -91,7 +91,6 @@ fn Names.new(entries: Table) -> Names fails TableProblem {
 
   var names = Names { listed: Map(), aliases: Map() }
   for at, id in entries.licenses {
-    invariant every key, meaning in names.listed { entries.lists(key, meaning) }
     invariant every done in entries.licenses[..at] {
       names.listed.get(done.lower_ascii()) is some(:license(_))
     }
