@@ -29,7 +29,8 @@ header's only mistake is `no_license`, the last fallback that matches it.
 13. A header that gives an expression when pointers aren't looked for gives the same one when they are,
     with the same flags, or else has a `misplaced_pointer`.
 14. A pointer never stands in for a license. A license line that only says where to look is a mistake.
-15. An operator straight after a pointer is never dropped without a word.
+15. An operator straight after a pointer, with no blank line or end of the comment between them, is never
+    dropped without a word.
 16. Neither the kind of space nor a wide encoding lets a fallback or another license line hide a license.
 
 ## Other rules
