@@ -76,7 +76,7 @@ header's only mistake is `no_license`, the last fallback that matches it.
   the middle of a line is only a tag to it if that's a `misplaced_tag`, which is reported too.
 - For `misplaced_pointer`, a word is a run of letters, digits and `_`. The known name may be wrapped, and
   ends as it does for `misplaced_tag`.
- a line that has a tag, though its pointer may be.
+- An expression is never wrapped onto a line that has a tag, though its pointer may be.
 - A `License:` line that holds prose with no pointer before it is a mistake, even if the header has an
   SPDX line too.
 - Each `License:` that's a `misplaced_tag` is reported, at the start of that word. It has to be a whole
