@@ -62,6 +62,9 @@ type Context {
 
   // The last passage's comment has ended, because it was closed or was a line comment.
   is_closed: Bool = false,
+
+  // The same, but not counting a closer that's inside a line comment or ends a parenthesis.
+  is_surely_closed: Bool = false,
 }
 
 // The header needn't be UTF-8, and its lines may end with LF, CR LF or CR.
@@ -87,19 +90,23 @@ fn split_line(line: [u8], place: Place, edit context: Context) -> List<Passage> 
   closers_from = if is_repeated { margin_end } else { 0 }
   context.margin = copy margin
 
-  var found = List<Passage>(), start = 0, is_in_line_comment = false, follows_stray_closer = false
+  var found = List<Passage>(), start = 0, is_in_line_comment = false
   while start < line.size {
     (end, next) = find_closer(line, max(start, closers_from)) else (line.size, line.size)
     marked = line[start..end]
     text_start = skip_marks(marked)
-    is_code = context.is_closed and not (is_repeated and start == 0) and not begins_comment(marked)
+    is_bare = (context.is_closed or context.is_surely_closed)
+      and not (is_repeated and start == 0)
+      and not begins_comment(marked)
+    is_code = context.is_closed and is_bare
+    is_past_comment = (context.is_surely_closed and is_bare) or marked.trim() == "*)"
     if text_start < marked.size {
       found.push(Passage {
         text: without_border(marked[text_start..]),
         place: Place { ..place, column: start + text_start + 1 },
         bordered: marked[text_start..],
         is_code,
-        is_past_comment: (is_code and not follows_stray_closer) or marked.trim() == "*)",
+        is_past_comment,
         follows_mark: not marked[..text_start].trim().is_empty()
           and marked[text_start - 1].is_space(),
       })
@@ -107,14 +114,17 @@ fn split_line(line: [u8], place: Place, edit context: Context) -> List<Passage> 
 
     // Code may open a comment in a way that isn't known here, but not the "}}" after a closer.
     is_tail = is_code and start > 0 and text_start == marked.size
-    context.is_closed = next > end or is_line_comment(marked) or is_tail
-    if next > end {
-      is_in_line_comment = is_in_line_comment or is_line_comment(marked)
-      follows_stray_closer =
-        is_in_line_comment or closes_parenthesis(line[start + text_start..next])
-    }
+    begins_line_comment = is_line_comment(marked)
+    context.is_closed = next > end or begins_line_comment or is_tail
 
+    is_in_line_comment = is_in_line_comment or begins_line_comment
+    is_block_end = next > end and not closes_parenthesis(line[start + text_start..next])
     start = line.skip(next, blank)
+    context.is_surely_closed = if is_in_line_comment {
+      start == line.size
+    } else {
+      is_block_end or (is_tail and is_past_comment)
+    }
   }
 
   if found.is_empty() { found.push(Passage { text: [], place }) }

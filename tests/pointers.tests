@@ -209,6 +209,9 @@ test "the search for an operator stops just where the comment really ends" {
   expect answer("(*\n * License: MIT (see it)\n *)\nwith x do") == "MIT"
   expect answer("/* License: MIT (see it) */\n/* or Foo */") == "misplaced_pointer 2:4"
   expect answer("/* License: MIT (see COPYING*) or Foo */") == "misplaced_pointer 1:32"
+  expect answer("/* License: MIT (see COPYING*){each("", ".")}\n * or Foo */")
+    == "misplaced_pointer 2:4"
+  expect answer("# License: MIT (see a/*/b)\nwith open(f) as g:") == "MIT"
   expect answer("// License: MIT (see a/*/b) or Foo") == "misplaced_pointer 1:29"
 }
 
