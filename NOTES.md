@@ -30,7 +30,9 @@ header's only mistake is `no_license`, the last fallback that matches it.
     with the same flags, or else has a `misplaced_pointer`.
 14. A pointer never stands in for a license. A license line that only says where to look is a mistake.
 15. An operator straight after a pointer, with no blank line or end of the comment between them, is never
-    dropped without a word.
+    dropped without a word. But where a comment ends is a guess. Any language's closer ends a block
+    comment, as the `]]` does in `/* License: MIT (see [[LICENSE]]) or ISC */`. In a block comment with no
+    margin, so does a line that begins with a quote or a line comment's mark, such as `"COPYING")`.
 16. Neither the kind of space nor a wide encoding lets a fallback or another license line hide a license.
 
 ## Other rules
