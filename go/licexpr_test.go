@@ -72,6 +72,17 @@ func TestMistakes(t *testing.T) {
 	})
 }
 
+func TestNameGivenTwice(t *testing.T) {
+	release, err := Normalize([]File{
+		{"a.c", []byte("// License: MIT")},
+		{"a.c", []byte("// License: ISC")},
+	}, Table{Licenses: []string{"ISC", "MIT"}})
+
+	expectEqual(t, err, nil)
+	expectEqual(t, release.Expression, "ISC AND MIT")
+	expectEqual(t, release.Account, []Entry{{File: "a.c", Expression: "MIT"}, {File: "a.c", Expression: "ISC"}})
+}
+
 func TestNoFiles(t *testing.T) {
 	_, err := Normalize(nil, Table{})
 	expectEqual(t, err, ErrNoFiles)

@@ -16,11 +16,11 @@ fn override(pattern: Str, expression: Str) -> Declaration {
 }
 
 // In the header, TAG stands for SPDX's tag.
-fn file(name: Str, header: Str = "") -> File {
+pub fn file(name: Str, header: Str = "") -> File {
   File { name: name.bytes, header: header.replace("TAG", "SPDX-License-Identifier:").into_bytes() }
 }
 
-fn release_of(files: [File], declared: [Declaration]) -> Release {
+pub fn release_of(files: [File], declared: [Declaration]) -> Release {
   normalize(files, demo_table(), declared)
 }
 
@@ -47,7 +47,7 @@ fn mistakes_of(files: [File], declared: [Declaration]) -> List<Text> {
   []
 }
 
-fn flags_of(release: Release) -> List<Text> {
+pub fn flags_of(release: Release) -> List<Text> {
   release.unknowns.map(flag => "{flag.name} in {shown_place(flag.place)}")
 }
 
@@ -186,4 +186,12 @@ test "a line whose \"see\" is no pointer is a mistake, and a fallback doesn't hi
 test "a declaration takes no pointer" {
   expect mistakes_of([file("a.c")], [fallback("**", "MIT, see LICENSE")])
     == ["bad_comma in declaration 1:6"]
+}
+
+test "a file's name is matched byte for byte" {
+  declared = [fallback("x/a\u{a0}b.c", "MIT")]
+  expect release_of([file("x/a\u{a0}b.c")], declared).expression == "MIT"
+
+  name = each("x/a b.c", "x//a\u{a0}b.c", "y/../x/a\u{a0}b.c")
+  expect mistakes_of([file(name)], declared) == ["no_license in files[0] 1:1"]
 }

@@ -228,3 +228,13 @@ test "an alias after a pointer's operator may begin with \"The\"" {
   expect answer_by(entries, "# License: MIT, see it or the Consortium license")
     == "misplaced_pointer 1:24"
 }
+
+test "each pointer gives one misplaced_pointer at most" {
+  expect answer("// License: MIT (see A) or ISC or Expat\n// License: ISC (see B) and MIT")
+    == "misplaced_pointer 1:25, misplaced_pointer 2:25"
+}
+
+test "an operator is missed where a comment is wrongly taken to have ended, as README.md says" {
+  expect answer("/* License: MIT (see [[LICENSE]]) or ISC */") == "MIT"
+  expect answer("/* License: MIT (see\n{each(`"COPYING"`, "#licensing")})\nor ISC */") == "MIT"
+}

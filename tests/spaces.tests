@@ -2,6 +2,7 @@
 
 import random
 import ../src/declarations { Declaration }
+import ../src/identifiers { Alias, Table }
 import ./demo { answer, answer_for, answer_with_fallback, demo_table, one_of, tagged }
 
 test "a no-break space hides no license" {
@@ -91,4 +92,13 @@ test "a declaration may have any kind of space, and a column counts each of its 
   declared = [Declaration { pattern: "**".bytes, expression: expression.bytes }]
   expect answer_for("", demo_table(), declared) == "Apache-2.0 OR ISC"
   expect answer("#{space}License:{space}?") == "bad_character 1:{10 + 2 * space.size}"
+}
+
+test "a no-break space isn't a plain one in Latin-1, or in the table" {
+  expect answer_for(concat(["// License:", [0xa0], "MIT"]), demo_table(), [])
+    == "bad_character 1:12"
+
+  entries = Table { licenses: ["MIT"], aliases: [Alias { old: "Old\u{a0}Name", current: "MIT" }] }
+  expect answer_for("// License: MIT", entries, [])
+    == "no header could spell the table's entry \"Old\u{a0}Name\""
 }

@@ -59,9 +59,17 @@ func TestMissingFile(t *testing.T) {
 	expectRun(t, "-table table.json good/core.rs gone.c", 1, "", "open gone.c: no such file or directory\n")
 }
 
+const usage = "usage: release-license -table table.json [-declare declarations.json] [-files] [-lines N] FILE...\n"
+
 func TestUsage(t *testing.T) {
-	expectRun(t, "good/core.rs", 2, "",
-		"usage: release-license -table table.json [-declare declarations.json] [-files] [-lines N] FILE...\n")
+	expectRun(t, "good/core.rs", 2, "", usage)
+}
+
+func TestLinesInAHeader(t *testing.T) {
+	path := saved(t, "a.c", []byte(strings.Repeat("// x\n", 30)+"\n// License: ISC"))
+	expectRun(t, "-table table.json "+path, 1, "", path+":1:1: the header has no license line\n")
+	expectRun(t, "-table table.json -lines 31 "+path, 0, "ISC\n\nISC\n  "+path+"\n", "")
+	expectRun(t, "-table table.json -lines -1 "+path, 2, "", usage)
 }
 
 func TestHeaderKeepsAWrappedLine(t *testing.T) {
@@ -125,6 +133,15 @@ Apache-2.0 OR MIT
 good/index.html: Apache-2.0 OR ISC OR MIT
 good/core.rs: Apache-2.0 OR MIT
 `, `declaration 1: unused, since it applied to no file
+declaration 2: unused, since it applied to no file
+`)
+}
+
+func TestOrderOfNotes(t *testing.T) {
+	expectRun(t, "-table table.json -declare declarations.json old/b.c bad/typo.sql", 3,
+		"BSD-3-Clase AND GPL-2.0-only\n\nBSD-3-Clase\n  bad/typo.sql\n\nGPL-2.0-only\n  old/b.c\n",
+		`bad/typo.sql:1:29: unknown identifier "BSD-3-Clase"
+old/b.c: overridden by declaration 1; its header gave MIT OR Zlib
 declaration 2: unused, since it applied to no file
 `)
 }
