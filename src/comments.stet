@@ -183,11 +183,6 @@ pub fn Passage.surrounds(self, place: Place) -> Bool {
   @place.is_before(place) and place.is_before(@end())
 }
 
-// The position of the passage that the place is in.
-pub fn passage_at(found: [Passage], place: Place) -> Size {
-  found.partition_point(passage => not place.is_before(passage.place)) - 1
-}
-
 fn Passage.starts_with_word(self) -> Bool { @text.first() is some(first) and word_start.has(first) }
 
 pub fn Passage.without_mark(self, size: Size) -> Passage {

@@ -1,39 +1,37 @@
 // Finds an operator that a pointer has cut off, as in "MIT (see LICENSE) or ISC".
 
-import ./comments { Passage, passage_at }
+import ./comments { Passage }
 import ./identifiers { Index }
 import ./mistakes { Mistake }
 import ./pointers { Pointer }
 import ./prose { before_name, misplaced_tags, next_word, starts_with_known_name }
+import ./rows { Row, row_at }
 import ./tags { lacks_colon, tag_in }
 import ./tokens { Place }
 
-// Reads from the pointer's "see" up to a blank line, the comment's end or the next tag. `written`
-// has the same passages, with the header's own marks still on. Those and `mark` are only guesses,
-// so the prose is read both with them and without them.
-pub fn misplaced_operator(
-  pointer: Pointer,
-  passages: [Passage],
-  written: [Passage],
-  mark: [u8],
-  index: Index,
-) -> Mistake? {
-  first = passage_at(written, pointer.see_end)
-  rest = written[first].starting_at(pointer.see_end)
+// Reads from the pointer's "see" up to a blank line, the comment's end or the next tag. The
+// header's own marks and `mark` are only guesses, so the prose is read both with them and without
+// them.
+pub fn misplaced_operator(pointer: Pointer, rows: [Row], mark: [u8], index: Index) -> Mistake? {
+  first = row_at(rows, pointer.see_end)
+  rest = rows[first].marked.starting_at(pointer.see_end)
   var tag = next_tag(rest, index)
   var marked: List<Passage> = [rest.ending_at(tag else rest.end())], unmarked = copy marked
-  for at in first + 1..passages.size {
-    if tag is not none or written[at].is_past_comment { break }
+  for row in rows[first + 1..] {
+    if tag is not none or row.marked.is_past_comment { break }
 
-    tag = next_tag(passages[at], index)
-    end = tag else passages[at].end()
-    prose = written[at].ending_at(end)
-    is_stripped = passages[at].place != prose.place
+    tag = next_tag(row.bare, index)
+    end = tag else row.bare.end()
+    prose = row.marked.ending_at(end)
     marked.push(prose)
     unmarked.push(
-      if is_stripped { passages[at].ending_at(end) } else { without_likely_mark(prose, mark) }
+      if row.has_learned_mark() {
+        row.bare.ending_at(end)
+      } else {
+        without_likely_mark(prose, mark)
+      }
     )
-    if passages[at].text.is_empty() { break }
+    if row.bare.text.is_empty() { break }
   }
 
   readings: List<List<Passage>> = if unmarked == marked { [marked] } else { [marked, unmarked] }

@@ -2,9 +2,9 @@
 
 import unicode
 import ./aliases { with_whole_aliases }
-import ./comments { Passage, passage_at }
 import ./identifiers { Index }
 import ./parser
+import ./rows { Row, row_at }
 import ./spelling { breaks_off }
 import ./tags { spdx_tag_in }
 import ./tokens { Place, Token }
@@ -20,13 +20,13 @@ pub data Pointer {
 }
 
 // `own` has the tokens of a license line and its wraps. The pointer may be in the `next` line's
-// too, but the expression may not. All of them come from the passages.
-pub fn pointer_in(own: [Token], next: [Token], passages: [Passage], index: Index) -> Pointer? {
+// too, but the expression may not. All of them come from the rows.
+pub fn pointer_in(own: [Token], next: [Token], rows: [Row], index: Index) -> Pointer? {
   if not own.any(is_see) and not next.any(is_see) { return none }
 
   joined = with_whole_aliases(own + next.first_items(2), index)
   at = try pointer_start(joined, index)
-  if is_before_letter(joined[at + 1], passages) { return none }
+  if is_before_letter(joined[at + 1], rows) { return none }
   Pointer {
     place: joined[at].place,
     has_parenthesis: joined[at].symbol is :open,
@@ -35,17 +35,18 @@ pub fn pointer_in(own: [Token], next: [Token], passages: [Passage], index: Index
   }
 }
 
-// A pointer that comes before another of SPDX's tags in the same passage. `rest` begins after a
+// A pointer that comes before another of SPDX's tags in the same row. `start` is just after a
 // tag. One long line may have many of these, so this reads no further than an alias could go.
-pub fn pointer_before_tag(rest: Passage, index: Index) -> Pointer? {
+pub fn pointer_before_tag(row: Row, start: Place, index: Index) -> Pointer? {
+  rest = row.bare.starting_at(start)
   tag = try spdx_tag_in(rest.text)
   count = rest.up_to(tag.start).tokens().size
   reach = count + index.longest_name + 1
   nearby = tokens.split(rest.text, rest.place, reach)
 
-  // Near the passage's end, an alias may be wrapped.
+  // Near the row's end, an alias may be wrapped.
   if nearby.size < reach { return none }
-  pointer = try pointer_in(nearby, [], [rest], index)
+  pointer = try pointer_in(nearby, [], [row], index)
   if pointer.expression.size < count { pointer } else { none }
 }
 
@@ -90,7 +91,7 @@ fn is_see(token: Token) -> Bool {
 }
 
 // A token ends at a letter that isn't ASCII, though the word goes on.
-fn is_before_letter(token: Token, passages: [Passage]) -> Bool {
-  rest = passages[passage_at(passages, token.place)].starting_at(token.end())
+fn is_before_letter(token: Token, rows: [Row]) -> Bool {
+  rest = rows[row_at(rows, token.place)].marked.starting_at(token.end())
   rest.text.decode_char(0) is some((next, _)) and unicode.is_letter(next)
 }

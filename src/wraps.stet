@@ -5,6 +5,7 @@ import ./aliases { with_whole_aliases }
 import ./comments { Passage }
 import ./identifiers { Index, Meaning }
 import ./parser
+import ./rows { Row }
 import ./tags { tag_in }
 import ./tokens { Token, name_of }
 
@@ -53,15 +54,15 @@ fn last_name_in(before: [Token], index: Index) -> List<Token> {
 
 // What was learned as a mark may be the first word of some prose. This returns it if it could be
 // part of the expression here, as in "Modified BSD".
-pub fn doubtful_mark(before: [Token], written: Passage, index: Index) -> Token? {
-  after = written.tokens()
+pub fn doubtful_mark(before: [Token], marked: Passage, index: Index) -> Token? {
+  after = marked.tokens()
   words = after[..(after.find_where(token => token.symbol is not :word) else after.size)]
   if words.is_empty() or not continues(before, after, index) { return none }
 
   begins_name = words.size > 1
     and (is_known(words, index)
       or (before.last()?.symbol == :with_ and words[1].is_exception_noun()))
-  if begins_name or resumes(before, after, index) or written.follows_mark { after[0] } else { none }
+  if begins_name or resumes(before, after, index) or marked.follows_mark { after[0] } else { none }
 }
 
 // License lines are joined with AND, so an "or" before the second one's tag can't be ignored.
@@ -70,27 +71,20 @@ pub fn rest_before_tag(before: [Token], lead_in: Passage, mark: [u8], index: Ind
   if resumes(before, after, index) { after[0] } else { none }
 }
 
-// What seems to be code or prose may be the rest of the expression. If the passages read that way,
+// What seems to be code or prose may be the rest of the expression. If the rows read that way,
 // this returns where that rest begins. `mark` is the license line's own, and may be empty.
-pub fn possible_rest(before: [Token], passages: [Passage], mark: [u8], index: Index) -> Token? {
-  known_rest(before, passages[0], index)
-    else parsable_rest(before, passages, mark, index)
-    else misjoined_rest(before, passages[0], index)
+pub fn possible_rest(before: [Token], rows: [Row], mark: [u8], index: Index) -> Token? {
+  known_rest(before, rows[0].bare, index)
+    else parsable_rest(before, rows, mark, index)
+    else misjoined_rest(before, rows[0].bare, index)
 }
 
 // Whether the token at this position would be inside an alias, if what seems to be code or prose
-// had its marks put right. `written` has the same passages, with the header's own marks still on.
-pub fn may_be_in_alias(
-  before: [Token],
-  at: Size,
-  passages: [Passage],
-  written: [Passage],
-  mark: [u8],
-  index: Index,
-) -> Bool {
+// had its marks put right.
+pub fn may_be_in_alias(before: [Token], at: Size, rows: [Row], mark: [u8], index: Index) -> Bool {
   var all_tokens = copy before
-  for row, passage in passages.first_items(index.longest_name) {
-    readings = [written[row].tokens(), passage.without_odd_mark(mark).tokens()]
+  for row in rows.first_items(index.longest_name) {
+    readings = [row.marked.tokens(), row.bare.without_odd_mark(mark).tokens()]
     rest = readings.first_where(
       more => not more.is_empty() and continues_name(all_tokens, more, index)
     ) else break
@@ -115,12 +109,12 @@ fn known_rest(before: [Token], passage: Passage, index: Index) -> Token? {
 
 // A rest that would parse, or lead to another license line, once its marks were put right. Code and
 // prose seldom do, so this takes no known name.
-fn parsable_rest(before: [Token], passages: [Passage], mark: [u8], index: Index) -> Token? {
+fn parsable_rest(before: [Token], rows: [Row], mark: [u8], index: Index) -> Token? {
   var all_tokens = copy before
-  for passage in passages {
-    if tag_in(passage.text) is not none { return all_tokens.get(before.size) }
+  for row in rows {
+    if tag_in(row.bare.text) is not none { return all_tokens.get(before.size) }
 
-    more = passage.without_odd_mark(mark).tokens()
+    more = row.bare.without_odd_mark(mark).tokens()
     if not continues(all_tokens, more, index) { break }
     all_tokens.append(more)
   }

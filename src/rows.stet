@@ -1,0 +1,54 @@
+// Cuts a header into rows, and learns its own comment marks.
+//
+// No list of marks has every language's. So whatever leads a line that has SPDX's tag further on,
+// like Fortran's "C", is taken to be a mark on the header's other lines too. That's only a guess,
+// so a row has its text both with that mark and without it.
+
+import ./comments { Passage }
+import ./tags { plain_tags, tag_in }
+import ./tokens { Place }
+
+// A line, or the part of one up to the end of a comment, without the listed marks around it.
+pub data Row {
+  marked: Passage,
+
+  // The same, without the header's own mark. A row keeps that if its tag can be seen behind it.
+  bare: Passage,
+
+  // The mark that was learned from this row, as `Passage.lead` gives it. It's usually empty.
+  own_mark: List<u8>,
+}
+
+pub fn rows_of(header: [u8], file: Size) -> List<Row> {
+  var rows = comments.passages(header, file)
+    .map(marked => Row { marked, bare: marked, own_mark: own_mark_in(marked) })
+  var learned = Set<List<u8>>()
+  for row in rows {
+    if not row.own_mark.is_empty() { learned.add(row.own_mark) }
+  }
+
+  if learned.is_empty() { return rows }
+
+  for edit row in rows {
+    if learned.has(row.marked.lead()) and tag_in(row.marked.text) is none {
+      row.bare = row.marked.without_own_mark()
+    }
+  }
+
+  rows
+}
+
+fn own_mark_in(passage: Passage) -> List<u8> {
+  tag = tag_in(passage.text) else return []
+  lead = passage.up_to(tag.start).lead()
+  is_operator = tokens.split(lead, passage.place).any(token => token.is_operator())
+  if is_operator or plain_tags.any(word => lead.starts_with(word)) { [] } else { lead }
+}
+
+// Whether a learned mark was stripped from it.
+pub fn Row.has_learned_mark(self) -> Bool { @bare.place != @marked.place }
+
+// The position of the row that the place is in.
+pub fn row_at(rows: [Row], place: Place) -> Size {
+  rows.partition_point(row => not place.is_before(row.marked.place)) - 1
+}
