@@ -13,9 +13,7 @@ import ./rows { Row, row_at, rows_of }
 import ./spelling { has_licenses_of }
 import ./tags { lacks_colon, tag_in }
 import ./tokens { Place, Token }
-import ./wraps {
-  continues, doubtful_mark, is_known, may_be_in_alias, possible_rest, rest_before_tag,
-}
+import ./wraps { Wrapped, follow_wraps, may_be_in_alias }
 
 // An expression has its tokens, including any that were wrapped, and the place where it should
 // start.
@@ -134,61 +132,37 @@ fn refuse_misplaced_tags(edit found: List<Line>, passage: Passage, index: Index)
 // `size` counts the passages before the prose, which begins at the pointer if there's one.
 type WholeLine { line: Line, size: Size, pointer: Pointer? = none }
 
-// Reads from `offset` in the first passage, and goes on to the lines that it was wrapped onto.
-// Stopping too soon could leave behind an exception or a choice, and still parse.
+// Reads the license line whose tag ends at `offset` in the first row.
 fn whole_line(rows: [Row], offset: Size, index: Index) -> WholeLine {
-  mark = rows[0].own_mark
   start = rows[0].bare.up_to(offset).end()
-  first = rows[0].bare.starting_at(start)
   if pointer_before_tag(rows[0], start, index) is some(pointer) {
     return ended_by(pointer, start, rows)
   }
 
-  // `next` has the tokens of a comment's line that the expression didn't go on to.
-  var all_tokens = first.tokens(), at = 1, unclear: Token? = none, next = List<Token>()
-  while at < rows.size {
-    passage = rows[at].bare
-    if tag_in(passage.text) is some(tag) {
-      lead_in = passage.up_to(tag.start)
-      unclear = rest_before_tag(all_tokens, lead_in, mark, index)
-      if not passage.is_code { next = lead_in.without_odd_mark(mark).tokens() }
-      break
-    }
-
-    if rows[at].has_learned_mark()
-        and doubtful_mark(all_tokens, rows[at].marked, index) is some(word) {
-      unclear = word
-      if not rows[at].marked.is_code { next = rows[at].marked.tokens() }
-      break
-    }
-
-    more = passage.tokens()
-    if passage.is_code or not continues(all_tokens, more, index) {
-      unclear = possible_rest(all_tokens, rows[at..], mark, index)
-      if not passage.is_code { next = with_word_below(more, rows[at + 1..]) }
-      break
-    }
-
-    // Right under the mark "C", "CMIT" may be an unknown name, or the mark and MIT.
-    is_glued = passage.place.column == rows[0].bare.place.column and passage.starts_with_mark(mark)
-    if is_glued and not is_known(more.first_items(1), index) {
-      unclear = more[0]
-      next = more
-      break
-    }
-
-    all_tokens.append(more)
-    at += 1
-  }
-
   // Only now is it known whether a ", see" is inside an alias that was wrapped.
-  if pointer_in(all_tokens, next, rows, index) is some(pointer)
-      and not may_be_in_alias(all_tokens, pointer.expression.size, rows[at..], mark, index) {
+  wrapped = follow_wraps(rows[0], start, rows[1..], index)
+  if pointer_in(wrapped.tokens, next_tokens(wrapped), rows, index) is some(pointer)
+      and not may_be_in_alias(wrapped, pointer.expression.size, index) {
     return ended_by(pointer, start, rows)
   }
 
-  if unclear is some(token) { return WholeLine { line: unclear_wrap(token), size: at } }
-  WholeLine { line: :expression(with_whole_aliases(all_tokens, index), start), size: at }
+  size = rows.size - wrapped.later.size
+  if wrapped.unclear_rest(index) is some(token) {
+    return WholeLine { line: unclear_wrap(token), size }
+  }
+
+  WholeLine { line: :expression(with_whole_aliases(wrapped.tokens, index), start), size }
+}
+
+// The tokens of the comment's next row. A pointer may go on to that, though the expression didn't.
+fn next_tokens(wrapped: Wrapped) -> List<Token> {
+  row = wrapped.later.first() else return []
+  match wrapped.stop {
+    :doubtful_mark(_) => if row.marked.is_code { [] } else { row.marked.tokens() }
+    _ if row.bare.is_code => []
+    :tag(tag) => row.bare.up_to(tag.start).without_odd_mark(wrapped.mark).tokens()
+    else => with_word_below(row.bare.tokens(), wrapped.later[1..])
+  }
 }
 
 // A pointer's parenthesis may have a line to itself.

@@ -6,10 +6,72 @@ import ./comments { Passage }
 import ./identifiers { Index, Meaning }
 import ./parser
 import ./rows { Row }
-import ./tags { tag_in }
-import ./tokens { Token, name_of }
+import ./tags { Tag, tag_in }
+import ./tokens { Place, Token, name_of }
 
-pub fn continues(before: [Token], after: [Token], index: Index) -> Bool {
+// A license line's text after its tag, with the rows that it was wrapped onto.
+pub data Wrapped {
+  tokens: List<Token>,
+
+  // The end of the last of those rows, and the rows after it.
+  end: Place,
+  later: [Row],
+  stop: Stop,
+
+  // The license line's own comment mark, which may be empty.
+  mark: [u8],
+}
+
+// Why a license line doesn't go on to the next row.
+pub type Stop = header_end | tag(Tag) | doubtful_mark(Token) | glued_mark(Token) | prose_or_code
+
+// Reads from `start` in the first row, and goes on to those that it was wrapped onto. Stopping too
+// soon could leave behind an exception or a choice, and still parse.
+pub fn follow_wraps(first: Row, start: Place, later: [Row], index: Index) -> Wrapped {
+  var all_tokens = first.bare.starting_at(start).tokens(), end = first.bare.end()
+  for at, row in later {
+    if add_row(edit all_tokens, row, first, index) is some(stop) {
+      return Wrapped { tokens: all_tokens, end, later: later[at..], stop, mark: first.own_mark }
+    }
+
+    end = row.bare.end()
+  }
+
+  Wrapped { tokens: all_tokens, end, later: [], stop: :header_end, mark: first.own_mark }
+}
+
+// Adds the row's tokens if the line that began in `first` goes on to it, or else says why not.
+fn add_row(edit before: List<Token>, row: Row, first: Row, index: Index) -> Stop? {
+  if tag_in(row.bare.text) is some(tag) { return :tag(tag) }
+  if row.has_learned_mark() and doubtful_mark(before, row.marked, index) is some(word) {
+    return :doubtful_mark(word)
+  }
+
+  more = row.bare.tokens()
+  if row.bare.is_code or not continues(before, more, index) { return :prose_or_code }
+
+  // Right under the mark "C", "CMIT" may be an unknown name, or the mark and MIT.
+  is_glued =
+    row.bare.place.column == first.bare.place.column and row.bare.starts_with_mark(first.own_mark)
+  if is_glued and not is_known(more.first_items(1), index) { return :glued_mark(more[0]) }
+
+  before.append(more)
+  none
+}
+
+// If the later rows may be more of the expression after all, this returns where that rest begins.
+pub fn Wrapped.unclear_rest(self, index: Index) -> Token? {
+  match @stop {
+    :header_end => none
+    :tag(tag) => rest_before_tag(@tokens, @later[0].bare.up_to(tag.start), @mark, index)
+    :doubtful_mark(word) | :glued_mark(word) => word
+    :prose_or_code => known_rest(@tokens, @later[0].bare, index)
+      else parsable_rest(@tokens, @later, @mark, index)
+      else misjoined_rest(@tokens, @later[0].bare, index)
+  }
+}
+
+fn continues(before: [Token], after: [Token], index: Index) -> Bool {
   last = before.last() else return false
   if after.is_empty() { return false }
   last.is_operator() or last.symbol is :open | :comma or resumes(before, after, index)
@@ -54,7 +116,7 @@ fn last_name_in(before: [Token], index: Index) -> List<Token> {
 
 // What was learned as a mark may be the first word of some prose. This returns it if it could be
 // part of the expression here, as in "Modified BSD".
-pub fn doubtful_mark(before: [Token], marked: Passage, index: Index) -> Token? {
+fn doubtful_mark(before: [Token], marked: Passage, index: Index) -> Token? {
   after = marked.tokens()
   words = after[..(after.find_where(token => token.symbol is not :word) else after.size)]
   if words.is_empty() or not continues(before, after, index) { return none }
@@ -66,32 +128,25 @@ pub fn doubtful_mark(before: [Token], marked: Passage, index: Index) -> Token? {
 }
 
 // License lines are joined with AND, so an "or" before the second one's tag can't be ignored.
-pub fn rest_before_tag(before: [Token], lead_in: Passage, mark: [u8], index: Index) -> Token? {
+fn rest_before_tag(before: [Token], lead_in: Passage, mark: [u8], index: Index) -> Token? {
   after = lead_in.without_odd_mark(mark).tokens()
   if resumes(before, after, index) { after[0] } else { none }
 }
 
-// What seems to be code or prose may be the rest of the expression. If the rows read that way,
-// this returns where that rest begins. `mark` is the license line's own, and may be empty.
-pub fn possible_rest(before: [Token], rows: [Row], mark: [u8], index: Index) -> Token? {
-  known_rest(before, rows[0].bare, index)
-    else parsable_rest(before, rows, mark, index)
-    else misjoined_rest(before, rows[0].bare, index)
-}
-
 // Whether the token at this position would be inside an alias, if what seems to be code or prose
 // had its marks put right.
-pub fn may_be_in_alias(before: [Token], at: Size, rows: [Row], mark: [u8], index: Index) -> Bool {
-  var all_tokens = copy before
-  for row in rows.first_items(index.longest_name) {
-    readings = [row.marked.tokens(), row.bare.without_odd_mark(mark).tokens()]
+pub fn may_be_in_alias(wrapped: Wrapped, at: Size, index: Index) -> Bool {
+  var all_tokens = copy wrapped.tokens
+  for row in wrapped.later.first_items(index.longest_name) {
+    readings = [row.marked.tokens(), row.bare.without_odd_mark(wrapped.mark).tokens()]
     rest = readings.first_where(
       more => not more.is_empty() and continues_name(all_tokens, more, index)
     ) else break
     all_tokens.extend(rest)
   }
 
-  all_tokens.size > before.size and with_whole_aliases(all_tokens, index).get(at)?.symbol == :word
+  all_tokens.size > wrapped.tokens.size
+    and with_whole_aliases(all_tokens, index).get(at)?.symbol == :word
 }
 
 // A rest that adds a known name, and has no comment mark or has any one word in place of one.
@@ -175,6 +230,6 @@ fn meaning_of(words: [Token], index: Index) -> Meaning? {
   if last.is_exception_noun() { index.look_up(name_of(words[..words.size - 1])) } else { none }
 }
 
-pub fn is_known(words: [Token], index: Index) -> Bool {
+fn is_known(words: [Token], index: Index) -> Bool {
   meaning_of(words, index) is not none or index.begins_alias(name_of(words))
 }
