@@ -131,7 +131,10 @@ fn split_line(line: [u8], place: Place, edit context: Context) -> List<Passage> 
   found
 }
 
-pub fn Passage.tokens(self) -> List<Token> { tokens.split(@text, @place) }
+// With a `count`, only that many tokens are read.
+pub fn Passage.tokens(self, count: Int? = none) -> List<Token> {
+  tokens.split(@text, @place, count)
+}
 
 // The first word or run of signs, in a form that's the same on each line if it's really a comment
 // mark that isn't listed here, such as Fortran's "C" or COBOL's line number.

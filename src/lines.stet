@@ -5,15 +5,14 @@ import ./comments { Passage }
 import ./encodings { has_wide_tag }
 import ./identifiers { Index }
 import ./mistakes { Mistake }
-import ./operators { misplaced_operator }
 import ./parser { Parsed }
-import ./pointers { Pointer, pointer_before_tag, pointer_in }
+import ./pointers { Pointer, misplaced_pointer, pointer_before_tag, pointer_of }
 import ./prose { is_alternatively, misplaced_tags, mistake_at_tag, offers_choice }
 import ./rows { Row, row_at, rows_of }
 import ./spelling { has_licenses_of }
 import ./tags { lacks_colon, tag_in }
 import ./tokens { Place, Token }
-import ./wraps { Wrapped, follow_wraps, may_be_in_alias }
+import ./wraps { follow_wraps }
 
 // An expression has its tokens, including any that were wrapped, and the place where it should
 // start.
@@ -84,7 +83,7 @@ pub fn license_lines(header: [u8], file: Size, index: Index) -> List<Line> {
       }
 
       if whole.pointer is some(pointer)
-          and misplaced_operator(pointer, rows[at..], mark, index) is some(mistake) {
+          and misplaced_pointer(pointer, rows[at..], mark, index) is some(mistake) {
         found.push(:unreadable(mistake))
       }
 
@@ -139,12 +138,8 @@ fn whole_line(rows: [Row], offset: Size, index: Index) -> WholeLine {
     return ended_by(pointer, start, rows)
   }
 
-  // Only now is it known whether a ", see" is inside an alias that was wrapped.
   wrapped = follow_wraps(rows[0], start, rows[1..], index)
-  if pointer_in(wrapped.tokens, next_tokens(wrapped), rows, index) is some(pointer)
-      and not may_be_in_alias(wrapped, pointer.expression.size, index) {
-    return ended_by(pointer, start, rows)
-  }
+  if pointer_of(wrapped, rows, index) is some(pointer) { return ended_by(pointer, start, rows) }
 
   size = rows.size - wrapped.later.size
   if wrapped.unclear_rest(index) is some(token) {
@@ -152,29 +147,6 @@ fn whole_line(rows: [Row], offset: Size, index: Index) -> WholeLine {
   }
 
   WholeLine { line: :expression(with_whole_aliases(wrapped.tokens, index), start), size }
-}
-
-// The tokens of the comment's next row. A pointer may go on to that, though the expression didn't.
-fn next_tokens(wrapped: Wrapped) -> List<Token> {
-  row = wrapped.later.first() else return []
-  match wrapped.stop {
-    :doubtful_mark(_) => if row.marked.is_code { [] } else { row.marked.tokens() }
-    _ if row.bare.is_code => []
-    :tag(tag) => row.bare.up_to(tag.start).without_odd_mark(wrapped.mark).tokens()
-    else => with_word_below(row.bare.tokens(), wrapped.later[1..])
-  }
-}
-
-// A pointer's parenthesis may have a line to itself.
-fn with_word_below(take line: List<Token>, later: [Row]) -> List<Token> {
-  if line is [only]
-      and only.symbol is :open
-      and later.first()?.bare is some(below)
-      and not below.is_code {
-    line.append(tokens.split(below.text, below.place, 1))
-  }
-
-  line
 }
 
 fn ended_by(pointer: Pointer, start: Place, rows: [Row]) -> WholeLine {

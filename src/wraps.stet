@@ -87,7 +87,7 @@ fn resumes(before: [Token], after: [Token], index: Index) -> Bool {
 }
 
 // Whether the line break is inside an alias, or before the noun in "with OpenSSL exception".
-fn continues_name(before: [Token], after: [Token], index: Index) -> Bool {
+pub fn continues_name(before: [Token], after: [Token], index: Index) -> Bool {
   is_noun = after[0].is_exception_noun()
     and after.get(1)?.symbol != :word
     and before.last()?.symbol == :word
@@ -131,22 +131,6 @@ fn doubtful_mark(before: [Token], marked: Passage, index: Index) -> Token? {
 fn rest_before_tag(before: [Token], lead_in: Passage, mark: [u8], index: Index) -> Token? {
   after = lead_in.without_odd_mark(mark).tokens()
   if resumes(before, after, index) { after[0] } else { none }
-}
-
-// Whether the token at this position would be inside an alias, if what seems to be code or prose
-// had its marks put right.
-pub fn may_be_in_alias(wrapped: Wrapped, at: Size, index: Index) -> Bool {
-  var all_tokens = copy wrapped.tokens
-  for row in wrapped.later.first_items(index.longest_name) {
-    readings = [row.marked.tokens(), row.bare.without_odd_mark(wrapped.mark).tokens()]
-    rest = readings.first_where(
-      more => not more.is_empty() and continues_name(all_tokens, more, index)
-    ) else break
-    all_tokens.extend(rest)
-  }
-
-  all_tokens.size > wrapped.tokens.size
-    and with_whole_aliases(all_tokens, index).get(at)?.symbol == :word
 }
 
 // A rest that adds a known name, and has no comment mark or has any one word in place of one.
