@@ -178,13 +178,12 @@ pub fn Passage.starting_at(self, place: Place) -> Passage {
 
 pub fn Passage.ending_at(self, place: Place) -> Passage { @up_to(place.column - @place.column) }
 
-// The place just after the passage.
-pub fn Passage.end(self) -> Place { Place { ..@place, column: @place.column + @text.size } }
-
-// Whether the passage has text both before and at the place.
-pub fn Passage.surrounds(self, place: Place) -> Bool {
-  @place.is_before(place) and place.is_before(@end())
+pub fn Passage.place_at(self, offset: Size) -> Place {
+  Place { ..@place, column: @place.column + offset }
 }
+
+// The place just after the passage.
+pub fn Passage.end(self) -> Place { @place_at(@text.size) }
 
 fn Passage.starts_with_word(self) -> Bool { @text.first() is some(first) and word_start.has(first) }
 

@@ -1,15 +1,21 @@
 // Finds a tag that's spelled in UTF-16 or UTF-32, which nothing else here would see.
 
 import ./comments
+import ./mistakes { Mistake }
 import ./tags { lacks_colon, plain_tags_in, spdx_tag_in }
-import ./tokens { with_plain_spaces }
+import ./tokens { Place, with_plain_spaces }
 
 const unit_sizes: List<Size> = [2, 4]
 
 // `start` is where the first whole unit is.
 data Encoding { unit_size: Size, is_big_endian: Bool, start: Size }
 
-pub fn has_wide_tag(header: [u8]) -> Bool {
+pub fn encoding_mistake(header: [u8], file: Size) -> Mistake? {
+  if not has_wide_tag(header) { return none }
+  Mistake { kind: :bad_encoding, place: Place { source: :file(file), line: 1, column: 1 } }
+}
+
+fn has_wide_tag(header: [u8]) -> Bool {
   header.find(0) is not none and likely_encodings(header).any(encoding => has_tag(header, encoding))
 }
 

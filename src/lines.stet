@@ -1,16 +1,16 @@
 // Finds the license lines in a file's header, and where each one's expression ends.
 
 import ./aliases { with_whole_aliases }
-import ./comments { Passage }
-import ./encodings { has_wide_tag }
+import ./encodings { encoding_mistake }
+import ./gaps { Gap }
 import ./identifiers { Index }
 import ./mistakes { Mistake }
 import ./parser { Parsed }
 import ./pointers { Pointer, misplaced_pointer, pointer_before_tag, pointer_of }
-import ./prose { is_alternatively, misplaced_tags, mistake_at_tag, offers_choice }
-import ./rows { Row, row_at, rows_of }
+import ./prose { misplaced_tags, mistake_at_tag }
+import ./rows { Row, rows_of }
 import ./spelling { has_licenses_of }
-import ./tags { lacks_colon, tag_in }
+import ./tags { Tag, lacks_colon, tag_in }
 import ./tokens { Place, Token }
 import ./wraps { follow_wraps }
 
@@ -31,132 +31,90 @@ pub fn parse_line(line: Line, index: Index) -> Parsed fails Mistake {
   }
 }
 
-// The text after a license line.
-type Gap {
-  // The end of the tag's own passage, or the start of a pointer that's in it.
-  line_end: Place,
-  pointer: Place?,
+// The header's license lines and the mistakes around them, in order.
+pub fn license_lines(header: [u8], file: Size, index: Index) -> List<Line> {
+  if encoding_mistake(header, file) is some(mistake) { return [:unreadable(mistake)] }
 
-  // The position of the passage that has the pointer, or else of the first after the expression.
-  prose_start: Size,
+  text = tokens.with_plain_spaces(header)
+  rows = rows_of(text, file)
+  var reader = Reader { rows, index }
+  for at, row in rows { reader.read_row(row, rows[at + 1..]) }
 
-  // The license line's own comment mark, which may be empty.
-  mark: List<u8>,
+  reader.found
 }
 
-pub fn license_lines(header: [u8], file: Size, index: Index) -> List<Line> {
-  if has_wide_tag(header) {
-    place = Place { source: :file(file), line: 1, column: 1 }
-    return [:unreadable(Mistake { kind: :bad_encoding, place })]
+// Goes through a header's rows once, from the top.
+type Reader {
+  rows: [Row],
+  index: read Index,
+  found: List<Line> = [],
+
+  // The text after the last license line. All that's before its start has been read.
+  gap: Gap? = none,
+}
+
+fn Reader.read_row(edit self, row: Row, later: [Row]) {
+  if lacks_colon(row.bare.text) {
+    @refuse(Mistake { kind: :missing_colon, place: row.bare.place })
+    return
   }
 
-  var found = List<Line>(), last_gap: Gap? = none
-  text = tokens.with_plain_spaces(header)
-  var rows = rows_of(text, file), at = 0
-  while at < rows.size {
-    passage = rows[at].bare
-    if lacks_colon(passage.text) {
-      found.push(:unreadable(Mistake { kind: :missing_colon, place: passage.place }))
-    } else if last_gap?.pointer is some(pointer) and passage.surrounds(pointer) {
-      // From its pointer on, a passage is read like any other prose, so it may have more tags.
-      rows[at].bare = passage.starting_at(pointer)
-      rows[at].marked = rows[at].bare
-      continue
-    } else if tag_in(passage.text) is some(tag) {
-      lead_in = rows[at].marked.ending_at(passage.up_to(tag.start).end())
-      refuse_misplaced_tags(edit found, lead_in, index)
-
-      is_choice = last_gap is some(gap)
-        and is_unclear_choice(found[found.size - 1], gap, rows[..at], lead_in, index)
-      if is_choice {
-        found.push(:unreadable(mistake_at_tag(passage, tag, :unclear_choice)))
-      }
-
-      // A license line gives one mistake at most, but an unclear wrap is that of a later line.
-      whole = whole_line(rows[at..], tag.end, index)
-      if not is_choice or whole.line is :unreadable(_) { found.push(whole.line) }
-
-      mark = if rows[at].own_mark.is_empty() {
-        mark_before(lead_in, last_gap)
-      } else {
-        rows[at].own_mark
-      }
-
-      if whole.pointer is some(pointer)
-          and misplaced_pointer(pointer, rows[at..], mark, index) is some(mistake) {
-        found.push(:unreadable(mistake))
-      }
-
-      pointer = whole.pointer?.place
-      line_end = if whole.size == 0 and pointer is some(end) { end } else { passage.end() }
-      last_gap = Gap { line_end, pointer, prose_start: at + whole.size, mark }
-
-      if whole.size == 0 { continue }
-    } else if at >= (last_gap?.prose_start else 0) {
-      refuse_misplaced_tags(edit found, rows[at].marked, index)
+  // From a pointer on, a row is prose again, so it may have more tags.
+  while row.part_from(@gap?.start else row.bare.place) is some(unread) {
+    tag = tag_in(unread.bare.text) else {
+      @refuse_misplaced_tags(unread)
+      return
     }
 
-    at += 1
-  }
-
-  found
-}
-
-// A tag that follows a pointer in another tag's passage has that one's comment mark.
-fn mark_before(lead_in: Passage, last_gap: Gap?) -> List<u8> {
-  if last_gap is some(gap) and gap.line_end == lead_in.place { gap.mark } else { lead_in.lead() }
-}
-
-// Whether the text between two license lines offers a choice, and has no other mistake. `last` is
-// the last thing that was found, which is the first of those lines or a mistake after it.
-// `earlier` and `lead_in` are all of the header before the second tag.
-fn is_unclear_choice(last: Line, gap: Gap, earlier: [Row], lead_in: Passage, index: Index) -> Bool {
-  is_offered =
-    offers_choice(earlier[gap.prose_start..].map(row => row.marked) + [lead_in], gap.mark)
-  parsed = parse_line(last, index) catch e {
-    return is_offered and not gap.line_end.is_before(e.place)
-  }
-
-  // A line that only says "or alternatively:" has been read as more of the expression.
-  is_offered
-    or parsed.unknowns.any(
-      unknown => is_alternatively(unknown.name) and gap.line_end.is_before(unknown.place)
-    )
-}
-
-fn refuse_misplaced_tags(edit found: List<Line>, passage: Passage, index: Index) {
-  for mistake in misplaced_tags(passage, index) { found.push(:unreadable(mistake)) }
-}
-
-// `size` counts the passages before the prose, which begins at the pointer if there's one.
-type WholeLine { line: Line, size: Size, pointer: Pointer? = none }
-
-// Reads the license line whose tag ends at `offset` in the first row.
-fn whole_line(rows: [Row], offset: Size, index: Index) -> WholeLine {
-  start = rows[0].bare.up_to(offset).end()
-  if pointer_before_tag(rows[0], start, index) is some(pointer) {
-    return ended_by(pointer, start, rows)
-  }
-
-  wrapped = follow_wraps(rows[0], start, rows[1..], index)
-  if pointer_of(wrapped, rows, index) is some(pointer) { return ended_by(pointer, start, rows) }
-
-  size = rows.size - wrapped.later.size
-  if wrapped.unclear_rest(index) is some(token) {
-    return WholeLine { line: unclear_wrap(token), size }
-  }
-
-  WholeLine { line: :expression(with_whole_aliases(wrapped.tokens, index), start), size }
-}
-
-fn ended_by(pointer: Pointer, start: Place, rows: [Row]) -> WholeLine {
-  WholeLine {
-    line: :expression(pointer.expression, start),
-    size: row_at(rows, pointer.place),
-    pointer,
+    @read_license_line(unread, tag, later)
   }
 }
 
-fn unclear_wrap(token: Token) -> Line {
-  :unreadable(Mistake { kind: :unclear_wrap, place: token.place, found: token.text })
+// Checks the prose before the tag, reads the line, and checks the prose after its pointer.
+fn Reader.read_license_line(edit self, row: Row, tag: Tag, later: [Row]) {
+  lead_in = row.ending_at(row.bare.place_at(tag.start))
+  @refuse_misplaced_tags(lead_in)
+  is_choice =
+    @gap is some(gap) and gap.is_unclear_choice(@rows, lead_in, @found[@found.size - 1], @index)
+  if is_choice { @refuse(mistake_at_tag(row.bare, tag, :unclear_choice)) }
+
+  // A license line gives one mistake at most, but an unclear wrap is that of a later line.
+  WholeLine { line, end, pointer } = @whole_line(row, row.bare.place_at(tag.end), later)
+  if not is_choice or line is :unreadable(_) { @found.push(line) }
+
+  next = Gap.after(row, lead_in, end, @gap)
+  if pointer is some(found)
+      and misplaced_pointer(found, @rows, next.mark, @index) is some(mistake) {
+    @refuse(mistake)
+  }
+
+  @gap = next
 }
+
+// `end` is where the prose after the line begins, which is at its pointer if it has one.
+type WholeLine { line: Line, end: Place, pointer: Pointer? = none }
+
+// Reads the license line whose tag ends at `start`.
+fn Reader.whole_line(self, row: Row, start: Place, later: [Row]) -> WholeLine {
+  if pointer_before_tag(row, start, @index) is some(pointer) { return ended_by(pointer, start) }
+
+  wrapped = follow_wraps(row, start, later, @index)
+  if pointer_of(wrapped, @rows, @index) is some(pointer) { return ended_by(pointer, start) }
+
+  line: Line = match wrapped.unclear_wrap(@index) {
+    some(mistake) => :unreadable(mistake)
+    none => :expression(with_whole_aliases(wrapped.tokens, @index), start)
+  }
+
+  WholeLine { line, end: wrapped.end }
+}
+
+fn ended_by(pointer: Pointer, start: Place) -> WholeLine {
+  WholeLine { line: :expression(pointer.expression, start), end: pointer.place, pointer }
+}
+
+fn Reader.refuse_misplaced_tags(edit self, prose: Row) {
+  for mistake in misplaced_tags(prose.marked, @index) { @refuse(mistake) }
+}
+
+fn Reader.refuse(edit self, take mistake: Mistake) { @found.push(:unreadable(mistake)) }

@@ -255,5 +255,5 @@ fn place_of(offset: Size, prose: [Passage]) -> Place {
     at += 1
   }
 
-  prose[at].up_to(left).end()
+  prose[at].place_at(left)
 }

@@ -1,11 +1,11 @@
-// Finds what can't be passed over in the prose around license lines.
+// Finds words, known names and misplaced tags in the prose around license lines.
 
 import unicode
 import ./comments { Passage }
 import ./identifiers { Index }
 import ./mistakes { Mistake, MistakeKind }
 import ./tags { Tag, plain_tags_in }
-import ./tokens { Place, blank, respaced, sentence_end, word_part, word_start }
+import ./tokens { blank, respaced, sentence_end, word_part, word_start }
 
 pub const before_name = ascii_set_where(c => blank.has(c) or c == '(')
 
@@ -21,8 +21,7 @@ pub fn misplaced_tags(prose: Passage, index: Index) -> List<Mistake> {
 
 pub fn mistake_at_tag(passage: Passage, tag: Tag, kind: MistakeKind) -> Mistake {
   (spelling, _) = passage.text[tag.start..].cut(':')
-  place = Place { ..passage.place, column: passage.place.column + tag.start }
-  Mistake { kind, place, found: spelling.trim_end().utf8_lossy() }
+  Mistake { kind, place: passage.place_at(tag.start), found: spelling.trim_end().utf8_lossy() }
 }
 
 // One long line may have many tags, so this reads no further than a name could go.
@@ -50,37 +49,6 @@ fn ends_name(rest: [u8]) -> Bool {
   is_before_word = rest.get(1) is some(byte) and word_start.has(byte)
   if sentence_end.has(next) { return not is_before_word }
   if next == '+' { is_before_word } else { not word_part.has(next) }
-}
-
-// Whether the prose has the word "alternatively", or begins with "or". `mark` is only a guess at
-// its comment mark, so it's read both with that and without it.
-pub fn offers_choice(prose: [Passage], mark: [u8]) -> Bool {
-  unmarked = prose.map(passage => {
-    if passage.follows_mark { return passage }
-    passage.without_odd_mark(mark)
-  })
-
-  has_choice_word(prose) or has_choice_word(unmarked)
-}
-
-fn has_choice_word(prose: [Passage]) -> Bool {
-  words = prose.flat_map(passage => words_in(passage.text))
-  words.first() == "or" or words.any(word => is_alternatively(word))
-}
-
-pub fn is_alternatively(word: Str) -> Bool {
-  word.trim_chars(sentence_end).equals_no_case_ascii("alternatively")
-}
-
-// The words are in lower case, and have no punctuation.
-fn words_in(text: [u8]) -> List<Text> {
-  var words = List<Text>(), at = 0
-  while next_word(text, at) is some((start, end)) {
-    words.push(text[start..end].utf8_lossy().lower_ascii())
-    at = end
-  }
-
-  words
 }
 
 // Where the next run of letters, digits and underscores starts and ends.

@@ -48,6 +48,20 @@ fn own_mark_in(passage: Passage) -> List<u8> {
 // Whether a learned mark was stripped from it.
 pub fn Row.has_learned_mark(self) -> Bool { @bare.place != @marked.place }
 
+// What's left of the row once all of the header before the place has been read.
+pub fn Row.part_from(self, place: Place) -> Row? {
+  if not @bare.place.is_before(place) { return self }
+  if not place.is_before(@bare.end()) { return none }
+
+  rest = @bare.starting_at(place)
+  Row { ..self, marked: rest, bare: rest }
+}
+
+// The place has to be in the bare text, or at its end.
+pub fn Row.ending_at(self, place: Place) -> Row {
+  Row { ..self, marked: @marked.ending_at(place), bare: @bare.ending_at(place) }
+}
+
 // The position of the row that the place is in.
 pub fn row_at(rows: [Row], place: Place) -> Size {
   rows.partition_point(row => not place.is_before(row.marked.place)) - 1

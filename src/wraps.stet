@@ -4,6 +4,7 @@
 import ./aliases { with_whole_aliases }
 import ./comments { Passage }
 import ./identifiers { Index, Meaning }
+import ./mistakes { Mistake }
 import ./parser
 import ./rows { Row }
 import ./tags { Tag, tag_in }
@@ -59,8 +60,14 @@ fn add_row(edit before: List<Token>, row: Row, first: Row, index: Index) -> Stop
   none
 }
 
-// If the later rows may be more of the expression after all, this returns where that rest begins.
-pub fn Wrapped.unclear_rest(self, index: Index) -> Token? {
+// It's a mistake if the later rows may be more of the expression after all.
+pub fn Wrapped.unclear_wrap(self, index: Index) -> Mistake? {
+  first = try @possible_rest(index)
+  Mistake { kind: :unclear_wrap, place: first.place, found: first.text }
+}
+
+// This, and each of the functions that it calls, returns the first token of such a rest.
+fn Wrapped.possible_rest(self, index: Index) -> Token? {
   match @stop {
     :header_end => none
     :tag(tag) => rest_before_tag(@tokens, @later[0].bare.up_to(tag.start), @mark, index)
