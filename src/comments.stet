@@ -3,13 +3,13 @@
 import ./tags { awaits_colon }
 import ./tokens { Place, Token, blank, word_part, word_start }
 
-// A line, or the part of one up to the end of a comment, without the marks around it.
-pub data Passage {
-  text: [u8],
-  place: Place,
+// Some of a line's text, and the place of its first byte.
+pub data Passage { text: [u8], place: Place }
 
-  // The text as it was first found, with any border on its right.
-  bordered: [u8] = [],
+// A line, or the part of one up to a comment's closer.
+pub data Piece {
+  // It has lost the marks on its left, but not any border on its right.
+  passage: Passage,
 
   // It follows the end of a comment, and doesn't begin another.
   is_code: Bool = false,
@@ -18,7 +18,7 @@ pub data Passage {
   // "// see a/*/b" or "(see COPYING*)", and one does at a lone "*)" in a margin of stars.
   is_past_comment: Bool = false,
 
-  // A known mark and a space come before it, so it needs no other mark.
+  // A listed mark and a space come before it, so it needs no other mark.
   follows_mark: Bool = false,
 }
 
@@ -68,8 +68,8 @@ type Context {
 }
 
 // The header needn't be UTF-8, and its lines may end with LF, CR LF or CR.
-pub fn passages(header: [u8], file: Size) -> List<Passage> {
-  var found = List<Passage>(), context = Context {}, start = 0, number = 1
+pub fn pieces(header: [u8], file: Size) -> List<Piece> {
+  var found = List<Piece>(), context = Context {}, start = 0, number = 1
   while start < header.size {
     end = start + (header[start..].find_in(line_break) else header.size - start)
     place = Place { source: :file(file), line: number, column: 1 }
@@ -82,7 +82,7 @@ pub fn passages(header: [u8], file: Size) -> List<Passage> {
 }
 
 // Only a line that has nothing but marks gives an empty passage, since that ends an expression.
-fn split_line(line: [u8], place: Place, edit context: Context) -> List<Passage> {
+fn split_line(line: [u8], place: Place, edit context: Context) -> List<Piece> {
   // A margin that's repeated closes nothing, even if it has a closer in it, as MATLAB's "%>" does.
   margin_end = line.skip(0, marks)
   margin = line[..margin_end].trim()
@@ -90,7 +90,7 @@ fn split_line(line: [u8], place: Place, edit context: Context) -> List<Passage> 
   closers_from = if is_repeated { margin_end } else { 0 }
   context.margin = copy margin
 
-  var found = List<Passage>(), start = 0, is_in_line_comment = false
+  var found = List<Piece>(), start = 0, is_in_line_comment = false
   while start < line.size {
     (end, next) = find_closer(line, max(start, closers_from)) else (line.size, line.size)
     marked = line[start..end]
@@ -101,10 +101,11 @@ fn split_line(line: [u8], place: Place, edit context: Context) -> List<Passage> 
     is_code = context.is_closed and is_bare
     is_past_comment = (context.is_surely_closed and is_bare) or marked.trim() == "*)"
     if text_start < marked.size {
-      found.push(Passage {
-        text: without_border(marked[text_start..]),
-        place: Place { ..place, column: start + text_start + 1 },
-        bordered: marked[text_start..],
+      found.push(Piece {
+        passage: Passage {
+          text: marked[text_start..],
+          place: Place { ..place, column: start + text_start + 1 },
+        },
         is_code,
         is_past_comment,
         follows_mark: not marked[..text_start].trim().is_empty()
@@ -127,7 +128,7 @@ fn split_line(line: [u8], place: Place, edit context: Context) -> List<Passage> 
     }
   }
 
-  if found.is_empty() { found.push(Passage { text: [], place }) }
+  if found.is_empty() { found.push(Piece { passage: Passage { text: [], place } }) }
   found
 }
 
@@ -150,12 +151,6 @@ pub fn Passage.lead(self) -> List<u8> {
 // The passage as it would be if its lead were a comment mark.
 pub fn Passage.without_lead(self) -> Passage { @without_mark(@lead_size()) }
 
-// The same, for a whole passage. In "C License :", only this shows that the colon is no border.
-pub fn Passage.without_own_mark(self) -> Passage {
-  rest = @without_lead()
-  Passage { ..rest, text: without_border(@bordered[@text.size - rest.text.size..]) }
-}
-
 // Removes a lead of signs, or else `own_mark`, even if that's joined to a word as in "CWITH".
 pub fn Passage.without_odd_mark(self, own_mark: [u8]) -> Passage {
   if not @starts_with_word() { return @without_lead() }
@@ -173,7 +168,7 @@ pub fn Passage.up_to(self, size: Size) -> Passage {
 
 // The rest of the passage, from a place that's in it.
 pub fn Passage.starting_at(self, place: Place) -> Passage {
-  Passage { ..self, text: @text[place.column - @place.column..], place }
+  Passage { text: @text[place.column - @place.column..], place }
 }
 
 pub fn Passage.ending_at(self, place: Place) -> Passage { @up_to(place.column - @place.column) }
@@ -248,11 +243,11 @@ fn word_mark_size(text: [u8]) -> Size? {
 
 // Removes the right side of a box that's drawn around a comment. Marks that touch the last word
 // stay, so that "GPL-2.*" is a mistake and not a license. So does the colon of "License :".
-fn without_border(text: [u8]) -> [u8] {
-  last_word_end = (text.find_last_where(byte => not marks.has(byte)) else return []) + 1
-  next = text.skip(last_word_end, blank)
-  has_tag_colon = text.skip(next, ":") == next + 1 and awaits_colon(text[..last_word_end])
+pub fn Passage.without_border(self) -> Passage {
+  last_word_end = (@text.find_last_where(byte => not marks.has(byte)) else return @up_to(0)) + 1
+  next = @text.skip(last_word_end, blank)
+  has_tag_colon = @text.skip(next, ":") == next + 1 and awaits_colon(@text[..last_word_end])
   end = if has_tag_colon { next + 1 } else { last_word_end }
-  gap = text[end..].find_where(byte => byte.is_space()) else return text
-  text[..end + gap]
+  gap = @text[end..].find_where(byte => byte.is_space()) else return self
+  @up_to(end + gap)
 }

@@ -1,5 +1,7 @@
 fn stripped(header: Str) -> List<Text> {
-  passages(header, 0).map(passage => passage.text.utf8_lossy()).filter(text => not text.is_empty())
+  pieces(header, 0)
+    .map(piece => piece.passage.without_border().text.utf8_lossy())
+    .filter(text => not text.is_empty())
 }
 
 test "the marks of many languages are stripped" {
@@ -41,7 +43,7 @@ test "a line is split where a comment closes" {
 }
 
 test "places count every kind of line ending, and bytes" {
-  found = passages("\u{feff}# a\r\n\r\n * b\rc\n/* d */ e", 7)
+  found = pieces("\u{feff}# a\r\n\r\n * b\rc\n/* d */ e", 7).map(piece => piece.passage)
   expect found.map(passage => (passage.place.line, passage.place.column))
     == [(1, 6), (2, 1), (3, 4), (4, 1), (5, 4), (5, 9)]
   expect found.all(passage => passage.place.source == :file(7))

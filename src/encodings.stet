@@ -55,5 +55,5 @@ fn has_tag(header: [u8], encoding: Encoding) -> Bool {
   if spdx_tag_in(text) is not none or not plain_tags_in(text).is_empty() { return true }
 
   // A tag with no colon has to begin a line. From another start, half a letter may seem to end one.
-  encoding.start == 0 and comments.passages(text, 0).any(passage => lacks_colon(passage.text))
+  encoding.start == 0 and comments.pieces(text, 0).any(piece => lacks_colon(piece.passage.text))
 }

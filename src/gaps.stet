@@ -40,8 +40,8 @@ pub fn Gap.after(row: Row, lead_in: Row, end: Place, previous: Gap?) -> Gap {
 // license line or a mistake after it.
 pub fn Gap.is_unclear_choice(self, rows: [Row], lead_in: Row, last: Line, index: Index) -> Bool {
   earlier = rows[row_at(rows, @start)..row_at(rows, lead_in.marked.place)]
-  var prose = earlier.filter_map(row => row.part_from(@start)?.marked)
-  prose.push(lead_in.marked)
+  var prose = earlier.filter_map(row => row.part_from(@start))
+  prose.push(lead_in)
 
   is_offered = offers_choice(prose, @mark)
   parsed = parse_line(last, index) catch e {
@@ -57,13 +57,13 @@ pub fn Gap.is_unclear_choice(self, rows: [Row], lead_in: Row, last: Line, index:
 
 // Whether the prose has the word "alternatively", or begins with "or". `mark` is only a guess at
 // its comment mark, so it's read both with that and without it.
-fn offers_choice(prose: [Passage], mark: [u8]) -> Bool {
-  unmarked = prose.map(passage => {
-    if passage.follows_mark { return passage }
-    passage.without_odd_mark(mark)
+fn offers_choice(prose: [Row], mark: [u8]) -> Bool {
+  unmarked = prose.map(row => {
+    if row.follows_mark { return row.marked }
+    row.marked.without_odd_mark(mark)
   })
 
-  has_choice_word(prose) or has_choice_word(unmarked)
+  has_choice_word(prose.map(row => row.marked)) or has_choice_word(unmarked)
 }
 
 fn has_choice_word(prose: [Passage]) -> Bool {

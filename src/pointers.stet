@@ -51,8 +51,8 @@ pub fn pointer_before_tag(row: Row, start: Place, index: Index) -> Pointer? {
 fn next_two_tokens(wrapped: Wrapped) -> List<Token> {
   row = wrapped.later.first() else return []
   match wrapped.stop {
-    :doubtful_mark(_) => if row.marked.is_code { [] } else { row.marked.tokens(2) }
-    _ if row.bare.is_code => []
+    :doubtful_mark(_) => if row.looks_like_code { [] } else { row.marked.tokens(2) }
+    _ if row.is_code() => []
     :tag(tag) => row.bare.up_to(tag.start).without_odd_mark(wrapped.mark).tokens(2)
     else => with_word_below(row.bare.tokens(2), wrapped.later[1..])
   }
@@ -61,7 +61,7 @@ fn next_two_tokens(wrapped: Wrapped) -> List<Token> {
 // A pointer's parenthesis may have a line to itself.
 fn with_word_below(take line: List<Token>, later: [Row]) -> List<Token> {
   is_parenthesis = line is [only] and only.symbol is :open
-  if is_parenthesis and later.first() is some(below) and not below.bare.is_code {
+  if is_parenthesis and later.first() is some(below) and not below.is_code() {
     line.append(below.bare.tokens(1))
   }
 
@@ -155,19 +155,12 @@ pub fn misplaced_pointer(pointer: Pointer, rows: [Row], mark: [u8], index: Index
   var tag = next_tag(rest, index)
   var marked: List<Passage> = [rest.ending_at(tag else rest.end())], unmarked = copy marked
   for row in rows[first + 1..] {
-    if tag is not none or row.marked.is_past_comment { break }
+    if tag is not none or row.is_past_comment { break }
 
     tag = next_tag(row.bare, index)
     end = tag else row.bare.end()
-    prose = row.marked.ending_at(end)
-    marked.push(prose)
-    unmarked.push(
-      if row.has_learned_mark() {
-        row.bare.ending_at(end)
-      } else {
-        without_likely_mark(prose, mark)
-      }
-    )
+    marked.push(row.marked.ending_at(end))
+    unmarked.push(unmarked_reading(row, end, mark))
     if row.bare.text.is_empty() { break }
   }
 
@@ -185,9 +178,13 @@ fn next_tag(passage: Passage, index: Index) -> Place? {
   misplaced_tags(lead_in, index).first()?.place else tag.map(_ => lead_in.end())
 }
 
-// Behind a known mark, no other is glued to a word, so "// For" doesn't have an "or".
-fn without_likely_mark(prose: Passage, mark: [u8]) -> Passage {
-  is_marked = prose.starts_with_mark(mark) and (not prose.follows_mark or prose.lead() == mark)
+// The row up to `end`, as it reads if the guess at its mark is right.
+fn unmarked_reading(row: Row, end: Place, mark: [u8]) -> Passage {
+  if row.has_learned_mark() { return row.bare.ending_at(end) }
+
+  // Behind a listed mark, no other is glued to a word, so "// For" doesn't have an "or".
+  prose = row.marked.ending_at(end)
+  is_marked = prose.starts_with_mark(mark) and (not row.follows_mark or prose.lead() == mark)
   if is_marked { prose.without_mark(mark.size) } else { prose }
 }
 

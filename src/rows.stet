@@ -4,7 +4,7 @@
 // like Fortran's "C", is taken to be a mark on the header's other lines too. That's only a guess,
 // so a row has its text both with that mark and without it.
 
-import ./comments { Passage }
+import ./comments { Passage, Piece }
 import ./tags { plain_tags, tag_in }
 import ./tokens { Place }
 
@@ -17,11 +17,16 @@ pub data Row {
 
   // The mark that was learned from this row, as `Passage.lead` gives it. It's usually empty.
   own_mark: List<u8>,
+
+  // These are its piece's, and take no account of a learned mark.
+  looks_like_code: Bool,
+  is_past_comment: Bool,
+  follows_mark: Bool,
 }
 
 pub fn rows_of(header: [u8], file: Size) -> List<Row> {
-  var rows = comments.passages(header, file)
-    .map(marked => Row { marked, bare: marked, own_mark: own_mark_in(marked) })
+  pieces = comments.pieces(header, file)
+  var rows = pieces.map(piece => Row.new(piece))
   var learned = Set<List<u8>>()
   for row in rows {
     if not row.own_mark.is_empty() { learned.add(row.own_mark) }
@@ -29,13 +34,27 @@ pub fn rows_of(header: [u8], file: Size) -> List<Row> {
 
   if learned.is_empty() { return rows }
 
-  for edit row in rows {
-    if learned.has(row.marked.lead()) and tag_in(row.marked.text) is none {
-      row.bare = row.marked.without_own_mark()
+  // The border comes off last. In "C License :", the colon looks like one until the "C" has gone.
+  for at, piece in pieces {
+    marked = rows[at].marked
+    if learned.has(marked.lead()) and tag_in(marked.text) is none {
+      rows[at].bare = piece.passage.starting_at(marked.without_lead().place).without_border()
     }
   }
 
   rows
+}
+
+fn Row.new(piece: Piece) -> Row {
+  marked = piece.passage.without_border()
+  Row {
+    marked,
+    bare: marked,
+    own_mark: own_mark_in(marked),
+    looks_like_code: piece.is_code,
+    is_past_comment: piece.is_past_comment,
+    follows_mark: piece.follows_mark,
+  }
 }
 
 fn own_mark_in(passage: Passage) -> List<u8> {
@@ -47,6 +66,9 @@ fn own_mark_in(passage: Passage) -> List<u8> {
 
 // Whether a learned mark was stripped from it.
 pub fn Row.has_learned_mark(self) -> Bool { @bare.place != @marked.place }
+
+// A learned mark begins a comment, just as a listed one does.
+pub fn Row.is_code(self) -> Bool { @looks_like_code and not @has_learned_mark() }
 
 // What's left of the row once all of the header before the place has been read.
 pub fn Row.part_from(self, place: Place) -> Row? {

@@ -44,12 +44,12 @@ pub fn follow_wraps(first: Row, start: Place, later: [Row], index: Index) -> Wra
 // Adds the row's tokens if the line that began in `first` goes on to it, or else says why not.
 fn add_row(edit before: List<Token>, row: Row, first: Row, index: Index) -> Stop? {
   if tag_in(row.bare.text) is some(tag) { return :tag(tag) }
-  if row.has_learned_mark() and doubtful_mark(before, row.marked, index) is some(word) {
+  if row.has_learned_mark() and doubtful_mark(before, row, index) is some(word) {
     return :doubtful_mark(word)
   }
 
   more = row.bare.tokens()
-  if row.bare.is_code or not continues(before, more, index) { return :prose_or_code }
+  if row.is_code() or not continues(before, more, index) { return :prose_or_code }
 
   // Right under the mark "C", "CMIT" may be an unknown name, or the mark and MIT.
   is_glued =
@@ -74,7 +74,7 @@ fn Wrapped.possible_rest(self, index: Index) -> Token? {
     :doubtful_mark(word) | :glued_mark(word) => word
     :prose_or_code => known_rest(@tokens, @later[0].bare, index)
       else parsable_rest(@tokens, @later, @mark, index)
-      else misjoined_rest(@tokens, @later[0].bare, index)
+      else misjoined_rest(@tokens, @later[0], index)
   }
 }
 
@@ -123,15 +123,15 @@ fn last_name_in(before: [Token], index: Index) -> List<Token> {
 
 // What was learned as a mark may be the first word of some prose. This returns it if it could be
 // part of the expression here, as in "Modified BSD".
-fn doubtful_mark(before: [Token], marked: Passage, index: Index) -> Token? {
-  after = marked.tokens()
+fn doubtful_mark(before: [Token], row: Row, index: Index) -> Token? {
+  after = row.marked.tokens()
   words = after[..(after.find_where(token => token.symbol is not :word) else after.size)]
   if words.is_empty() or not continues(before, after, index) { return none }
 
   begins_name = words.size > 1
     and (is_known(words, index)
       or (before.last()?.symbol == :with_ and words[1].is_exception_noun()))
-  if begins_name or resumes(before, after, index) or marked.follows_mark { after[0] } else { none }
+  if begins_name or resumes(before, after, index) or row.follows_mark { after[0] } else { none }
 }
 
 // License lines are joined with AND, so an "or" before the second one's tag can't be ignored.
@@ -175,9 +175,9 @@ fn parsable_rest(before: [Token], rows: [Row], mark: [u8], index: Index) -> Toke
 
 // A rest in a comment that adds a known name but doesn't begin with an operator. It either has
 // nothing but known names, or may be the rest of an unknown name of several words.
-fn misjoined_rest(before: [Token], passage: Passage, index: Index) -> Token? {
-  if passage.is_code or before.is_empty() { return none }
-  after = passage.without_odd_mark([]).tokens()
+fn misjoined_rest(before: [Token], row: Row, index: Index) -> Token? {
+  if row.is_code() or before.is_empty() { return none }
+  after = row.bare.without_odd_mark([]).tokens()
 
   last_name = last_name_in(before, index)
   is_rest_of_name = not last_name.is_empty()
