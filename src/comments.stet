@@ -11,15 +11,27 @@ pub data Piece {
   // It has lost the marks on its left, but not any border on its right.
   passage: Passage,
 
-  // It follows the end of a comment, and doesn't begin another.
-  is_code: Bool = false,
-
-  // A pointer's prose stops here. That's as for `is_code`, except that no comment ends in
-  // "// see a/*/b" or "(see COPYING*)", and one does at a lone "*)" in a margin of stars.
-  is_past_comment: Bool = false,
+  // How the comment before it ended. This is `:open` if the piece is in a comment itself.
+  ending_before: Ending = :open,
 
   // A listed mark and a space come before it, so it needs no other mark.
   follows_mark: Bool = false,
+}
+
+// Whether a comment has ended, which is a guess. Its two readers err on opposite sides, so as not
+// to lose a license. An expression stops at any closer, since the code after it is still checked
+// for an unclear wrap. No operator is looked for after a pointer's prose, so that only stops where
+// the comment really seems to end.
+pub table Ending | stops_expression: Bool | stops_prose: Bool {
+  open           | false                  | false
+  closed         | true                   | true
+
+  // A closer that ends no comment, as in "// see a/*/b" and "(see COPYING*)".
+  false_closer   | true                   | false
+
+  // The end of a line comment that went on past such a closer, or a lone "*)" whose star was taken
+  // for the margin.
+  hidden_end     | false                  | true
 }
 
 // A parenthesis isn't one of these, since an expression may begin or end with one.
@@ -55,81 +67,99 @@ const closer_start = ascii_set_where(c => closers.any(closer => closer[0] == c))
 const line_break = ascii_set("\r\n")
 const sign_end = ascii_set_where(c => word_start.has(c) or " \t(),".has(c))
 
-// What the text so far says about the next passage.
-type Context {
-  // The last line's leading marks.
-  margin: List<u8> = [],
-
-  // The last passage's comment has ended, because it was closed or was a line comment.
-  is_closed: Bool = false,
-
-  // The same, but not counting a closer that's inside a line comment or ends a parenthesis.
-  is_surely_closed: Bool = false,
-}
-
 // The header needn't be UTF-8, and its lines may end with LF, CR LF or CR.
 pub fn pieces(header: [u8], file: Size) -> List<Piece> {
-  var found = List<Piece>(), context = Context {}, start = 0, number = 1
+  var splitter = Splitter {}, start = 0, number = 1
   while start < header.size {
     end = start + (header[start..].find_in(line_break) else header.size - start)
     place = Place { source: :file(file), line: number, column: 1 }
-    found.append(split_line(header[start..end], place, edit context))
+    splitter.add_line(Passage { text: header[start..end], place })
     start = end + if header[end..].starts_with("\r\n") { 2 } else { 1 }
     number += 1
   }
 
-  found
+  splitter.found
 }
 
-// Only a line that has nothing but marks gives an empty passage, since that ends an expression.
-fn split_line(line: [u8], place: Place, edit context: Context) -> List<Piece> {
-  // A margin that's repeated closes nothing, even if it has a closer in it, as MATLAB's "%>" does.
-  margin_end = line.skip(0, marks)
-  margin = line[..margin_end].trim()
-  is_repeated = not margin.is_empty() and margin == context.margin
-  closers_from = if is_repeated { margin_end } else { 0 }
-  context.margin = copy margin
+// `margin` has the last line's leading marks, and `ending` is how the text so far ends.
+type Splitter { found: List<Piece> = [], margin: [u8] = [], ending: Ending = :open }
 
-  var found = List<Piece>(), start = 0, is_in_line_comment = false
-  while start < line.size {
-    (end, next) = find_closer(line, max(start, closers_from)) else (line.size, line.size)
-    marked = line[start..end]
-    text_start = skip_marks(marked)
-    is_bare = (context.is_closed or context.is_surely_closed)
-      and not (is_repeated and start == 0)
-      and not begins_comment(marked)
-    is_code = context.is_closed and is_bare
-    is_past_comment = (context.is_surely_closed and is_bare) or marked.trim() == "*)"
-    if text_start < marked.size {
-      found.push(Piece {
-        passage: Passage {
-          text: marked[text_start..],
-          place: Place { ..place, column: start + text_start + 1 },
-        },
-        is_code,
-        is_past_comment,
-        follows_mark: not marked[..text_start].trim().is_empty()
-          and marked[text_start - 1].is_space(),
+// Only a line that has nothing but marks gives an empty piece, since that ends an expression.
+fn Splitter.add_line(edit self, line: Passage) {
+  from line
+
+  margin_end = line.text.skip(0, marks)
+  margin = line.text[..margin_end].trim()
+  is_repeated = not margin.is_empty() and margin == @margin
+  @margin = margin
+
+  // A margin that's repeated goes on with its comment. It closes nothing, even if it has a closer
+  // in it, as MATLAB's "%>" does.
+  if is_repeated { @ending = :open }
+  count = @found.size
+  @split_at_closers(line, if is_repeated { margin_end } else { 0 })
+  if @found.size == count { @found.push(Piece { passage: line.up_to(0) }) }
+}
+
+fn Splitter.split_at_closers(edit self, line: Passage, closers_from: Size) {
+  from line
+
+  text = line.text
+  var start = 0, is_in_line_comment = false
+  while start < text.size {
+    (end, closer_end) = find_closer(text, max(start, closers_from)) else (text.size, text.size)
+    whole = text[start..end]
+    text_start = start + skip_marks(whole)
+    before = ending_before(whole, @ending)
+    if text_start < end {
+      @found.push(Piece {
+        passage: Passage { text: text[text_start..end], place: line.place_at(text_start) },
+        ending_before: before,
+        follows_mark: is_mark_and_space(text[start..text_start]),
       })
     }
 
     // Code may open a comment in a way that isn't known here, but not the "}}" after a closer.
-    is_tail = is_code and start > 0 and text_start == marked.size
-    begins_line_comment = is_line_comment(marked)
-    context.is_closed = next > end or begins_line_comment or is_tail
-
+    is_tail = before.stops_expression and start > 0 and text_start == end
+    begins_line_comment = is_line_comment(whole)
     is_in_line_comment = is_in_line_comment or begins_line_comment
-    is_block_end = next > end and not closes_parenthesis(line[start + text_start..next])
-    start = line.skip(next, blank)
-    context.is_surely_closed = if is_in_line_comment {
-      start == line.size
+    start = text.skip(closer_end, blank)
+    @ending = if closer_end > end {
+      ending_at_closer(text[text_start..closer_end], is_in_line_comment, start == text.size)
     } else {
-      is_block_end or (is_tail and is_past_comment)
+      ending_at_line_break(begins_line_comment, is_in_line_comment, is_tail, before)
     }
   }
+}
 
-  if found.is_empty() { found.push(Piece { passage: Passage { text: [], place } }) }
-  found
+// The ending that a piece follows. `whole` has its marks, and the text before it had this `ending`.
+fn ending_before(whole: [u8], ending: Ending) -> Ending {
+  if whole.trim() == "*)" { return :hidden_end }
+  if ending is :open or begins_comment(whole) { :open } else { ending }
+}
+
+// `text` is a piece's, and has the closer at its end.
+fn ending_at_closer(text: [u8], is_in_line_comment: Bool, ends_line: Bool) -> Ending {
+  is_real = if is_in_line_comment { ends_line } else { not closes_parenthesis(text) }
+  if is_real { :closed } else { :false_closer }
+}
+
+// This goes by the line's last piece, which has no closer and follows the ending `before`.
+fn ending_at_line_break(
+  begins_line_comment: Bool,
+  is_in_line_comment: Bool,
+  is_tail: Bool,
+  before: Ending,
+) -> Ending {
+  if not is_in_line_comment {
+    return if is_tail { before } else { :open }
+  }
+
+  if begins_line_comment or is_tail { :closed } else { :hidden_end }
+}
+
+fn is_mark_and_space(margin: [u8]) -> Bool {
+  not margin.trim().is_empty() and margin[margin.size - 1].is_space()
 }
 
 // With a `count`, only that many tokens are read.
@@ -192,19 +222,19 @@ fn Passage.lead_size(self) -> Size {
   @text.find_in(sign_end) else @text.size
 }
 
-fn begins_comment(marked: [u8]) -> Bool {
-  starts_with_any(marked, openers)
-    or starts_with_any(marked, block_lookalikes)
-    or is_line_comment(marked)
+fn begins_comment(whole: [u8]) -> Bool {
+  starts_with_any(whole, openers)
+    or starts_with_any(whole, block_lookalikes)
+    or is_line_comment(whole)
 }
 
-fn is_line_comment(marked: [u8]) -> Bool {
-  if starts_with_any(marked, line_comments) { return not starts_with_any(marked, block_lookalikes) }
-  word_mark_size(marked.trim_start().trim_chars("@")) is not none
+fn is_line_comment(whole: [u8]) -> Bool {
+  if starts_with_any(whole, line_comments) { return not starts_with_any(whole, block_lookalikes) }
+  word_mark_size(whole.trim_start().trim_chars("@")) is not none
 }
 
-fn starts_with_any(marked: [u8], beginnings: [Text]) -> Bool {
-  text = (marked.strip_prefix(byte_order_mark) else marked).trim_start()
+fn starts_with_any(whole: [u8], beginnings: [Text]) -> Bool {
+  text = (whole.strip_prefix(byte_order_mark) else whole).trim_start()
   beginnings.any(beginning => text.starts_with(beginning))
 }
 

@@ -51,7 +51,7 @@ pub fn pointer_before_tag(row: Row, start: Place, index: Index) -> Pointer? {
 fn next_two_tokens(wrapped: Wrapped) -> List<Token> {
   row = wrapped.later.first() else return []
   match wrapped.stop {
-    :doubtful_mark(_) => if row.looks_like_code { [] } else { row.marked.tokens(2) }
+    :doubtful_mark(_) => if row.ending_before.stops_expression { [] } else { row.marked.tokens(2) }
     _ if row.is_code() => []
     :tag(tag) => row.bare.up_to(tag.start).without_odd_mark(wrapped.mark).tokens(2)
     else => with_word_below(row.bare.tokens(2), wrapped.later[1..])
@@ -155,7 +155,7 @@ pub fn misplaced_pointer(pointer: Pointer, rows: [Row], mark: [u8], index: Index
   var tag = next_tag(rest, index)
   var marked: List<Passage> = [rest.ending_at(tag else rest.end())], unmarked = copy marked
   for row in rows[first + 1..] {
-    if tag is not none or row.is_past_comment { break }
+    if tag is not none or row.ending_before.stops_prose { break }
 
     tag = next_tag(row.bare, index)
     end = tag else row.bare.end()

@@ -4,7 +4,7 @@
 // like Fortran's "C", is taken to be a mark on the header's other lines too. That's only a guess,
 // so a row has its text both with that mark and without it.
 
-import ./comments { Passage, Piece }
+import ./comments { Ending, Passage, Piece }
 import ./tags { plain_tags, tag_in }
 import ./tokens { Place }
 
@@ -19,8 +19,7 @@ pub data Row {
   own_mark: List<u8>,
 
   // These are its piece's, and take no account of a learned mark.
-  looks_like_code: Bool,
-  is_past_comment: Bool,
+  ending_before: Ending,
   follows_mark: Bool,
 }
 
@@ -51,8 +50,7 @@ fn Row.new(piece: Piece) -> Row {
     marked,
     bare: marked,
     own_mark: own_mark_in(marked),
-    looks_like_code: piece.is_code,
-    is_past_comment: piece.is_past_comment,
+    ending_before: piece.ending_before,
     follows_mark: piece.follows_mark,
   }
 }
@@ -68,7 +66,7 @@ fn own_mark_in(passage: Passage) -> List<u8> {
 pub fn Row.has_learned_mark(self) -> Bool { @bare.place != @marked.place }
 
 // A learned mark begins a comment, just as a listed one does.
-pub fn Row.is_code(self) -> Bool { @looks_like_code and not @has_learned_mark() }
+pub fn Row.is_code(self) -> Bool { @ending_before.stops_expression and not @has_learned_mark() }
 
 // What's left of the row once all of the header before the place has been read.
 pub fn Row.part_from(self, place: Place) -> Row? {
