@@ -1,10 +1,9 @@
-// Strips comment marks. The file's language isn't known, so this knows the marks of most of them.
+// Splits a header where its comments end. The file's language isn't known, so this knows the
+// comments of most of them.
 
-import ./tags { awaits_colon }
-import ./tokens { Place, Token, blank, word_part, word_start }
-
-// Some of a line's text, and the place of its first byte.
-pub data Passage { text: [u8], place: Place }
+import ./marks { byte_order_mark, mark_signs, skip_marks, word_mark_size }
+import ./passages { Passage }
+import ./tokens { Place, blank }
 
 // A line, or the part of one up to a comment's closer.
 pub data Piece {
@@ -34,11 +33,6 @@ pub table Ending | stops_expression: Bool | stops_prose: Bool {
   hidden_end     | false                  | true
 }
 
-// A parenthesis isn't one of these, since an expression may begin or end with one.
-const marks = ascii_set_where(c => c.is_space() or `/*#;%!-<>{}[]'"=|.:@\~`.has(c))
-const byte_order_mark = "\u{feff}"
-const long_marks: List<Text> = ["(*", byte_order_mark]
-const word_marks: List<Text> = ["rem", "dnl"]
 const line_comments: List<Text> = ["//", "#", "--", ";", "%", "!", "'", `"`]
 const openers: List<Text> = ["/*", "(*", "<!--"]
 const block_lookalikes: List<Text> = ["--[", "#|", "#=", "#[", "###", `%{`, `"""`, "'''"]
@@ -65,7 +59,6 @@ const closers: List<Text> = [
 
 const closer_start = ascii_set_where(c => closers.any(closer => closer[0] == c))
 const line_break = ascii_set("\r\n")
-const sign_end = ascii_set_where(c => word_start.has(c) or " \t(),".has(c))
 
 // The header needn't be UTF-8, and its lines may end with LF, CR LF or CR.
 pub fn pieces(header: [u8], file: Size) -> List<Piece> {
@@ -88,7 +81,7 @@ type Splitter { found: List<Piece> = [], margin: [u8] = [], ending: Ending = :op
 fn Splitter.add_line(edit self, line: Passage) {
   from line
 
-  margin_end = line.text.skip(0, marks)
+  margin_end = line.text.skip(0, mark_signs)
   margin = line.text[..margin_end].trim()
   is_repeated = not margin.is_empty() and margin == @margin
   @margin = margin
@@ -162,66 +155,6 @@ fn is_mark_and_space(margin: [u8]) -> Bool {
   not margin.trim().is_empty() and margin[margin.size - 1].is_space()
 }
 
-// With a `count`, only that many tokens are read.
-pub fn Passage.tokens(self, count: Int? = none) -> List<Token> {
-  tokens.split(@text, @place, count)
-}
-
-// The first word or run of signs, in a form that's the same on each line if it's really a comment
-// mark that isn't listed here, such as Fortran's "C" or COBOL's line number.
-pub fn Passage.lead(self) -> List<u8> {
-  lead = @text[..@lead_size()].trim_chars(marks)
-  if lead.all(byte => byte.is_digit()) {
-    List.filled(lead.size, u8('0'))
-  } else {
-    lead.lower_ascii()
-  }
-}
-
-// The passage as it would be if its lead were a comment mark.
-pub fn Passage.without_lead(self) -> Passage { @without_mark(@lead_size()) }
-
-// Removes a lead of signs, or else `own_mark`, even if that's joined to a word as in "CWITH".
-pub fn Passage.without_odd_mark(self, own_mark: [u8]) -> Passage {
-  if not @starts_with_word() { return @without_lead() }
-  if @starts_with_mark(own_mark) { @without_mark(own_mark.size) } else { self }
-}
-
-// `mark` is in the form that `lead` gives.
-pub fn Passage.starts_with_mark(self, mark: [u8]) -> Bool {
-  not mark.is_empty() and @up_to(mark.size).lead() == mark
-}
-
-pub fn Passage.up_to(self, size: Size) -> Passage {
-  Passage { ..self, text: @text.first_items(size) }
-}
-
-// The rest of the passage, from a place that's in it.
-pub fn Passage.starting_at(self, place: Place) -> Passage {
-  Passage { text: @text[place.column - @place.column..], place }
-}
-
-pub fn Passage.ending_at(self, place: Place) -> Passage { @up_to(place.column - @place.column) }
-
-pub fn Passage.place_at(self, offset: Size) -> Place {
-  Place { ..@place, column: @place.column + offset }
-}
-
-// The place just after the passage.
-pub fn Passage.end(self) -> Place { @place_at(@text.size) }
-
-fn Passage.starts_with_word(self) -> Bool { @text.first() is some(first) and word_start.has(first) }
-
-pub fn Passage.without_mark(self, size: Size) -> Passage {
-  start = size + skip_marks(@text[size..])
-  Passage { text: @text[start..], place: Place { ..@place, column: @place.column + start } }
-}
-
-fn Passage.lead_size(self) -> Size {
-  if @starts_with_word() { return @text.skip(0, word_part) }
-  @text.find_in(sign_end) else @text.size
-}
-
 fn begins_comment(whole: [u8]) -> Bool {
   starts_with_any(whole, openers)
     or starts_with_any(whole, block_lookalikes)
@@ -253,31 +186,4 @@ fn find_closer(line: [u8], from: Size) -> (Size, Size)? {
 // Whether the text ends with a ")" that matches a "(" of its own.
 fn closes_parenthesis(text: [u8]) -> Bool {
   text.ends_with(")") and text.count(byte => byte == '(') >= text.count(byte => byte == ')')
-}
-
-fn skip_marks(text: [u8]) -> Size {
-  var at = text.skip(0, marks)
-  while long_mark_size(text[at..]) is some(size) { at = text.skip(at + size, marks) }
-  at
-}
-
-fn long_mark_size(text: [u8]) -> Size? {
-  if long_marks.first_where(mark => text.starts_with(mark)) is some(found) { return found.size }
-  word_mark_size(text)
-}
-
-fn word_mark_size(text: [u8]) -> Size? {
-  found = try word_marks.first_where(mark => text.first_items(mark.size).equals_no_case_ascii(mark))
-  if found.size == text.size or blank.has(text[found.size]) { found.size } else { none }
-}
-
-// Removes the right side of a box that's drawn around a comment. Marks that touch the last word
-// stay, so that "GPL-2.*" is a mistake and not a license. So does the colon of "License :".
-pub fn Passage.without_border(self) -> Passage {
-  last_word_end = (@text.find_last_where(byte => not marks.has(byte)) else return @up_to(0)) + 1
-  next = @text.skip(last_word_end, blank)
-  has_tag_colon = @text.skip(next, ":") == next + 1 and awaits_colon(@text[..last_word_end])
-  end = if has_tag_colon { next + 1 } else { last_word_end }
-  gap = @text[end..].find_where(byte => byte.is_space()) else return self
-  @up_to(end + gap)
 }

@@ -1,6 +1,8 @@
+import ./marks { without_border }
+
 fn stripped(header: Str) -> List<Text> {
   pieces(header, 0)
-    .map(piece => piece.passage.without_border().text.utf8_lossy())
+    .map(piece => without_border(piece.passage).text.utf8_lossy())
     .filter(text => not text.is_empty())
 }
 

@@ -1,8 +1,9 @@
 // License lines are joined with AND, so the text between two of them mustn't offer a choice.
 
-import ./comments { Passage }
 import ./identifiers { Index }
 import ./lines { Line, parse_line }
+import ./marks { lead_of, without_signs_or_given_mark }
+import ./passages { Passage }
 import ./prose { next_word }
 import ./rows { Row, row_at }
 import ./tokens { Place, sentence_end }
@@ -28,7 +29,7 @@ pub fn Gap.after(row: Row, lead_in: Row, end: Place, previous: Gap?) -> Gap {
     // This tag follows a pointer in another tag's row, so it has that one's mark.
     gap.mark
   } else {
-    lead_in.marked.lead()
+    lead_of(lead_in.marked)
   }
 
   row_end = row.bare.end()
@@ -60,7 +61,7 @@ pub fn Gap.is_unclear_choice(self, rows: [Row], lead_in: Row, last: Line, index:
 fn offers_choice(prose: [Row], mark: [u8]) -> Bool {
   unmarked = prose.map(row => {
     if row.follows_mark { return row.marked }
-    row.marked.without_odd_mark(mark)
+    without_signs_or_given_mark(row.marked, mark)
   })
 
   has_choice_word(prose.map(row => row.marked)) or has_choice_word(unmarked)

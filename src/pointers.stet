@@ -4,10 +4,11 @@
 
 import unicode
 import ./aliases { with_whole_aliases }
-import ./comments { Passage }
 import ./identifiers { Index }
+import ./marks { lead_of, without_given_mark, without_signs_or_given_mark }
 import ./mistakes { Mistake }
 import ./parser
+import ./passages { Passage }
 import ./prose { before_name, misplaced_tags, next_word, starts_with_known_name }
 import ./rows { Row, row_at }
 import ./spelling { breaks_off }
@@ -53,7 +54,7 @@ fn next_two_tokens(wrapped: Wrapped) -> List<Token> {
   match wrapped.stop {
     :doubtful_mark(_) => if row.ending_before.stops_expression { [] } else { row.marked.tokens(2) }
     _ if row.is_code() => []
-    :tag(tag) => row.bare.up_to(tag.start).without_odd_mark(wrapped.mark).tokens(2)
+    :tag(tag) => without_signs_or_given_mark(row.bare.up_to(tag.start), wrapped.mark).tokens(2)
     else => with_word_below(row.bare.tokens(2), wrapped.later[1..])
   }
 }
@@ -73,7 +74,7 @@ fn with_word_below(take line: List<Token>, later: [Row]) -> List<Token> {
 fn may_be_in_alias(wrapped: Wrapped, at: Size, index: Index) -> Bool {
   var all_tokens = copy wrapped.tokens
   for row in wrapped.later.first_items(index.longest_name) {
-    readings = [row.marked.tokens(), row.bare.without_odd_mark(wrapped.mark).tokens()]
+    readings = [row.marked.tokens(), without_signs_or_given_mark(row.bare, wrapped.mark).tokens()]
     rest = readings.first_where(
       more => not more.is_empty() and continues_name(all_tokens, more, index)
     ) else break
@@ -184,8 +185,8 @@ fn unmarked_reading(row: Row, end: Place, mark: [u8]) -> Passage {
 
   // Behind a listed mark, no other is glued to a word, so "// For" doesn't have an "or".
   prose = row.marked.ending_at(end)
-  is_marked = prose.starts_with_mark(mark) and (not row.follows_mark or prose.lead() == mark)
-  if is_marked { prose.without_mark(mark.size) } else { prose }
+  if mark.is_empty() or (row.follows_mark and lead_of(prose) != mark) { return prose }
+  without_given_mark(prose, mark)
 }
 
 fn first_operator(

@@ -1,9 +1,9 @@
 // Finds words, known names and misplaced tags in the prose around license lines.
 
 import unicode
-import ./comments { Passage }
 import ./identifiers { Index }
 import ./mistakes { Mistake, MistakeKind }
+import ./passages { Passage }
 import ./tags { Tag, plain_tags_in }
 import ./tokens { blank, respaced, sentence_end, word_part, word_start }
 

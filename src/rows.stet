@@ -4,7 +4,9 @@
 // like Fortran's "C", is taken to be a mark on the header's other lines too. That's only a guess,
 // so a row has its text both with that mark and without it.
 
-import ./comments { Ending, Passage, Piece }
+import ./comments { Ending, Piece }
+import ./marks { lead_of, without_any_lead, without_border }
+import ./passages { Passage }
 import ./tags { plain_tags, tag_in }
 import ./tokens { Place }
 
@@ -15,7 +17,7 @@ pub data Row {
   // The same, without the header's own mark. A row keeps that if its tag can be seen behind it.
   bare: Passage,
 
-  // The mark that was learned from this row, as `Passage.lead` gives it. It's usually empty.
+  // The mark that was learned from this row, as `lead_of` gives it. It's usually empty.
   own_mark: List<u8>,
 
   // These are its piece's, and take no account of a learned mark.
@@ -36,8 +38,8 @@ pub fn rows_of(header: [u8], file: Size) -> List<Row> {
   // The border comes off last. In "C License :", the colon looks like one until the "C" has gone.
   for at, piece in pieces {
     marked = rows[at].marked
-    if learned.has(marked.lead()) and tag_in(marked.text) is none {
-      rows[at].bare = piece.passage.starting_at(marked.without_lead().place).without_border()
+    if learned.has(lead_of(marked)) and tag_in(marked.text) is none {
+      rows[at].bare = without_border(piece.passage.starting_at(without_any_lead(marked).place))
     }
   }
 
@@ -45,7 +47,7 @@ pub fn rows_of(header: [u8], file: Size) -> List<Row> {
 }
 
 fn Row.new(piece: Piece) -> Row {
-  marked = piece.passage.without_border()
+  marked = without_border(piece.passage)
   Row {
     marked,
     bare: marked,
@@ -57,7 +59,7 @@ fn Row.new(piece: Piece) -> Row {
 
 fn own_mark_in(passage: Passage) -> List<u8> {
   tag = tag_in(passage.text) else return []
-  lead = passage.up_to(tag.start).lead()
+  lead = lead_of(passage.up_to(tag.start))
   is_operator = tokens.split(lead, passage.place).any(token => token.is_operator())
   if is_operator or plain_tags.any(word => lead.starts_with(word)) { [] } else { lead }
 }

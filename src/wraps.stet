@@ -2,10 +2,11 @@
 // the expression's tokens so far.
 
 import ./aliases { with_whole_aliases }
-import ./comments { Passage }
 import ./identifiers { Index, Meaning }
+import ./marks { starts_with_mark, without_any_lead, without_signs_or_given_mark }
 import ./mistakes { Mistake }
 import ./parser
+import ./passages { Passage }
 import ./rows { Row }
 import ./tags { Tag, tag_in }
 import ./tokens { Place, Token, name_of }
@@ -53,7 +54,7 @@ fn add_row(edit before: List<Token>, row: Row, first: Row, index: Index) -> Stop
 
   // Right under the mark "C", "CMIT" may be an unknown name, or the mark and MIT.
   is_glued =
-    row.bare.place.column == first.bare.place.column and row.bare.starts_with_mark(first.own_mark)
+    row.bare.place.column == first.bare.place.column and starts_with_mark(row.bare, first.own_mark)
   if is_glued and not is_known(more.first_items(1), index) { return :glued_mark(more[0]) }
 
   before.append(more)
@@ -136,13 +137,13 @@ fn doubtful_mark(before: [Token], row: Row, index: Index) -> Token? {
 
 // License lines are joined with AND, so an "or" before the second one's tag can't be ignored.
 fn rest_before_tag(before: [Token], lead_in: Passage, mark: [u8], index: Index) -> Token? {
-  after = lead_in.without_odd_mark(mark).tokens()
+  after = without_signs_or_given_mark(lead_in, mark).tokens()
   if resumes(before, after, index) { after[0] } else { none }
 }
 
 // A rest that adds a known name, and has no comment mark or has any one word in place of one.
 fn known_rest(before: [Token], passage: Passage, index: Index) -> Token? {
-  for reading in [passage, passage.without_lead()] {
+  for reading in [passage, without_any_lead(passage)] {
     after = reading.tokens()
     if resumes(before, after, index) and adds_known_name(after, index) { return after[0] }
 
@@ -160,7 +161,7 @@ fn parsable_rest(before: [Token], rows: [Row], mark: [u8], index: Index) -> Toke
   for row in rows {
     if tag_in(row.bare.text) is not none { return all_tokens.get(before.size) }
 
-    more = row.bare.without_odd_mark(mark).tokens()
+    more = without_signs_or_given_mark(row.bare, mark).tokens()
     if not continues(all_tokens, more, index) { break }
     all_tokens.append(more)
   }
@@ -177,7 +178,7 @@ fn parsable_rest(before: [Token], rows: [Row], mark: [u8], index: Index) -> Toke
 // nothing but known names, or may be the rest of an unknown name of several words.
 fn misjoined_rest(before: [Token], row: Row, index: Index) -> Token? {
   if row.is_code() or before.is_empty() { return none }
-  after = row.bare.without_odd_mark([]).tokens()
+  after = without_signs_or_given_mark(row.bare, []).tokens()
 
   last_name = last_name_in(before, index)
   is_rest_of_name = not last_name.is_empty()
