@@ -3,7 +3,6 @@
 import ./identifiers { Index }
 import ./lines { Line, parse_line }
 import ./marks { lead_of, without_signs_or_given_mark }
-import ./passages { Passage }
 import ./prose { next_word }
 import ./rows { Row, row_at }
 import ./tokens { Place, sentence_end }
@@ -41,10 +40,7 @@ pub fn Gap.after(row: Row, lead_in: Row, end: Place, previous: Gap?) -> Gap {
 // license line or a mistake after it.
 pub fn Gap.is_unclear_choice(self, rows: [Row], lead_in: Row, last: Line, index: Index) -> Bool {
   earlier = rows[row_at(rows, @start)..row_at(rows, lead_in.marked.place)]
-  var prose = earlier.filter_map(row => row.part_from(@start))
-  prose.push(lead_in)
-
-  is_offered = offers_choice(prose, @mark)
+  is_offered = @offers_choice(earlier, lead_in)
   parsed = parse_line(last, index) catch e {
     return is_offered and not @unwrapped_end.is_before(e.place)
   }
@@ -56,20 +52,31 @@ pub fn Gap.is_unclear_choice(self, rows: [Row], lead_in: Row, last: Line, index:
     )
 }
 
-// Whether the prose has the word "alternatively", or begins with "or". `mark` is only a guess at
-// its comment mark, so it's read both with that and without it.
-fn offers_choice(prose: [Row], mark: [u8]) -> Bool {
-  unmarked = prose.map(row => {
-    if row.follows_mark { return row.marked }
-    without_signs_or_given_mark(row.marked, mark)
-  })
-
-  has_choice_word(prose.map(row => row.marked)) or has_choice_word(unmarked)
+// The gap's mark is only a guess, so its prose is read both with that and without it.
+fn Gap.offers_choice(self, earlier: [Row], lead_in: Row) -> Bool {
+  @has_choice_word(earlier, lead_in, row => words_in(row.marked.text))
+    or @has_choice_word(earlier, lead_in, row => unmarked_words(row, @mark))
 }
 
-fn has_choice_word(prose: [Passage]) -> Bool {
-  words = prose.flat_map(passage => words_in(passage.text))
+// Whether the prose has the word "alternatively", or begins with "or".
+fn Gap.has_choice_word(
+  self,
+  earlier: [Row],
+  lead_in: Row,
+  words_of: fn(Row) -> List<Text>,
+) -> Bool {
+  var words = List<Text>()
+  for row in earlier {
+    if row.part_from(@start) is some(prose) { words.append(words_of(prose)) }
+  }
+
+  words.append(words_of(lead_in))
   words.first() == "or" or words.any(word => is_alternatively(word))
+}
+
+fn unmarked_words(row: Row, mark: [u8]) -> List<Text> {
+  if row.follows_mark { return words_in(row.marked.text) }
+  words_in(without_signs_or_given_mark(row.marked, mark).text)
 }
 
 fn is_alternatively(word: Str) -> Bool {
