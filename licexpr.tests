@@ -1,18 +1,15 @@
 import random
 import ./src/samples { expression_of, random_expression, sample_table, truth_table }
 import ./src/tokens { Place }
-
-fn release_of(headers: [Str]) -> Release {
-  normalize(headers.map(text => File { header: text.bytes }), sample_table())
-}
+import ./tests/demo { files_with }
 
 test "a release has one expression, and the files behind each term" {
-  release = release_of([
+  files = files_with([
     "// SPDX-License-Identifier: MIT OR Apache-2.0",
     "# License: Apache License 2.0 or Expat, and GPL-2.0+ with Classpath exception",
     "/* SPDX-License-Identifier: A OR MIT OR Apache-2.0 */",
   ])
-  expect release == Release {
+  expect normalize(files, sample_table()) == Release {
     expression: "GPL-2.0-or-later WITH Classpath-exception-2.0 AND (Apache-2.0 OR MIT)",
     terms: [
       Term { expression: "GPL-2.0-or-later WITH Classpath-exception-2.0", files: [1] },
@@ -32,20 +29,21 @@ test "a release has one expression, and the files behind each term" {
 }
 
 test "an unknown identifier is kept and flagged" {
-  release = release_of(["// License: MIT", "\n// License: MIT-0"])
+  release = normalize(files_with(["// License: MIT", "\n// License: MIT-0"]), sample_table())
   expect release.expression == "MIT AND MIT-0"
   expect release.unknowns
     == [Unknown { name: "MIT-0", place: Place { source: :file(1), line: 2, column: 13 } }]
 }
 
 test "an unknown identifier is still flagged when it's absorbed" {
-  release = release_of(["// License: MIT", "// License: MIT OR Foo"])
+  release = normalize(files_with(["// License: MIT", "// License: MIT OR Foo"]), sample_table())
   expect release.expression == "MIT"
   expect release.unknowns.map(unknown => unknown.name) == ["Foo"]
 }
 
 test "bad headers give every mistake, and no expression" {
-  _ = release_of(["// License: A AND X", "// License: A", "// Ann"]) catch Problem(problem) {
+  files = files_with(["// License: A AND X", "// License: A", "// Ann"])
+  _ = normalize(files, sample_table()) catch Problem(problem) {
     :bad_headers(mistakes) = problem else panic("the headers are at fault")
     expect mistakes.map(mistake => (mistake.place.source, mistake_code(mistake)))
       == [(:file(0), "detached_exception"), (:file(2), "no_license")]
@@ -57,15 +55,15 @@ test "bad headers give every mistake, and no expression" {
   panic("there was an expression")
 }
 
-expect release_of([]) fails :no_headers
+expect normalize(files_with([]), sample_table()) fails :no_headers
 expect normalize([], Table { licenses: ["A B"] }) fails :bad_table(:not_a_name("A B"))
 
 test "the expression that's written means what the headers that were read do" {
   var rng = random.new(each(0..20))
   for _ in 0..30 {
     originals = List.filled_by(1 + rng.below(5), _ => random_expression(edit rng, 3))
-    headers = originals.map(original => concat([as_header(original, edit rng)]))
-    release = normalize(headers.map(text => File { header: text }), sample_table())
+    headers = originals.map(original => as_header(original, edit rng))
+    release = normalize(files_with(headers), sample_table())
     expect truth_table(expression_of(release.expression))
       == truth_table(:group(:all, Frozen.of(originals)))
     expect release.unknowns.size == originals.sum(original => original.spdx().count("Mystery"))

@@ -1,19 +1,20 @@
 // Aliases that have commas and operators in them.
 
 import random
-import ../licexpr { File, normalize }
+import ../licexpr { normalize }
 import ../src/identifiers { Alias, Table }
-import ./demo { answer_by, demo_table, one_of }
+import ./demo { answer_by, demo_table, files_with }
+import ./generators { one_of }
 
 fn everyday_table(more: [Alias] = []) -> Table {
-  var entries = demo_table()
+  var entries = demo_table(
+    [
+      Alias { old: "Apache License, Version 2.0", current: "Apache-2.0" },
+      Alias { old: "GPL-2.0 or later", current: "GPL-2.0-or-later" },
+      Alias { old: "Common Development and Distribution License", current: "CDDL-1.0" },
+    ] + more
+  )
   entries.licenses.push("CDDL-1.0")
-  entries.aliases.extend([
-    Alias { old: "Apache License, Version 2.0", current: "Apache-2.0" },
-    Alias { old: "GPL-2.0 or later", current: "GPL-2.0-or-later" },
-    Alias { old: "Common Development and Distribution License", current: "CDDL-1.0" },
-  ])
-  entries.aliases.extend(more)
   entries
 }
 
@@ -22,9 +23,7 @@ fn says(expression: Str, more: [Alias] = []) -> Text {
 }
 
 fn check_alias(name: Str, current: Str) {
-  _ = normalize([File { header: "License: MIT".bytes }], everyday_table([
-    Alias { old: name, current },
-  ]))
+  _ = normalize(files_with(["License: MIT"]), everyday_table([Alias { old: name, current }]))
 }
 
 fn two_meanings(name: Str) -> Text { "the table gives \"{name}\" two meanings" }
@@ -148,10 +147,8 @@ fn with_targets(words: [Text], aliases: [Alias]) -> Text {
 
 // The expression and the names that are flagged, or none if the line has a mistake.
 fn reading(line: Str, aliases: [Alias] = []) -> (Text, List<Text>)? {
-  header = concat(["License: ", line])
-  release = normalize([File { header }], everyday_table(aliases)) catch :bad_headers(_) {
-    return none
-  }
+  files = files_with(["License: {line}"])
+  release = normalize(files, everyday_table(aliases)) catch :bad_headers(_) { return none }
 
   (release.expression, release.unknowns.map(unknown => unknown.name))
 }

@@ -4,33 +4,7 @@ import ../licexpr { File, Problem, Release, mistake_code, normalize }
 import ../src/declarations { Declaration }
 import ../src/identifiers { Alias, Table }
 import ../src/mistakes { Mistake }
-import ../src/tokens { Place }
-import ./demo { demo_table }
-
-fn fallback(pattern: Str, expression: Str) -> Declaration {
-  Declaration { pattern: pattern.bytes, expression: expression.bytes }
-}
-
-fn override(pattern: Str, expression: Str) -> Declaration {
-  Declaration { ..fallback(pattern, expression), is_override: true }
-}
-
-// In the header, TAG stands for SPDX's tag.
-pub fn file(name: Str, header: Str = "") -> File {
-  File { name: name.bytes, header: header.replace("TAG", "SPDX-License-Identifier:").into_bytes() }
-}
-
-pub fn release_of(files: [File], declared: [Declaration]) -> Release {
-  normalize(files, demo_table(), declared)
-}
-
-// Declarations are numbered from 1 here, as they are for a user.
-fn shown_place(place: Place) -> Text {
-  match place.source {
-    :file(at) => "files[{at}] {place.line}:{place.column}"
-    :declaration(at) => "declaration {at + 1}:{place.column}"
-  }
-}
+import ./demo { demo_table, fallback, file, flags_of, override, release_of, shown_place }
 
 fn shown_mistakes(mistakes: [Mistake]) -> List<Text> {
   mistakes.map(mistake => "{mistake_code(mistake)} in {shown_place(mistake.place)}")
@@ -45,10 +19,6 @@ fn mistakes_of(files: [File], declared: [Declaration]) -> List<Text> {
   }
 
   []
-}
-
-pub fn flags_of(release: Release) -> List<Text> {
-  release.unknowns.map(flag => "{flag.name} in {shown_place(flag.place)}")
 }
 
 fn account_of(release: Release) -> List<Text> {
@@ -166,8 +136,7 @@ test "a declaration's unknown name is flagged once, however many files it applie
 }
 
 test "a declaration may use an alias that has an operator" {
-  var entries = demo_table()
-  entries.aliases.push(Alias { old: "GPL-2.0 or later", current: "GPL-2.0-or-later" })
+  entries = demo_table([Alias { old: "GPL-2.0 or later", current: "GPL-2.0-or-later" }])
   release = normalize([file("a.c")], entries, [fallback("a.c", " gpl-2.0 OR later, and Expat ")])
   expect release.expression == "GPL-2.0-or-later AND MIT"
 }

@@ -1,8 +1,8 @@
 // Headers in UTF-16 and UTF-32.
 
 import random
-import ./demo { answer, answer_with_fallback, one_of, tagged }
-import ./spaces { random_header, with_odd_spaces }
+import ./demo { answer, answer_with_fallback, tagged }
+import ./generators { one_of, random_header, with_odd_spaces }
 
 // `width` is 2 for UTF-16, and 4 for UTF-32.
 fn widened(text: Str, width: Size, is_big_endian: Bool) -> List<u8> {

@@ -6,6 +6,7 @@ import ../licexpr { File, Problem, Release, normalize }
 import ../src/declarations { Declaration }
 import ../src/identifiers { Alias, Table }
 import ../src/tokens { Source }
+import ./generators { one_of }
 
 const entries = Table {
   licenses: ["MIT", "MIT-0", "Apache-2.0", "GPL-2.0-only"],
@@ -69,8 +70,6 @@ data Phrase { text: Text, truth: Truth }
 
 // From the loosest to the tightest.
 const operators: List<List<Text>> = [[", and", ", or", " , AND"], [" or", " OR"], [" and", " AND"]]
-
-fn one_of(edit rng: random.Rng, texts: [Text]) -> Text { texts[rng.below(texts.size)] }
 
 // `level` is a position in `operators`, and `depth` is how many more parentheses may be nested.
 fn random_phrase(edit rng: random.Rng, level: Int, depth: Int) -> Phrase {

@@ -1,29 +1,21 @@
 // License lines that end by saying where to look, with the demo's table.
 
-import ../licexpr { File, Release, normalize }
 import ../src/identifiers { Alias }
-import ./demo { answer, answer_by, answer_with_fallback, demo_table, tagged }
-
-fn release_of(headers: [Text]) -> Release {
-  normalize(headers.map(header => File { header: header.bytes }), demo_table())
-}
-
-fn flags_in(header: Text) -> List<Text> {
-  release_of([header]).unknowns.map(flag => "{flag.name} {flag.place.line}:{flag.place.column}")
+import ./demo {
+  answer, answer_by, answer_with_fallback, demo_table, files_with, flags_of, release_of, tagged,
 }
 
 fn answer_with_alias(header: Str) -> Text {
-  var entries = demo_table()
-  entries.aliases.push(Alias { old: "BSD, see LICENSE for details.", current: "BSD-3-Clause" })
+  entries = demo_table([Alias { old: "BSD, see LICENSE for details.", current: "BSD-3-Clause" }])
   answer_by(entries, header)
 }
 
 test "an expression ends where a pointer begins" {
-  release = release_of([
+  release = release_of(files_with([
     "# License: Expat, see LICENSE for details.",
     "/* SPDX-License-Identifier: ISC OR MIT (See docs/terms.html#2) */",
     "// License: ISC,SEE: COPYING",
-  ])
+  ]))
   expect release.expression == "ISC AND MIT"
   expect release.unknowns == []
   expect release.account.map(entry => entry.expression) == ["MIT", "ISC OR MIT", "ISC"]
@@ -38,10 +30,13 @@ test "a pointer may follow commas, an exception or a group" {
 }
 
 test "an unknown name is flagged before a pointer, and not in one" {
-  expect answer(":license: BSD, see LICENSE for details.") == "BSD, flagging BSD"
-  expect flags_in(":license: BSD, see LICENSE for details.") == ["BSD 1:11"]
-  expect answer(`" License: Vim (see :help license)`) == "Vim, flagging Vim"
-  expect flags_in(`" License: Vim (see :help license)`) == ["Vim 1:12"]
+  (header, name, place) = each(
+    (":license: BSD, see LICENSE for details.", "BSD", "1:11"),
+    (`" License: Vim (see :help license)`, "Vim", "1:12"),
+  )
+  release = release_of(files_with([header]))
+  expect release.expression == name
+  expect flags_of(release) == ["{name} in files[0] {place}"]
 }
 
 test "an alias wins over a pointer just where all of it is spelled, however it's wrapped" {
@@ -155,8 +150,7 @@ test "the length of a line doesn't change how a tag after \", see\" is read" {
   header = "// TAG MIT, see TAG Expat{more}\n// or Apache-2.0"
   expect answer(header) == "MIT"
 
-  var entries = demo_table()
-  entries.aliases.push(Alias { old: "MIT, see SPDX-License-Identifier: Expat", current: "ISC" })
+  entries = demo_table([Alias { old: "MIT, see SPDX-License-Identifier: Expat", current: "ISC" }])
   expect answer_by(entries, header) == "Apache-2.0 OR ISC"
 }
 
@@ -223,8 +217,7 @@ test "a guess at a comment mark hides no operator after a pointer" {
 }
 
 test "an alias after a pointer's operator may begin with \"The\"" {
-  var entries = demo_table()
-  entries.aliases.push(Alias { old: "The Consortium License", current: "ISC" })
+  entries = demo_table([Alias { old: "The Consortium License", current: "ISC" }])
   expect answer_by(entries, "# License: MIT, see it or the Consortium license")
     == "misplaced_pointer 1:24"
 }

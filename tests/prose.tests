@@ -1,7 +1,8 @@
 // What the prose around license lines may say, and what it may not.
 
 import random
-import ./demo { answer, one_of }
+import ./demo { answer }
+import ./generators { one_of }
 
 // How each line of a header begins and ends. The last three marks have to be learned.
 const styles: List<(Text, Text)> = [

@@ -1,9 +1,9 @@
 // No kind of space, and no space before a tag's colon, changes what a header says.
 
 import random
-import ../src/declarations { Declaration }
 import ../src/identifiers { Alias, Table }
-import ./demo { answer, answer_for, answer_with_fallback, demo_table, one_of, tagged }
+import ./demo { answer, answer_for, answer_with_fallback, demo_table, fallback, tagged }
+import ./generators { one_of, random_header, separators, with_odd_spaces }
 
 test "a no-break space hides no license" {
   space = each("\u{a0}", "\u{202f}")
@@ -36,31 +36,6 @@ test "any other colon at the end of a line is part of a border" {
   expect answer(": License: ISC or :\n: Apache License :\n: 2.0 :") == "Apache-2.0 OR ISC"
 }
 
-const separators: List<Text> = (
-  " \u{a0}\u{1680}\u{2000}\u{2001}\u{2002}\u{2003}\u{2004}\u{2005}"
-    + "\u{2006}\u{2007}\u{2008}\u{2009}\u{200a}\u{202f}\u{205f}\u{3000}"
-).char_list().map(c => "{c}")
-
-// A header that may be right or wrong, or have no tag. Its only colons are those of tags.
-pub fn random_header(edit rng: random.Rng) -> Text {
-  tags: List<Text> = ["", "", "TAG", "License:", "licence:", "By Ann. TAG", "By Ann. License:"]
-  words: List<Text> = [
-    "ISC", "ISC", "Apache License 2.0", "with Classpath", "or", "Foo", "(see it)",
-  ]
-  opener = one_of(edit rng, ["// ", " * ", "/* ", "REM ", "C ", "⍝ ", "%> ", ""])
-  closer = one_of(edit rng, ["", "", " ", " *", " */"])
-  rows = List.filled_by(1 + rng.below(3), _ => {
-    rest = List.filled_by(rng.below(3), _ => " {one_of(edit rng, words)}").join("")
-    opener + one_of(edit rng, tags) + rest + closer
-  })
-
-  tagged(rows.join("\n"))
-}
-
-pub fn with_odd_spaces(text: Str, edit rng: random.Rng) -> Text {
-  text.char_list().map(c => if c == ' ' { one_of(edit rng, separators) } else { "{c}" }).join("")
-}
-
 fn answer_without_columns(header: Str) -> List<Text> {
   answer_with_fallback(header).split(',').map(part => "{part.cut(':').0}")
 }
@@ -89,8 +64,7 @@ test "a header says the same with a space before each tag's colon" (seed: Int) {
 test "a declaration may have any kind of space, and a column counts each of its bytes" {
   space = each(separators)
   expression = " ISC or Apache License 2.0 ".replace(" ", space)
-  declared = [Declaration { pattern: "**".bytes, expression: expression.bytes }]
-  expect answer_for("", demo_table(), declared) == "Apache-2.0 OR ISC"
+  expect answer_for("", demo_table(), [fallback("**", expression)]) == "Apache-2.0 OR ISC"
   expect answer("#{space}License:{space}?") == "bad_character 1:{10 + 2 * space.size}"
 }
 

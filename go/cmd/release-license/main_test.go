@@ -81,10 +81,7 @@ func TestHeaderKeepsAWrappedLine(t *testing.T) {
 
 func expectBadTable(t *testing.T, text, message string) {
 	t.Helper()
-	path := filepath.Join(t.TempDir(), "table.json")
-	if err := os.WriteFile(path, []byte(text), 0o600); err != nil {
-		t.Fatal(err)
-	}
+	path := saved(t, "table.json", []byte(text))
 	if _, err := readTable(path); err == nil || err.Error() != path+": "+message {
 		t.Errorf("got %v for %s", err, text)
 	}
