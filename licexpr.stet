@@ -63,49 +63,48 @@ Problem is Shown {
 // Results refer to a file or a declaration by its position in its list.
 export fn normalize(files: [File], identifiers: Table, declared: [Declaration] = []) -> Release
     fails Problem {
+  // These names only have a value if the table and the declarations are good.
+  spec good_index = Index.new(identifiers)
+  spec good_rules = read_rules(declared, good_index)
+  spec all_rulings = rulings_for(files, good_rules, good_index)
+  spec is_set_up = (Index.new(identifiers) succeeds) and (read_rules(declared, good_index) succeeds)
+
   // A bad table comes first, and then bad declarations.
-  claim if Index.new(identifiers) fails { fails :bad_table(_) }
-  claim if Index.new(identifiers) returns index and read_rules(declared, index) fails bad {
+  claim if Index.new(identifiers) fails {
+    fails :bad_table(_)
+  } else if read_rules(declared, good_index) fails bad {
     fails :bad_declarations(reported) and reported == bad.mistakes
   }
 
   // Otherwise the claims of `summarize` apply, to a ruling on every file by the caller's own table
   // and declarations.
-  claim if Index.new(identifiers) returns index and read_rules(declared, index) returns rules {
-    if summarize(rulings_for(files, rules, index), rules) returns release {
-      succeeds and result == release
-    }
+  claim if is_set_up and summarize(all_rulings, good_rules) returns release {
+    succeeds and result == release
   }
 
-  claim if Index.new(identifiers) returns index and read_rules(declared, index) returns rules {
-    if summarize(rulings_for(files, rules, index), rules) fails problem {
-      fails reported and reported == problem
-    }
+  claim if is_set_up and summarize(all_rulings, good_rules) fails problem {
+    fails reported and reported == problem
   }
 
   // There's always an expression if what applies is readable and has no AND inside a choice.
-  claim if Index.new(identifiers) returns index and read_rules(declared, index) returns rules {
-    if files.size > 0 and every ruling in rulings_for(files, rules, index) { is_ordinary(ruling) } {
-      succeeds
-    }
+  claim if is_set_up and files.size > 0 and every ruling in all_rulings { is_ordinary(ruling) } {
+    succeeds
   }
 
   claim if succeeds { result.account.size == files.size }
 
   // No license is written unless what applies to some file spells it, with that same exception or
   // with none.
-  claim if succeeds
-      and Index.new(identifiers) returns index
-      and read_rules(declared, index) returns rules {
-    any written: Expression {
-      result.expression == written.spdx() and every license: License {
-        if mentions(written, license) {
+  claim if succeeds {
+    any whole: Expression {
+      result.expression == whole.spdx() and every license: License {
+        if mentions(whole, license) {
           any at, file in files {
             is_spelled_by(
               license,
               result.account[at].origin,
-              license_lines(file.header, at, index),
-              rules,
+              license_lines(file.header, at, good_index),
+              good_rules,
               identifiers,
             )
           }
@@ -116,27 +115,24 @@ export fn normalize(files: [File], identifiers: Table, declared: [Declaration] =
 
   // Just the names that the table doesn't have are flagged, in every declaration and in every
   // header that isn't overridden.
-  claim if succeeds and Index.new(identifiers) returns index {
+  claim if succeeds {
     every at, file in files {
       result.account[at].origin is :overridden(_)
-        or flags_all_in(result.unknowns, license_lines(file.header, at, index), identifiers)
+        or flags_all_in(result.unknowns, license_lines(file.header, at, good_index), identifiers)
     }
   }
 
-  claim if succeeds
-      and Index.new(identifiers) returns index
-      and read_rules(declared, index) returns rules {
-    every rule in rules { flags_all_in(result.unknowns, [rule.line], identifiers) }
+  claim if succeeds {
+    every rule in good_rules { flags_all_in(result.unknowns, [rule.line], identifiers) }
   }
 
-  claim if succeeds
-      and Index.new(identifiers) returns index
-      and read_rules(declared, index) returns rules {
+  claim if succeeds {
     every flag in result.unknowns {
-      (any rule in rules { is_flag_in(flag, [rule.line], identifiers) }) or any at, file in files {
-        result.account[at].origin is :header
-          and is_flag_in(flag, license_lines(file.header, at, index), identifiers)
-      }
+      (any rule in good_rules { is_flag_in(flag, [rule.line], identifiers) })
+        or any at, file in files {
+          result.account[at].origin is :header
+            and is_flag_in(flag, license_lines(file.header, at, good_index), identifiers)
+        }
     }
   }
 
