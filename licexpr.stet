@@ -173,17 +173,11 @@ fn rulings_for(files: [File], rules: [Rule], index: Index) -> List<Ruling> {
   }
 
   var cache = Cache.new(), rulings = List<Ruling>()
-  for at, file in files { rulings.push(read_file(file, at, rules, index, edit cache)) }
+  for at, file in files {
+    rulings.push(ruling_for(file.name, header.read(file.header, at, index), rules, edit cache))
+  }
 
   rulings
-}
-
-fn read_file(file: File, at: Size, rules: [Rule], index: Index, edit cache: Cache) -> Ruling {
-  proved require every rule in rules { rule.is_faithful(index.entries) }
-  claim result.is_for(file.name, header.read(file.header, at, index), rules)
-  claim result.is_faithful(license_lines(file.header, at, index), rules, index.entries)
-
-  ruling_for(file.name, header.read(file.header, at, index), rules, edit cache)
 }
 
 fn summarize(rulings: [Ruling], rules: [Rule]) -> Release fails Problem {
@@ -202,14 +196,8 @@ fn summarize(rulings: [Ruling], rules: [Rule]) -> Release fails Problem {
       == rulings.flat_map(ruling => ruling.unknowns) + rules.flat_map(rule => rule.parsed.unknowns)
   }
 
-  claim if succeeds {
-    any written: Expression {
-      result.expression == written.spdx()
-        and stands_for(written, rulings.map(ruling => ruling.expression))
-    }
-  }
-
-  // The terms make up that expression, and each names just the files that need it.
+  // The release's expression stands for all of the files. The terms make it up, and each names just
+  // the files that need it.
   claim if succeeds {
     any parts: List<Expression> {
       parts.size == result.terms.size

@@ -29,13 +29,6 @@ pub type Outcome = expression(Text) | mistakes(List<Mistake>)
 pub fn ruling_for(name: [u8], take own: Reading, rules: [Rule], edit cache: Cache) -> Ruling {
   claim result.is_for(name, own, rules)
 
-  // What a license line says, right or wrong, either applies or is reported as overridden.
-  claim if result.origin is :overridden(overridden) {
-    overridden.header.is_of(own)
-  } else {
-    says_all_of(result, own) or not own.has_license_line
-  }
-
   if last_match(rules, name, is_override: true) is some(at) {
     origin: Origin =
       :overridden(Overridden { declaration: at, header: outcome_of(own, edit cache) })
@@ -56,6 +49,14 @@ pub fn ruling_for(name: [u8], take own: Reading, rules: [Rule], edit cache: Cach
 
 // Each origin has conditions that rule out the others.
 pub spec fn Ruling.is_for(self, name: [u8], own: Reading, rules: [Rule]) -> Bool {
+  // This would catch a slip in those conditions. What a license line says, right or wrong, has to
+  // either apply or be reported as overridden.
+  claim if result and @origin is :overridden(overridden) {
+    overridden.header.is_of(own)
+  } else if result and own.has_license_line {
+    says_all_of(self, own)
+  }
+
   match @origin {
     :overridden(overridden) => is_last_match(overridden.declaration, rules, name, true)
       and says_just(self, rules[overridden.declaration])
