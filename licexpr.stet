@@ -1,7 +1,7 @@
 // Reads the license lines in source headers, and writes one simplified expression for a release.
 
 import ./src/cache { Cache }
-import ./src/declarations { Declaration, Rule, read_rules }
+import ./src/declarations { Declaration, CheckedDeclaration, check_declarations }
 import ./src/expression {
   Expression, License, has_no_and_in_choice, holds, is_drawn_from, join, mentions,
 }
@@ -10,7 +10,7 @@ import ./src/identifiers { Index, Table, TableProblem }
 import ./src/lines { license_lines }
 import ./src/mistakes { Mistake }
 import ./src/parser { Unknown }
-import ./src/rulings { Origin, Ruling, is_spelled_by, ruling_for, unused_rules }
+import ./src/rulings { Origin, Ruling, is_spelled_by, ruling_for, unused_declarations }
 import ./src/simplify { simplify }
 import ./src/terms { are_responsible }
 import ./src/tokens { Place }
@@ -65,24 +65,25 @@ export fn normalize(files: [File], identifiers: Table, declared: [Declaration] =
     fails Problem {
   // These names only have a value if the table and the declarations are good.
   spec good_index = Index.new(identifiers)
-  spec good_rules = read_rules(declared, good_index)
-  spec all_rulings = rulings_for(files, good_rules, good_index)
-  spec is_set_up = (Index.new(identifiers) succeeds) and (read_rules(declared, good_index) succeeds)
+  spec good_declarations = check_declarations(declared, good_index)
+  spec all_rulings = rulings_for(files, good_declarations, good_index)
+  spec is_set_up =
+    (Index.new(identifiers) succeeds) and (check_declarations(declared, good_index) succeeds)
 
   // A bad table comes first, and then bad declarations.
   claim if Index.new(identifiers) fails {
     fails :bad_table(_)
-  } else if read_rules(declared, good_index) fails bad {
+  } else if check_declarations(declared, good_index) fails bad {
     fails :bad_declarations(reported) and reported == bad.mistakes
   }
 
   // Otherwise the claims of `summarize` apply, to a ruling on every file by the caller's own table
   // and declarations.
-  claim if is_set_up and summarize(all_rulings, good_rules) returns release {
+  claim if is_set_up and summarize(all_rulings, good_declarations) returns release {
     succeeds and result == release
   }
 
-  claim if is_set_up and summarize(all_rulings, good_rules) fails problem {
+  claim if is_set_up and summarize(all_rulings, good_declarations) fails problem {
     fails reported and reported == problem
   }
 
@@ -104,7 +105,7 @@ export fn normalize(files: [File], identifiers: Table, declared: [Declaration] =
               license,
               result.account[at].origin,
               license_lines(file.header, at, good_index),
-              good_rules,
+              good_declarations,
               identifiers,
             )
           }
@@ -123,12 +124,14 @@ export fn normalize(files: [File], identifiers: Table, declared: [Declaration] =
   }
 
   claim if succeeds {
-    every rule in good_rules { flags_all_in(result.unknowns, [rule.line], identifiers) }
+    every declaration in good_declarations {
+      flags_all_in(result.unknowns, [declaration.line], identifiers)
+    }
   }
 
   claim if succeeds {
     every flag in result.unknowns {
-      (any rule in good_rules { is_flag_in(flag, [rule.line], identifiers) })
+      (any declaration in good_declarations { is_flag_in(flag, [declaration.line], identifiers) })
         or any at, file in files {
           result.account[at].origin is :header
             and is_flag_in(flag, license_lines(file.header, at, good_index), identifiers)
@@ -137,12 +140,19 @@ export fn normalize(files: [File], identifiers: Table, declared: [Declaration] =
   }
 
   index = Index.new(identifiers) catch e { fail :bad_table(e) }
-  rules = read_rules(declared, index) catch e { fail :bad_declarations(e.mistakes) }
-  rulings = rulings_for(files, rules, index)
-  release = summarize(rulings, rules)
+  declarations = check_declarations(declared, index) catch e { fail :bad_declarations(e.mistakes) }
+  rulings = rulings_for(files, declarations, index)
+  release = summarize(rulings, declarations)
 
-  prove every rule in rules { flags_all_in(release.unknowns, [rule.line], identifiers) } by {
-    more_flags_lose_none(rule.parsed.unknowns, release.unknowns, [rule.line], identifiers)
+  prove every declaration in declarations {
+    flags_all_in(release.unknowns, [declaration.line], identifiers)
+  } by {
+    more_flags_lose_none(
+      declaration.parsed.unknowns,
+      release.unknowns,
+      [declaration.line],
+      identifiers,
+    )
   }
 
   prove every at, file in files {
@@ -161,26 +171,28 @@ export fn normalize(files: [File], identifiers: Table, declared: [Declaration] =
   release
 }
 
-fn rulings_for(files: [File], rules: [Rule], index: Index) -> List<Ruling> {
-  proved require every rule in rules { rule.is_faithful(index.entries) }
+fn rulings_for(files: [File], declarations: [CheckedDeclaration], index: Index) -> List<Ruling> {
+  proved require every declaration in declarations { declaration.is_faithful(index.entries) }
   claim result.size == files.size
   claim every at, file in files {
-    result[at].is_for(file.name, header.read(file.header, at, index), rules)
+    result[at].is_for(file.name, header.read(file.header, at, index), declarations)
   }
 
   claim every at, file in files {
-    result[at].is_faithful(license_lines(file.header, at, index), rules, index.entries)
+    result[at].is_faithful(license_lines(file.header, at, index), declarations, index.entries)
   }
 
   var cache = Cache.new(), rulings = List<Ruling>()
   for at, file in files {
-    rulings.push(ruling_for(file.name, header.read(file.header, at, index), rules, edit cache))
+    rulings.push(
+      ruling_for(file.name, header.read(file.header, at, index), declarations, edit cache)
+    )
   }
 
   rulings
 }
 
-fn summarize(rulings: [Ruling], rules: [Rule]) -> Release fails Problem {
+fn summarize(rulings: [Ruling], declarations: [CheckedDeclaration]) -> Release fails Problem {
   // No file is left out, and no mistake or flag is lost.
   claim fails
     == (rulings.is_empty()
@@ -193,7 +205,8 @@ fn summarize(rulings: [Ruling], rules: [Rule]) -> Release fails Problem {
   claim if rulings.size > 0 and every ruling in rulings { is_ordinary(ruling) } { succeeds }
   claim if succeeds {
     result.unknowns
-      == rulings.flat_map(ruling => ruling.unknowns) + rules.flat_map(rule => rule.parsed.unknowns)
+      == rulings.flat_map(ruling => ruling.unknowns)
+        + declarations.flat_map(declaration => declaration.parsed.unknowns)
   }
 
   // The release's expression stands for all of the files. The terms make it up, and each names just
@@ -218,7 +231,7 @@ fn summarize(rulings: [Ruling], rules: [Rule]) -> Release fails Problem {
     }
   }
 
-  claim if succeeds { result.unused == unused_rules(rules, rulings) }
+  claim if succeeds { result.unused == unused_declarations(declarations, rulings) }
 
   // The account's expressions together mean what the release's does.
   claim if succeeds {
@@ -256,9 +269,9 @@ fn summarize(rulings: [Ruling], rules: [Rule]) -> Release fails Problem {
       files: term.files,
     }),
     unknowns: rulings.flat_map(ruling => ruling.unknowns)
-      + rules.flat_map(rule => rule.parsed.unknowns),
+      + declarations.flat_map(declaration => declaration.parsed.unknowns),
     account,
-    unused: unused_rules(rules, rulings),
+    unused: unused_declarations(declarations, rulings),
   }
 }
 

@@ -14,54 +14,65 @@ import ./tokens { Place }
 // fallback.
 pub data Declaration { pattern: List<u8>, expression: List<u8>, is_override: Bool = false }
 
-// A declaration that has been read.
-pub data Rule { pattern: Pattern, line: ProofOnly<Line>, parsed: Parsed, is_override: Bool }
+// A declaration whose pattern and expression have both been parsed.
+pub data CheckedDeclaration {
+  pattern: Pattern,
+  line: ProofOnly<Line>,
+  parsed: Parsed,
+  is_override: Bool,
+}
 
 pub data BadDeclarations { mistakes: List<Mistake> }
 
-pub fn read_rules(declarations: [Declaration], index: Index) -> List<Rule> fails BadDeclarations {
+pub fn check_declarations(declarations: [Declaration], index: Index) -> List<CheckedDeclaration>
+    fails BadDeclarations {
   // Every declaration is checked, and no mistake is lost.
   claim succeeds
-    == every at, declaration in declarations { read_rule(declaration, at, index) succeeds }
+    == every at, declaration in declarations { check_declaration(declaration, at, index) succeeds }
   claim every at, declaration in declarations {
-    if read_rule(declaration, at, index) fails mistake { fails bad and bad.mistakes.has(mistake) }
+    if check_declaration(declaration, at, index) fails mistake {
+      fails bad and bad.mistakes.has(mistake)
+    }
   }
 
   claim if succeeds {
-    result.size == declarations.size
-      and every at, declaration in declarations { result[at] == read_rule(declaration, at, index) }
+    result.size == declarations.size and every at, declaration in declarations {
+      result[at] == check_declaration(declaration, at, index)
+    }
   }
 
   claim if succeeds {
-    every rule in result { rule.is_faithful(index.entries) }
+    every checked in result { checked.is_faithful(index.entries) }
   }
 
-  var rules = List<Rule>(), mistakes = List<Mistake>()
+  var good = List<CheckedDeclaration>(), mistakes = List<Mistake>()
   for at, declaration in declarations {
     invariant mistakes.is_empty()
-      == every done in 0..at { read_rule(declarations[done], done, index) succeeds }
+      == every done in 0..at { check_declaration(declarations[done], done, index) succeeds }
     invariant every done in 0..at {
-      if read_rule(declarations[done], done, index) fails mistake { mistakes.has(mistake) }
+      if check_declaration(declarations[done], done, index) fails mistake { mistakes.has(mistake) }
     }
 
     invariant if mistakes.is_empty() {
-      rules.size == at
-        and every done in 0..at { rules[done] == read_rule(declarations[done], done, index) }
+      good.size == at and every done in 0..at {
+        good[done] == check_declaration(declarations[done], done, index)
+      }
     }
 
-    rule = read_rule(declaration, at, index) catch e {
+    checked = check_declaration(declaration, at, index) catch e {
       mistakes.push(e)
       continue
     }
 
-    rules.push(rule)
+    good.push(checked)
   }
 
   if not mistakes.is_empty() { fail BadDeclarations { mistakes } }
-  rules
+  good
 }
 
-fn read_rule(declaration: Declaration, at: Size, index: Index) -> Rule fails Mistake {
+fn check_declaration(declaration: Declaration, at: Size, index: Index) -> CheckedDeclaration
+    fails Mistake {
   claim succeeds
     == (Pattern.parse(declaration.pattern) is not none
       and (parse_line(declared_line(declaration, at, index), index) succeeds))
@@ -79,7 +90,12 @@ fn read_rule(declaration: Declaration, at: Size, index: Index) -> Rule fails Mis
 
   line = declared_line(declaration, at, index)
   parsed = parse_line(line, index)
-  Rule { pattern, line: proof_only(line), parsed, is_override: declaration.is_override }
+  CheckedDeclaration {
+    pattern,
+    line: proof_only(line),
+    parsed,
+    is_override: declaration.is_override,
+  }
 }
 
 // The declaration's expression, in the form that a header's license lines have.
@@ -93,7 +109,7 @@ fn start_of(at: Size) -> Place { Place { source: :declaration(at), line: 1, colu
 
 // Whether its line spells each license in its expression, and its flags are of just that line's
 // unknown names.
-pub spec fn Rule.is_faithful(self, entries: Table) -> Bool {
+pub spec fn CheckedDeclaration.is_faithful(self, entries: Table) -> Bool {
   flags_all_in(@parsed.unknowns, [@line], entries)
     and (every flag in @parsed.unknowns { is_flag_in(flag, [@line], entries) })
     and every license: License {
