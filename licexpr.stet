@@ -235,9 +235,9 @@ fn summarize(rulings: [Ruling], declarations: [CheckedDeclaration]) -> Release f
 
   // The account's expressions together mean what the release's does.
   claim if succeeds {
-    any written: Expression {
-      result.expression == written.spdx() and any own: List<Expression> {
-        is_account_of(result.account, own) and means_all(written, own)
+    any overall: Expression {
+      result.expression == overall.spdx() and any own: List<Expression> {
+        is_account_of(result.account, own) and means_all(overall, own)
       }
     }
   }
@@ -259,7 +259,7 @@ fn summarize(rulings: [Ruling], declarations: [CheckedDeclaration]) -> Release f
   })
 
   prove stands_for(whole, expressions)
-  spec simplified = combined.simplified.map(header => header.expression)
+  spec simplified = combined.simplified.map(one => one.expression)
   prove is_account_of(account, simplified) and means_all(whole, simplified)
 
   Release {
@@ -283,10 +283,10 @@ spec fn is_ordinary(ruling: Ruling) -> Bool {
   ruling.mistakes.is_empty() and has_no_and_in_choice(ruling.expression)
 }
 
-// Whether `whole` is satisfied by the same sets of licenses as all of the headers, and has only
+// Whether `whole` is satisfied by the same sets of licenses as all of the parts, and has only
 // their licenses.
-spec fn stands_for(whole: Expression, headers: [Expression]) -> Bool {
-  is_drawn_from(whole, headers) and means_all(whole, headers)
+spec fn stands_for(whole: Expression, parts: [Expression]) -> Bool {
+  is_drawn_from(whole, parts) and means_all(whole, parts)
 }
 
 spec fn means_all(whole: Expression, parts: [Expression]) -> Bool {

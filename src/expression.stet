@@ -10,8 +10,9 @@ pub table Joint | word: Str {
   any           | "OR"
 }
 
-// No header has an empty group, but the simplifier makes them on its way: an empty AND is always
-// satisfied, and an empty OR never is. Operands are frozen so that many files can share them.
+// No license line has an empty group, but the simplifier makes them on its way: an empty AND is
+// always satisfied, and an empty OR never is. Operands are frozen so that many files can share
+// them.
 pub type Expression = license(License) | group(Joint, Frozen<List<Expression>>)
 
 // Whether someone who accepts just the chosen licenses satisfies the expression.
@@ -98,25 +99,25 @@ pub fn is_plain(term: Expression) -> Bool {
   joint is :any and options.all(option => option is :license(_))
 }
 
-// A demand is one of the parts that a header joins with AND.
-pub spec fn demands_of(header: Expression) -> [Expression] {
+// A demand is one of the parts that a file's expression joins with AND.
+pub spec fn demands_of(whole: Expression) -> [Expression] {
   claim every chosen: SpecSet<License> {
-    holds_joined(:all, result, chosen) == holds(header, chosen)
+    holds_joined(:all, result, chosen) == holds(whole, chosen)
   }
 
-  if header is :group(:all, parts) { parts } else { [header] }
+  if whole is :group(:all, parts) { parts } else { [whole] }
 }
 
-// A header only needs a term with no AND if one of its demands does.
-pub proof fn one_demand_is_enough(header: Expression, term: Expression) {
-  require has_no_and(term), entails(header, term)
-  claim any demand in demands_of(header) { entails(demand, term) }
+// An expression only needs a term with no AND if one of its demands does.
+pub proof fn one_demand_is_enough(whole: Expression, term: Expression) {
+  require has_no_and(term), entails(whole, term)
+  claim any demand in demands_of(whole) { entails(demand, term) }
 
-  others = SpecSet.of(license_list(header)).difference(SpecSet.of(license_list(term)))
+  others = SpecSet.of(license_list(whole)).difference(SpecSet.of(license_list(term)))
 
   // This is the most that can be accepted without meeting the term, so some demand fails on it.
   prove not holds(term, others)
-  if demands_of(header).first_where(demand => not holds(demand, others)) is some(unmet) {
+  if demands_of(whole).first_where(demand => not holds(demand, others)) is some(unmet) {
     prove every chosen: SpecSet<License> {
       if not holds(term, chosen) { not holds(unmet, chosen) }
     } by {

@@ -1,4 +1,4 @@
-// Decides whether a header can be satisfied without a term.
+// Decides whether a file's expression can be satisfied without a term.
 //
 // The simplifier may miss an implication, which only leaves a redundant part. Missing one here
 // would leave a file off a term's list, so this is exact, and gives up if that would take too long.

@@ -9,56 +9,57 @@ import ./needs { licenses_in, needs }
 import ./simplify { absorb, simplify, sort_key }
 
 // One of the parts that a release joins with AND. `files` has the positions, in rising order, of
-// the headers that can't be satisfied without it.
+// the files that can't be satisfied without it.
 pub data Term { expression: Expression, files: List<Size> }
 
-// `simplified` has each header's own expression, in the order given.
+// `simplified` has each file's own expression, in the order given.
 pub data Combined { terms: List<Term>, simplified: List<Simplified> }
 
 // It took too long to work out whether this file needs one of the terms.
 pub data Undecided { file: Size }
 
-// For each header, or each demand, the files that have it.
+// For each expression, or each demand, the files that have it.
 type Sources = Map<Expression, List<Size>>
 
-pub fn combine(headers: [Expression]) -> Combined fails Undecided {
-  // Only an AND inside a choice can make it give up, however many headers or terms there are.
-  claim if every header in headers { has_no_and_in_choice(header) } { succeeds }
+// There's one expression for each file, which may be its header's or a declaration's.
+pub fn combine(expressions: [Expression]) -> Combined fails Undecided {
+  // Only an AND inside a choice can make it give up, however many files or terms there are.
+  claim if every expression in expressions { has_no_and_in_choice(expression) } { succeeds }
 
-  // The same sets of licenses satisfy the terms as satisfy the headers.
+  // The same sets of licenses satisfy the terms as satisfy the expressions.
   claim if succeeds {
     every chosen: SpecSet<License> {
-      all_hold(result.terms, chosen) == holds_joined(:all, headers, chosen)
+      all_hold(result.terms, chosen) == holds_joined(:all, expressions, chosen)
     }
   }
 
   // No license loses an exception, gains one or changes its name.
   claim if succeeds {
-    every term in result.terms { is_drawn_from(term.expression, headers) }
+    every term in result.terms { is_drawn_from(term.expression, expressions) }
   }
 
   // Every term has a file, and names just the files that can't be satisfied without it.
   claim if succeeds {
-    every term in result.terms { are_responsible(term.files, term.expression, headers) }
+    every term in result.terms { are_responsible(term.files, term.expression, expressions) }
   }
 
   claim if succeeds {
-    result.simplified.size == headers.size
-      and every file, header in headers { result.simplified[file].is_of(header) }
+    result.simplified.size == expressions.size
+      and every file, expression in expressions { result.simplified[file].is_of(expression) }
   }
 
   // Most files of a project say the same few things, so the slow steps see each of them only once.
-  written = simplify_all(headers)
-  simplified = written.map(header => header.expression)
-  prove every file, header in headers { simplified[file] == simplify(header) }
-  files_by_header = group_by_header(simplified)
-  files_by_demand = group_by_demand(files_by_header, proof_only(simplified))
+  with_texts = simplify_all(expressions)
+  simplified = with_texts.map(one => one.expression)
+  prove every file, expression in expressions { simplified[file] == simplify(expression) }
+  files_by_expression = group_by_expression(simplified)
+  files_by_demand = group_by_demand(files_by_expression, proof_only(simplified))
   parts = unabsorbed_parts(files_by_demand.keys())
 
-  prove every header in simplified { is_drawn_from(header, headers) }
+  prove every expression in simplified { is_drawn_from(expression, expressions) }
   prove every part in parts { is_drawn_from(part, simplified) }
   prove every part in parts {
-    any header in simplified { entails(header, part) }
+    any expression in simplified { entails(expression, part) }
   }
 
   var terms = List<Term>()
@@ -66,40 +67,46 @@ pub fn combine(headers: [Expression]) -> Combined fails Undecided {
     invariant terms.size == at
     invariant every done, term in terms { term.expression == parts[done] }
 
-    files = responsible_files(part, files_by_demand, files_by_header, proof_only(simplified))
-    prove every file, header in headers { entails(header, part) == entails(simplified[file], part) }
+    files = responsible_files(part, files_by_demand, files_by_expression, proof_only(simplified))
+    prove every file, expression in expressions {
+      entails(expression, part) == entails(simplified[file], part)
+    }
+
     terms.push(Term { expression: part, files })
   }
 
-  Combined { terms, simplified: written }
+  Combined { terms, simplified: with_texts }
 }
 
 pub spec fn all_hold(terms: [Term], chosen: SpecSet<License>) -> Bool {
   every term in terms { holds(term.expression, chosen) }
 }
 
-pub spec fn are_responsible(files: [Size], term: Expression, headers: [Expression]) -> Bool {
-  all_need(files, term, headers) and is_rising(files) and every file, header in headers {
-    if entails(header, term) { files.has(file) }
-  }
+pub spec fn are_responsible(files: [Size], term: Expression, expressions: [Expression]) -> Bool {
+  all_need(files, term, expressions)
+    and is_rising(files)
+    and every file, expression in expressions {
+      if entails(expression, term) { files.has(file) }
+    }
 }
 
-spec fn all_need(files: [Size], term: Expression, headers: [Expression]) -> Bool {
-  files.size > 0 and every file in files { file < headers.size and entails(headers[file], term) }
+spec fn all_need(files: [Size], term: Expression, expressions: [Expression]) -> Bool {
+  files.size > 0
+    and every file in files { file < expressions.size and entails(expressions[file], term) }
 }
 
 spec fn is_rising(files: [Size]) -> Bool {
   every at in 1..files.size { files[at - 1] < files[at] }
 }
 
-// Whether each file is listed under its header.
-spec fn has_headers(sources: Sources, headers: [Expression]) -> Bool {
-  every file, header in headers { is_listed(sources, header, file) }
+// Whether each file is listed under its expression.
+spec fn has_expressions(sources: Sources, expressions: [Expression]) -> Bool {
+  every file, expression in expressions { is_listed(sources, expression, file) }
 }
 
 // Whether each file is listed under all of its demands.
-spec fn has_demands(sources: Sources, headers: [Expression]) -> Bool {
-  every file, header in headers { has_listed(sources, demands_of(header), file) }
+spec fn has_demands(sources: Sources, expressions: [Expression]) -> Bool {
+  every file, expression in expressions { has_listed(sources, demands_of(expression), file) }
 }
 
 spec fn has_listed(sources: Sources, demands: [Expression], file: Size) -> Bool {
@@ -118,30 +125,31 @@ spec fn is_listed(sources: Sources, source: Expression, file: Size) -> Bool {
   sources.get(source) is some(files) and files.has(file)
 }
 
-// Whether each header has a file, and only has its own.
-spec fn has_own_files(sources: Sources, headers: [Expression]) -> Bool {
-  every header, files in sources {
-    files.size > 0 and every file in files { file < headers.size and headers[file] == header }
+// Whether each expression has a file, and only has its own.
+spec fn has_own_files(sources: Sources, expressions: [Expression]) -> Bool {
+  every expression, files in sources {
+    files.size > 0
+      and every file in files { file < expressions.size and expressions[file] == expression }
   }
 }
 
 // Whether each demand has a file, and only has those that make it.
-spec fn has_own_demands(sources: Sources, headers: [Expression]) -> Bool {
+spec fn has_own_demands(sources: Sources, expressions: [Expression]) -> Bool {
   every demand, files in sources {
     files.size > 0 and every file in files {
-      file < headers.size and demands_of(headers[file]).has(demand)
+      file < expressions.size and demands_of(expressions[file]).has(demand)
     }
   }
 }
 
-fn group_by_header(headers: [Expression]) -> Sources {
-  claim has_headers(result, headers) and has_own_files(result, headers)
-  claim every header, files in result { all_need(files, header, headers) }
+fn group_by_expression(expressions: [Expression]) -> Sources {
+  claim has_expressions(result, expressions) and has_own_files(result, expressions)
+  claim every expression, files in result { all_need(files, expression, expressions) }
 
-  var files_by_header: Sources = Map()
-  for file, header in headers { list_under(edit files_by_header, header, [file]) }
+  var files_by_expression: Sources = Map()
+  for file, expression in expressions { list_under(edit files_by_expression, expression, [file]) }
 
-  files_by_header
+  files_by_expression
 }
 
 fn list_under(edit sources: Sources, source: Expression, files: [Size]) {
@@ -151,45 +159,49 @@ fn list_under(edit sources: Sources, source: Expression, files: [Size]) {
   sources.get_or_insert(source, []).extend(files)
 }
 
-fn group_by_demand(files_by_header: Sources, headers: ProofOnly<List<Expression>>) -> Sources {
-  proved require has_headers(files_by_header, headers) and has_own_files(files_by_header, headers)
-  claim has_demands(result, headers)
-  claim every demand, _ in result { is_drawn_from(demand, headers) }
+fn group_by_demand(
+  files_by_expression: Sources,
+  expressions: ProofOnly<List<Expression>>,
+) -> Sources {
+  proved require has_expressions(files_by_expression, expressions)
+    and has_own_files(files_by_expression, expressions)
+  claim has_demands(result, expressions)
+  claim every demand, _ in result { is_drawn_from(demand, expressions) }
   claim every chosen: SpecSet<License> {
-    (every demand, _ in result { holds(demand, chosen) }) == holds_joined(:all, headers, chosen)
+    (every demand, _ in result { holds(demand, chosen) }) == holds_joined(:all, expressions, chosen)
   }
 
-  claim every demand, files in result { all_need(files, demand, headers) }
+  claim every demand, files in result { all_need(files, demand, expressions) }
   claim every demand, _ in result {
-    any header in headers { entails(header, demand) }
+    any expression in expressions { entails(expression, demand) }
   }
 
-  claim if every header in headers { has_plain_demands(header) } {
+  claim if every expression in expressions { has_plain_demands(expression) } {
     every demand, _ in result { is_plain(demand) }
   }
 
   var files_by_demand: Sources = Map()
-  for header, files in files_by_header {
-    invariant every file, done in headers {
+  for expression, files in files_by_expression {
+    invariant every file, done in expressions {
       _rest.has(done) or has_listed(files_by_demand, demands_of(done), file)
     }
 
-    invariant has_own_demands(files_by_demand, headers)
+    invariant has_own_demands(files_by_demand, expressions)
 
     spec before = files_by_demand
-    demands = header.split(:all)
-    prove demands == demands_of(header)
+    demands = expression.split(:all)
+    prove demands == demands_of(expression)
     for at, demand in demands {
       invariant lists_all_of(files_by_demand, before)
       invariant every file in files { has_listed(files_by_demand, demands[..at], file) }
-      invariant has_own_demands(files_by_demand, headers)
+      invariant has_own_demands(files_by_demand, expressions)
 
       list_under(edit files_by_demand, demand, files)
     }
   }
 
   prove every demand, files in files_by_demand {
-    files[0] < headers.size and demands_of(headers[files[0]]).has(demand)
+    files[0] < expressions.size and demands_of(expressions[files[0]]).has(demand)
   }
 
   files_by_demand
@@ -240,25 +252,29 @@ fn remainders_of(demands: [Expression]) -> List<Expression> {
 fn responsible_files(
   term: Expression,
   files_by_demand: Sources,
-  files_by_header: Sources,
-  headers: ProofOnly<List<Expression>>,
+  files_by_expression: Sources,
+  expressions: ProofOnly<List<Expression>>,
 ) -> List<Size> {
-  proved require any header in headers { entails(header, term) }
-  proved require has_demands(files_by_demand, headers) and has_headers(files_by_header, headers)
-  proved require every demand, files in files_by_demand { all_need(files, demand, headers) }
-  proved require every header, files in files_by_header { all_need(files, header, headers) }
-  claim if succeeds { are_responsible(result, term, headers) }
+  proved require any expression in expressions { entails(expression, term) }
+  proved require has_demands(files_by_demand, expressions)
+    and has_expressions(files_by_expression, expressions)
+  proved require every demand, files in files_by_demand { all_need(files, demand, expressions) }
+  proved require every expression, files in files_by_expression {
+    all_need(files, expression, expressions)
+  }
+
+  claim if succeeds { are_responsible(result, term, expressions) }
   claim if is_plain(term) { succeeds }
 
   // It may take several demands to need a term, as `(A OR B) AND (A OR C)` needs `A OR (B AND C)`.
-  if not is_plain(term) { return files_needing(term, files_by_header) }
+  if not is_plain(term) { return files_needing(term, files_by_expression) }
 
-  prove every header in headers {
-    if entails(header, term) {
-      any demand in demands_of(header) { entails(demand, term) }
+  prove every expression in expressions {
+    if entails(expression, term) {
+      any demand in demands_of(expression) { entails(demand, term) }
     }
   } by {
-    one_demand_is_enough(header, term)
+    one_demand_is_enough(expression, term)
   }
 
   files_needing(term, files_by_demand)

@@ -1,8 +1,8 @@
 import random
 import ./samples { expression_of, random_expression, truth_table }
 
-fn combined(headers: [Str]) -> List<Text> {
-  combine(headers.map(header => expression_of(header))).terms
+fn combined(texts: [Str]) -> List<Text> {
+  combine(texts.map(text => expression_of(text))).terms
     .map(term => "{term.expression.spdx()} from {term.files}")
 }
 
@@ -27,23 +27,23 @@ test "a file is responsible for a term that only its demands together need" {
     == ["A OR (B AND C) from [0, 1]"]
 }
 
-fn random_headers(edit rng: random.Rng, depth: Int) -> List<Expression> {
+fn random_expressions(edit rng: random.Rng, depth: Int) -> List<Expression> {
   List.filled_by(1 + rng.below(5), _ => random_expression(edit rng, depth))
 }
 
-test "the terms mean what the headers do, and name the right files" {
+test "the terms mean what the expressions do, and name the right files" {
   var rng = random.new(each(0..20))
   for _ in 0..50 {
-    headers = random_headers(edit rng, 1 + rng.below(4))
-    terms = combine(headers).terms
+    expressions = random_expressions(edit rng, 1 + rng.below(4))
+    terms = combine(expressions).terms
     expect truth_table(:group(:all, Frozen.of(terms.map(term => term.expression))))
-      == truth_table(:group(:all, Frozen.of(headers)))
+      == truth_table(:group(:all, Frozen.of(expressions)))
 
-    tables = headers.map(header => truth_table(header))
+    tables = expressions.map(expression => truth_table(expression))
     for term in terms {
       refused = ~truth_table(term.expression)
       needing =
-        List.filled_by(headers.size, file => file).filter(file => (tables[file] & refused) == 0)
+        List.filled_by(expressions.size, file => file).filter(file => (tables[file] & refused) == 0)
       expect not term.files.is_empty()
       expect term.files.map(file => Int(file)) == needing
     }
@@ -53,10 +53,10 @@ test "the terms mean what the headers do, and name the right files" {
 test "the order of the files, and repeating one, don't change the terms" {
   var rng = random.new(each(0..20))
   for _ in 0..50 {
-    headers = random_headers(edit rng, 3)
-    var shuffled = headers + [headers[0]]
+    expressions = random_expressions(edit rng, 3)
+    var shuffled = expressions + [expressions[0]]
     rng.shuffle(edit shuffled)
     expect combine(shuffled).terms.map(term => term.expression)
-      == combine(headers).terms.map(term => term.expression)
+      == combine(expressions).terms.map(term => term.expression)
   }
 }
