@@ -249,8 +249,7 @@ fn summarize(rulings: [Ruling], declarations: [CheckedDeclaration]) -> Release f
 
   expressions = rulings.map(ruling => ruling.expression)
   combined = terms.combine(expressions) catch e {
-    place = Place { source: :file(e.file), line: 1, column: 1 }
-    fail :bad_headers([Mistake { kind: :too_intricate, place }])
+    fail :bad_headers([Mistake { kind: :too_intricate, place: Place.start_of(:file(e.file)) }])
   }
 
   whole = join(:all, combined.terms.map(term => term.expression))

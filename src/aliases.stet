@@ -2,7 +2,7 @@
 
 import ./identifiers { Index, Meaning, Table }
 import ./spelling { spaced }
-import ./tokens { Place, Symbol, Token }
+import ./tokens { Symbol, Token }
 
 // Makes words of the commas and operators in each alias, so that the parser sees it as one name.
 // Reading from the left, the longest alias wins.
@@ -44,7 +44,7 @@ pub fn has_joint(name: Str) -> Bool { name.words().any(word => not tokens.is_wor
 // other aliases may be among those names, and not just the longest.
 pub fn hides_expression(alias: Str, index: Index) -> Bool {
   if not has_joint(alias) { return false }
-  written = tokens.split(alias, Place { source: :file(0), line: 1, column: 1 })
+  written = tokens.split_name(alias)
 
   // An exception's name stands after WITH, where "Classpath or MIT" would hide a choice.
   is_exception = index.look_up(tokens.name_of(written)) is some(:exception(_))

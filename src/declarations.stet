@@ -86,7 +86,7 @@ fn check_declaration(declaration: Declaration, at: Size, index: Index) -> Checke
   claim if succeeds { result.is_faithful(index.entries) }
 
   pattern = Pattern.parse(declaration.pattern)
-    else fail Mistake { kind: :bad_pattern, place: start_of(at) }
+    else fail Mistake { kind: :bad_pattern, place: Place.start_of(:declaration(at)) }
 
   line = declared_line(declaration, at, index)
   parsed = parse_line(line, index)
@@ -100,12 +100,10 @@ fn check_declaration(declaration: Declaration, at: Size, index: Index) -> Checke
 
 // The declaration's expression, in the form that a header's license lines have.
 fn declared_line(declaration: Declaration, at: Size, index: Index) -> Line {
-  start = start_of(at)
+  start = Place.start_of(:declaration(at))
   written = tokens.split(tokens.with_plain_spaces(declaration.expression), start)
   :expression(with_whole_aliases(written, index), start)
 }
-
-fn start_of(at: Size) -> Place { Place { source: :declaration(at), line: 1, column: 1 } }
 
 // Whether its line spells each license in its expression, and its flags are of just that line's
 // unknown names.

@@ -12,7 +12,7 @@ data Encoding { unit_size: Size, is_big_endian: Bool, start: Size }
 
 pub fn encoding_mistake(header: [u8], file: Size) -> Mistake? {
   if not has_wide_tag(header) { return none }
-  Mistake { kind: :bad_encoding, place: Place { source: :file(file), line: 1, column: 1 } }
+  Mistake { kind: :bad_encoding, place: Place.start_of(:file(file)) }
 }
 
 fn has_wide_tag(header: [u8]) -> Bool {

@@ -70,10 +70,7 @@ pub fn read(header: [u8], file: Size, index: Index) -> Reading {
   }
 
   if found.is_empty() {
-    mistakes.push(Mistake {
-      kind: :no_license,
-      place: Place { source: :file(file), line: 1, column: 1 },
-    })
+    mistakes.push(Mistake { kind: :no_license, place: Place.start_of(:file(file)) })
   }
 
   Reading {

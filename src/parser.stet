@@ -6,13 +6,12 @@
 //   operand  = "(" sentence ")" | name [ "with" name [ "exception" ] ]
 
 import ./aliases { alias_size, has_joint }
-import ./expression { Expression, Joint, License, join, mentions }
+import ./expression { Expression, Joint, License, join }
 import ./identifiers { Index }
 import ./mistakes { Mistake, MistakeKind }
 import ./spelling {
-  adds_no_license, are_flags_of, has_licenses_of, has_symbol, is_spelled_at, keeps_licenses,
-  name_at, name_end, names_exception, names_license, spaced, starts_license, has_license_at,
-  breaks_off, ends_operand,
+  adds_no_license, are_flags_of, breaks_off, ends_operand, has_licenses_of, has_symbol,
+  is_spelled_at, keeps_licenses, name_at, name_end, names_exception, names_license, spaced,
 }
 import ./tokens { Place, Symbol, Token, name_of, sentence_end }
 

@@ -2,7 +2,7 @@ import ./samples { sample_table }
 import ./tokens
 
 fn parsed(text: Str) -> Parsed {
-  start = Place { source: :file(0), line: 1, column: 1 }
+  start = Place.start_of(:file(0))
   parse(tokens.split(text, start), start, Index.new(sample_table()))
 }
 

@@ -23,7 +23,7 @@ pub fn sample_table() -> Table {
 }
 
 pub fn expression_of(text: Str) -> Expression {
-  start = Place { source: :file(0), line: 1, column: 1 }
+  start = Place.start_of(:file(0))
   parser.parse(tokens.split(text, start), start, Index.new(sample_table())).expression
 }
 

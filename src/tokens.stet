@@ -61,6 +61,9 @@ pub fn split(text: [u8], start: Place, count: Int? = none) -> List<Token> {
   tokens
 }
 
+// A name in the table isn't in any file, so these tokens' places are dummies, not to be reported.
+pub fn split_name(name: Str) -> List<Token> { split(name, Place.start_of(:file(0))) }
+
 // Whether a header could use this text as a one-word name.
 pub fn is_word(text: Str) -> Bool {
   not text.is_empty() and token_end(text.bytes, 0) == text.size and symbol_of(text.bytes) is :word
@@ -69,7 +72,7 @@ pub fn is_word(text: Str) -> Bool {
 // Whether a header could use this text as an alias. It has to begin and end with a word, and have
 // only single spaces.
 pub fn is_name(text: Str) -> Bool {
-  parts = split(text, Place { source: :file(0), line: 1, column: 1 })
+  parts = split_name(text)
   parts.first()?.symbol == :word
     and parts.last()?.symbol == :word
     and parts.all(part => part.symbol is :word | :comma or part.is_operator())
@@ -85,6 +88,8 @@ pub fn name_of(words: [Token]) -> Text { words.map(word => word.text).join(" ") 
 
 // Spaces a name's text as `name_of` would its tokens.
 pub fn respaced(name: Str) -> Text { name.replace(",", " , ").words().list().join(" ") }
+
+pub fn Place.start_of(source: Source) -> Place { Place { source, line: 1, column: 1 } }
 
 // Both places have to be in one file.
 pub fn Place.is_before(self, other: Place) -> Bool { (@line, @column) < (other.line, other.column) }
