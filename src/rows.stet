@@ -38,7 +38,7 @@ pub fn rows_of(header: [u8], file: Size) -> List<Row> {
   // The border comes off last. In "C License :", the colon looks like one until the "C" has gone.
   for at, piece in pieces {
     marked = rows[at].marked
-    if learned.has(lead_of(marked)) and tag_in(marked.text) is none {
+    if tag_in(marked.text) is none and learned.has(lead_of(marked)) {
       rows[at].bare = without_border(piece.passage.starting_at(without_any_lead(marked).place))
     }
   }

@@ -39,7 +39,7 @@ pub fn plain_tags_in(text: [u8]) -> List<Tag> {
 
 pub fn lacks_colon(text: [u8]) -> Bool {
   spdx_tags.any(tag => text.first_items(tag.size).equals_no_case_ascii(tag))
-    and spdx_tags.all(tag => skip_tag(text.lower_ascii(), 0, tag) is none)
+    and spdx_tags.all(tag => skip_tag(text, 0, tag) is none)
 }
 
 // Whether a colon after this text would make it a license line.
