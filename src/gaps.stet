@@ -4,7 +4,7 @@ import ./identifiers { Index }
 import ./lines { Line, parse_line }
 import ./marks { lead_of, without_signs_or_given_mark }
 import ./prose { next_word }
-import ./rows { Row, row_at }
+import ./rows { Row }
 import ./tokens { Place, sentence_end }
 
 // The text after a license line.
@@ -36,11 +36,11 @@ pub fn Gap.after(row: Row, lead_in: Row, end: Place, previous: Gap?) -> Gap {
 }
 
 // Whether the gap offers a choice, and has no other mistake. It ends with `lead_in`, which is the
-// text before the next tag in its row. `last` is the last thing that was found, which is the gap's
-// license line or a mistake after it.
-pub fn Gap.is_unclear_choice(self, rows: [Row], lead_in: Row, last: Line, index: Index) -> Bool {
-  earlier = rows[row_at(rows, @start)..row_at(rows, lead_in.marked.place)]
-  is_offered = @offers_choice(earlier, lead_in)
+// text before the next tag in its row, and `above` has all of the rows before that. `last` is the
+// last thing that was found, which is the gap's license line or a mistake after it.
+pub fn Gap.is_unclear_choice(self, above: [Row], lead_in: Row, last: Line, index: Index) -> Bool {
+  first = above.find_last_where(row => not @start.is_before(row.marked.place)) else 0
+  is_offered = @offers_choice(above[first..], lead_in)
   parsed = parse_line(last, index) catch e {
     return is_offered and not @unwrapped_end.is_before(e.place)
   }

@@ -74,8 +74,9 @@ fn Reader.read_row(edit self, row: Row, later: [Row]) {
 fn Reader.read_license_line(edit self, row: Row, tag: Tag, later: [Row]) {
   lead_in = row.ending_at(row.bare.place_at(tag.start))
   @refuse_misplaced_tags(lead_in)
+  above = @rows[..@rows.size - later.size - 1]
   is_choice =
-    @gap is some(gap) and gap.is_unclear_choice(@rows, lead_in, @found[@found.size - 1], @index)
+    @gap is some(gap) and gap.is_unclear_choice(above, lead_in, @found[@found.size - 1], @index)
   if is_choice { @refuse(mistake_at_tag(row.bare, tag, :unclear_choice)) }
 
   // A license line gives one mistake at most, but an unclear wrap is that of a later line.
